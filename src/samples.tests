@@ -1,0 +1,20 @@
+// Values that the tests of several modules share.
+import ./fragments { Fragment, Name, Piece, Report, UnixTime }
+import ./spans { Span }
+
+pub const sighting = "Tigress T-17 with two cubs at the east waterhole, 06:40."
+
+pub fn report_of(contents: [u8], name: Name = "log", expiry: UnixTime = 4_000_000_000) -> Report {
+  checksum = fragments.checksum(contents)
+  Report { origin: "camp", name, size: contents.size, expiry, checksum }
+}
+
+pub fn piece(offset: Size, bytes: [u8], carriers: [Name] = []) -> Piece {
+  Piece { offset, bytes, carriers }
+}
+
+// Returns a fragment of `sighting`.
+pub fn fragment(start: Size, end: Size, carriers: [Name] = []) -> Fragment {
+  whole = piece(0, sighting, carriers)
+  Fragment { report: report_of(sighting), piece: whole.cut(Span { start, end }) }
+}
