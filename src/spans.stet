@@ -36,6 +36,10 @@ pub fn Coverage.push(edit self, span: Span) {
 
 // Returns the parts of `whole` that aren't covered, in order.
 pub fn Coverage.gaps(self, whole: Span) -> List<Span> {
+  claim every i in 0..result.size {
+    every j in 0..i { result[j].end <= result[i].start }
+  }
+
   claim every gap in result { whole.start <= gap.start and gap.end <= whole.end }
   claim every at in whole.start..whole.end { covers(result, at) == not covers(@spans, at) }
 
@@ -43,6 +47,10 @@ pub fn Coverage.gaps(self, whole: Span) -> List<Span> {
   var next = @spans.partition_point(span => span.end <= whole.start)
   while next < @spans.size and @spans[next].start < whole.end {
     invariant whole.start <= start
+    invariant every i in 0..gaps.size {
+      every j in 0..i { gaps[j].end <= gaps[i].start }
+    }
+
     invariant every i in 0..next { @spans[i].end <= start }
     invariant every i in next..@spans.size { start < @spans[i].end }
     invariant every gap in gaps {

@@ -1,0 +1,156 @@
+// Merges overlapping pieces of one report, so that each byte is stored once.
+import ./fragments { Piece }
+import ./spans { Coverage, Span, covers }
+
+pub type Mosaic { pub readonly pieces: List<Piece> = [] }
+  claim in_order(@pieces)
+
+pub spec fn in_order(pieces: [Piece]) -> Bool {
+  every i in 0..pieces.size {
+    every j in 0..i { pieces[j].end() <= pieces[i].offset }
+  }
+}
+
+// One of the pieces says that the report has `byte` at offset `at`.
+pub spec fn any_says(pieces: [Piece], at: Int, byte: u8) -> Bool {
+  any piece in pieces { piece.says(at, byte) }
+}
+
+pub spec fn any_has(pieces: [Piece], at: Int) -> Bool {
+  any piece in pieces { piece.offset <= at < piece.end() }
+}
+
+pub fn Mosaic.new() -> Mosaic { Mosaic {} }
+
+pub fn Mosaic.coverage(self) -> Coverage { coverage_of(@pieces) }
+
+fn coverage_of(pieces: [Piece]) -> Coverage {
+  proved require in_order(pieces)
+  claim every at: Int { covers(result.spans, at) == any_has(pieces, at) }
+
+  var coverage = Coverage()
+  for i, piece in pieces {
+    invariant coverage.end() == if i == 0 { 0 } else { pieces[i - 1].end() }
+    invariant every at: Int { covers(coverage.spans, at) == any_has(pieces[..i], at) }
+
+    coverage.push(piece.span())
+  }
+
+  coverage
+}
+
+// Returns the pieces that have a byte in `span`.
+pub fn Mosaic.overlapping(self, span: Span) -> [Piece] {
+  claim in_order(result)
+  claim every piece in result { @pieces.has(piece) }
+  claim every piece in @pieces {
+    if span.start < piece.end() and piece.offset < span.end { result.has(piece) }
+  }
+
+  first = @pieces.partition_point(piece => piece.end() <= span.start)
+  end = @pieces.partition_point(piece => piece.offset < span.end)
+  @pieces[first..end]
+}
+
+// Adds the bytes that are new, or returns false if the piece contradicts a byte that's here.
+pub fn Mosaic.merge(edit self, piece: Piece) -> Bool {
+  claim result == every stored in old @pieces { stored.agrees_with(piece) }
+  claim every at: Int, byte: u8 {
+    any_says(@pieces, at, byte)
+      == (any_says(old @pieces, at, byte) or (result and piece.says(at, byte)))
+  }
+
+  nearby = @overlapping(piece.span())
+  if nearby.any(stored => stored.first_difference(piece) is not none) { return false }
+
+  proof overlap_is_stored(@pieces, piece)
+  gaps = coverage_of(nearby).gaps(piece.span())
+  prove every at in piece.offset..piece.end() { covers(gaps, at) == not any_has(@pieces, at) }
+  for i, gap in gaps {
+    invariant every at: Int {
+      any_has(@pieces, at) == (any_has(old @pieces, at) or covers(gaps[..i], at))
+    }
+
+    invariant every at: Int, byte: u8 {
+      any_says(@pieces, at, byte)
+        == (any_says(old @pieces, at, byte) or (covers(gaps[..i], at) and piece.says(at, byte)))
+    }
+
+    @insert(piece.cut(gap))
+  }
+
+  true
+}
+
+// Where a piece overlaps others that it agrees with, it has nothing to add.
+proof fn overlap_is_stored(pieces: [Piece], piece: Piece) {
+  require every stored in pieces { stored.agrees_with(piece) }
+  claim every at: Int, byte: u8 {
+    if piece.says(at, byte) and any_has(pieces, at) { any_says(pieces, at, byte) }
+  }
+
+  prove every stored in pieces {
+    every at: Int, byte: u8 {
+      if piece.says(at, byte) and stored.offset <= at < stored.end() { stored.says(at, byte) }
+    }
+  } by {
+    prove stored.says(at, stored.bytes[at - stored.offset])
+  }
+}
+
+fn Mosaic.insert(edit self, take piece: Piece) {
+  proved require every at in piece.offset..piece.end() { not any_has(@pieces, at) }
+  claim every at: Int {
+    any_has(@pieces, at) == (any_has(old @pieces, at) or old piece.offset <= at < old piece.end())
+  }
+
+  claim every at: Int, byte: u8 {
+    any_says(@pieces, at, byte) == (any_says(old @pieces, at, byte) or (old piece).says(at, byte))
+  }
+
+  prove every stored in @pieces {
+    stored.end() <= piece.offset or piece.end() <= stored.offset
+  } by {
+    prove stored.end() <= piece.offset or any_has(@pieces, max(stored.offset, piece.offset))
+  }
+
+  index = @pieces.partition_point(stored => stored.end() <= piece.offset)
+  @pieces.insert(index, piece)
+  if index + 1 < @pieces.size { @join_next(index) }
+  if index > 0 { @join_next(index - 1) }
+}
+
+// Joins a piece and the next if they touch and came by the same route, which saves a header when
+// they're sent on.
+fn Mosaic.join_next(edit self, index: Size) {
+  require index + 1 < @pieces.size
+  claim @pieces.size > index
+  claim every at: Int { any_has(@pieces, at) == any_has(old @pieces, at) }
+  claim every at: Int, byte: u8 {
+    any_says(@pieces, at, byte) == any_says(old @pieces, at, byte)
+  }
+
+  left = @pieces[index]
+  right = @pieces[index + 1]
+  if left.end() != right.offset or left.carriers != right.carriers { return }
+
+  next = @pieces.remove(index + 1)
+  @pieces[index].bytes.extend(next.bytes)
+}
+
+// Returns the report's bytes, or none if some are still missing.
+pub fn Mosaic.contents(self, size: Size) -> List<u8>? {
+  claim if result is some(bytes) {
+    bytes.size == size and every at, byte in bytes { any_says(@pieces, at, byte) }
+  }
+
+  var contents = List<u8>()
+  for piece in @pieces {
+    invariant every at, byte in contents { any_says(@pieces, at, byte) }
+
+    if piece.offset != contents.size { return none }
+    contents.extend(piece.bytes)
+  }
+
+  if contents.size == size { contents } else { none }
+}
