@@ -1,0 +1,60 @@
+// What a handset has of one report, and whether the report can be trusted.
+import ./fragments { Piece, Report, checksum }
+import ./mosaics { Mosaic, any_says }
+
+pub type Assembly {
+  pub readonly report: Report,
+  pub readonly merged: Mosaic,
+  // Pieces that contradict the merged bytes. They're kept whole, for the reviewer.
+  pub readonly disputed: List<Piece>,
+}
+
+pub table State | label: Str        | is_held: Bool {
+  partial       | "partial"         | false
+  complete      | "complete"        | false
+  conflict      | "held (conflict)" | true
+  bad_checksum  | "held (checksum)" | true
+}
+
+pub fn Assembly.new(report: Report) -> Assembly {
+  Assembly { report, merged: Mosaic(), disputed: [] }
+}
+
+pub fn Assembly.add(edit self, piece: Piece) {
+  require piece.end() <= @report.size
+
+  // A piece that agrees with what's here is merged, and any other is kept for review.
+  spec agrees = every stored in old @merged.pieces { stored.agrees_with(piece) }
+  claim every at: Int, byte: u8 {
+    any_says(@merged.pieces, at, byte)
+      == (any_says(old @merged.pieces, at, byte) or (agrees and piece.says(at, byte)))
+  }
+
+  claim if agrees { @disputed == old @disputed } else { @disputed.has(piece) }
+
+  // Nothing that arrives later can lift a hold.
+  claim every earlier in old @disputed { @disputed.has(earlier) }
+
+  if not @merged.merge(piece) { @disputed.push_unique(piece) }
+}
+
+pub fn Assembly.state(self) -> State {
+  claim (result == :conflict) == (@disputed.size > 0)
+
+  if @disputed.size > 0 { return :conflict }
+  bytes = @merged.contents(@report.size) else return :partial
+  if checksum(bytes) == @report.checksum { :complete } else { :bad_checksum }
+}
+
+// Returns the report's bytes, unless it's partial or held.
+pub fn Assembly.contents(self) -> List<u8>? {
+  claim (result is not none) == (@state() == :complete)
+  claim if @disputed.size > 0 { result is none }
+  claim if result is some(bytes) {
+    bytes.size == @report.size
+      and checksum(bytes) == @report.checksum
+      and every at, byte in bytes { any_says(@merged.pieces, at, byte) }
+  }
+
+  if @state() == :complete { @merged.contents(@report.size) } else { none }
+}
