@@ -1,0 +1,69 @@
+// How fragments are written for the radio. Every byte of a header comes out of a contact's
+// allowance, so this is a compact format of its own. README.md has the layout.
+import cursor
+import leb128
+import ./envelopes { Malformed }
+import ./fragments { Fragment, Name, Piece, Report, UnixTime }
+
+pub fn encode(fragment: Fragment) -> List<u8> {
+  piece = fragment.piece
+  envelopes.seal(:fragment, header(fragment.report, piece.offset, piece.carriers) + piece.bytes)
+}
+
+// The fragments of a transfer, as far as the position of the first one that's damaged.
+pub data Decoded { fragments: List<Fragment>, damaged_at: Size? }
+
+pub fn decode(transfer: [u8]) -> Decoded {
+  var input = cursor.new(transfer), intact = List<Fragment>()
+  while not input.is_at_end() {
+    position = input.position()
+    fragment = read_fragment(envelopes.open_next(:fragment, edit input)) catch _ {
+      return Decoded { fragments: intact, damaged_at: position }
+    }
+
+    intact.push(fragment)
+  }
+
+  Decoded { fragments: intact, damaged_at: none }
+}
+
+fn header(report: Report, offset: Size, carriers: [Name]) -> List<u8> {
+  var out = report_bytes(report)
+  leb128.put(edit out, u64(offset))
+  leb128.put(edit out, u64(carriers.size))
+  for carrier in carriers { cursor.put_length_prefixed(edit out, carrier) }
+  out
+}
+
+fn report_bytes(report: Report) -> List<u8> {
+  var out = List<u8>()
+  cursor.put_length_prefixed(edit out, report.origin)
+  cursor.put_length_prefixed(edit out, report.name)
+  leb128.put(edit out, u64(report.size))
+  leb128.put(edit out, u64(report.expiry))
+  out.put_be64(report.checksum)
+  out
+}
+
+fn read_fragment(body: [u8]) -> Fragment {
+  var input = cursor.new(body), carriers = List<Name>()
+  report = read_report(edit input)
+  offset = input.varint_size()
+  for _ in 0..input.varint_size() { carriers.push(read_name(edit input)) }
+  if not (0 < input.remaining() <= report.size - offset) { fail Malformed {} }
+  Fragment { report, piece: Piece { offset, bytes: input.rest, carriers } }
+}
+
+fn read_report(edit input: cursor.Cursor) -> Report {
+  origin = read_name(edit input)
+  name = read_name(edit input)
+  size = input.varint_size()
+  expiry = UnixTime.of(input.varint_size()) else fail Malformed {}
+  if size == 0 { fail Malformed {} }
+  Report { origin, name, size, expiry, checksum: input.be64() }
+}
+
+fn read_name(edit input: cursor.Cursor) -> Name {
+  text = input.length_prefixed().utf8() else fail Malformed {}
+  Name.of(text) else fail Malformed {}
+}

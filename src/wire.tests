@@ -1,0 +1,43 @@
+import codec
+import ./samples
+
+test "the format, worked by hand" {
+  report = Report { origin: "n", name: "r", size: 300, expiry: 60, checksum: 7 }
+  expect codec.hex(encode(Fragment { report, piece: samples.piece(200, "hi", ["a"]) }))
+    == "4616" + "016e0172ac023c0000000000000007" + "c801" + "010161" + "6869" + "60c0d0ae"
+}
+
+test "fragments read back as they were written" (report: Report, pieces: List<Piece>) {
+  sent = pieces.map(piece => {
+    Fragment { report: Report { ..report, size: max(report.size, piece.end()) }, piece }
+  })
+
+  expect decode(sent.flat_map(encode)) == Decoded { fragments: sent, damaged_at: none }
+}
+
+test "a cut or a flipped bit loses the damaged fragment, and keeps those before it" {
+  first = samples.fragment(0, 9)
+  second = encode(samples.fragment(9, 20, ["asha"]))
+  expected = Decoded { fragments: [first], damaged_at: encode(first).size }
+  for at in 0..second.size {
+    if at > 0 { expect decode(encode(first) + second[..at]) == expected }
+    for bit in 0..8 {
+      var damaged = copy second
+      damaged[at] ^= u8(1) << bit
+      expect decode(encode(first) + damaged) == expected
+    }
+  }
+}
+
+test "a fragment that's empty, or runs past its report's end, is refused" {
+  (offset, size) = each((0, 0), (7, 2), (9, 1), (1 << 56, 1))
+  body = header(samples.report_of("pugmarks"), offset, []) + List.filled(size, u8(0))
+  expect decode(envelopes.seal(:fragment, body)) == Decoded { fragments: [], damaged_at: 0 }
+}
+
+test "nonsense under a good CRC doesn't crash the reader" (position: u8, noise: List<u8>) {
+  valid = header(samples.report_of("pugmarks"), 0, ["asha"])
+  at = Int(position) % valid.size
+  decoded = decode(envelopes.seal(:fragment, concat([valid[..at], noise, valid[at + 1..], "p"])))
+  expect decoded.fragments.size == if decoded.damaged_at is none { 1 } else { 0 }
+}
