@@ -6,6 +6,7 @@ import leb128
 
 pub table Kind | tag: u8 {
   fragment     | 'F'
+  summary      | 'S'
 }
 
 // The bytes are cut short or damaged, or are something else altogether.
@@ -35,6 +36,14 @@ pub fn open_next(kind: Kind, edit input: cursor.Cursor) -> [u8] {
   }
 
   if tag != kind.tag or sum != crc.crc32(0, body) { fail Malformed {} }
+  body
+}
+
+// Returns the body of an envelope that has nothing after it.
+pub fn open(kind: Kind, sealed: [u8]) -> [u8] {
+  var input = cursor.new(sealed)
+  body = open_next(kind, edit input)
+  if not input.is_at_end() { fail Malformed {} }
   body
 }
 

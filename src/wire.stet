@@ -5,6 +5,13 @@ import leb128
 import ./envelopes { Malformed }
 import ./fragments { Fragment, Name, Piece, Report, UnixTime }
 
+// A short name for a report, which every handset works out from the report's header.
+pub data ReportId { hash: u64 }
+
+pub fn id_of(report: Report) -> ReportId {
+  ReportId { hash: fragments.checksum(report_bytes(report)) }
+}
+
 pub fn encode(fragment: Fragment) -> List<u8> {
   piece = fragment.piece
   envelopes.seal(:fragment, header(fragment.report, piece.offset, piece.carriers) + piece.bytes)
