@@ -1,0 +1,46 @@
+// All that one handset carries.
+import ./assemblies { Assembly }
+import ./fragments { Fragment, Name, Piece, Report, UnixTime, checksum }
+import ./summaries { Summary }
+import ./wire
+
+pub type Handset { pub readonly name: Name, pub readonly assemblies: Map<Report, Assembly> }
+  claim every report, assembly in @assemblies { assembly.report == report }
+
+pub fn Handset.new(name: Name) -> Handset { Handset { name, assemblies: Map() } }
+
+// Starts a report on its way from this handset.
+pub fn Handset.originate(edit self, name: Name, contents: [u8], expiry: UnixTime) -> Report {
+  require contents.size > 0
+
+  report = Report { origin: @name, name, size: contents.size, expiry, checksum: checksum(contents) }
+  @store(report, Piece { offset: 0, bytes: contents, carriers: [] })
+  report
+}
+
+// Stores a fragment, with this handset added to its route. Returns false if it has expired.
+pub fn Handset.receive(edit self, fragment: Fragment, now: Moment) -> Bool {
+  claim result == (now < Moment.from_seconds(fragment.report.expiry))
+  claim result or identical(self, old self)
+
+  if fragment.report.is_expired(now) { return false }
+
+  @store(fragment.report, Piece { ..fragment.piece, carriers: fragment.piece.carriers + [@name] })
+  true
+}
+
+fn Handset.store(edit self, report: Report, piece: Piece) {
+  @assemblies.get_or_insert(report, Assembly(report)).add(piece)
+}
+
+// Confirms the merged bytes of every report that a peer might still send.
+pub fn Handset.summary(self, now: Moment) -> Summary {
+  var summary = Summary {}
+  for report, assembly in @assemblies {
+    if not report.is_expired(now) {
+      summary.receipts[wire.id_of(report)] = assembly.merged.coverage()
+    }
+  }
+
+  summary
+}
