@@ -59,6 +59,13 @@ pub fn capacity(room: Size) -> Size? {
   Size.of(size)
 }
 
+pub proof fn varint_size_grows(smaller: Int, larger: Int) {
+  require 0 <= smaller <= larger
+  claim leb128.encoding(smaller).size <= leb128.encoding(larger).size
+
+  if smaller >= 128 { varint_size_grows(smaller / 128, larger / 128) }
+}
+
 fn varint_size(number: Size) -> Int {
   claim result == leb128.encoding(number).size
 

@@ -43,6 +43,14 @@ pub spec fn Piece.says(self, at: Int, byte: u8) -> Bool {
   @offset <= at < @offset + @bytes.size and @bytes[at - @offset] == byte
 }
 
+// Every byte of this piece is in `whole`, at the same offset and with the same route.
+pub spec fn Piece.is_part_of(self, whole: Piece) -> Bool {
+  whole.offset <= @offset
+    and @end() <= whole.end()
+    and @bytes == whole.bytes[@offset - whole.offset..@end() - whole.offset]
+    and @carriers == whole.carriers
+}
+
 // Returns a part of the piece. `span` is in the original report's offsets.
 pub fn Piece.cut(self, span: Span) -> Piece {
   require @offset <= span.start and span.end <= @end()

@@ -4,6 +4,7 @@ import cursor
 import leb128
 import ./envelopes { Malformed }
 import ./fragments { Fragment, Name, Piece, Report, UnixTime }
+import ./spans { Span }
 
 // A short name for a report, which every handset works out from the report's header.
 pub data ReportId { hash: u64 }
@@ -15,6 +16,24 @@ pub fn id_of(report: Report) -> ReportId {
 pub fn encode(fragment: Fragment) -> List<u8> {
   piece = fragment.piece
   envelopes.seal(:fragment, header(fragment.report, piece.offset, piece.carriers) + piece.bytes)
+}
+
+// Returns as much of the start of a fragment as can be written in `room` bytes, or none if there's
+// no room for its header and one byte.
+pub fn fit(fragment: Fragment, room: Size) -> Fragment? {
+  claim if result is some(part) { encode(part).size <= room }
+  claim if result is some(part) {
+    part.report == fragment.report and part.piece.is_part_of(fragment.piece)
+  }
+
+  piece = fragment.piece
+  capacity = try envelopes.capacity(room)
+  header_size = header(fragment.report, piece.offset, piece.carriers).size
+  count = min(capacity - header_size, piece.bytes.size)
+  if count <= 0 { return none }
+
+  proof envelopes.varint_size_grows(header_size + count, capacity)
+  Fragment { ..fragment, piece: piece.cut(Span { start: piece.offset, end: piece.offset + count }) }
 }
 
 // The fragments of a transfer, as far as the position of the first one that's damaged.

@@ -1,0 +1,82 @@
+// Chooses what to send in one contact.
+import ./assemblies { Assembly }
+import ./fragments { Fragment }
+import ./handsets { Handset }
+import ./summaries { Summary }
+import ./wire
+
+// `unsent` counts the bytes of reports that the peer lacks, and that didn't fit.
+pub data Transfer { fragments: List<Fragment> = [], bytes: List<u8> = [], unsent: Int = 0 }
+
+// Fills the allowance with bytes that the peer lacks, starting with the reports that expire first.
+pub fn plan(handset: Handset, peer: Summary, allowance: Size, now: Moment) -> Transfer {
+  claim result.bytes.size <= allowance
+  claim every fragment in result.fragments {
+    every at in fragment.piece.offset..fragment.piece.end() {
+      not peer.confirms(wire.id_of(fragment.report), at)
+    }
+  }
+
+  claim every fragment in result.fragments {
+    handset.assemblies.get(fragment.report) is some(assembly)
+      and is_cut_from(fragment, assembly)
+      and may_send(assembly, now)
+  }
+
+  var transfer = Transfer {}
+  for report in handset.assemblies.keys().sorted_by(report => report.expiry) {
+    assembly = handset.assemblies[report]
+    if not may_send(assembly, now) { continue }
+    for fragment in unconfirmed_fragments(assembly, peer) { transfer.add(fragment, allowance) }
+  }
+
+  transfer
+}
+
+fn may_send(assembly: Assembly, now: Moment) -> Bool {
+  claim if result {
+    assembly.disputed.is_empty() and now < Moment.from_seconds(assembly.report.expiry)
+  }
+
+  not assembly.report.is_expired(now) and not assembly.state().is_held
+}
+
+spec fn is_cut_from(fragment: Fragment, assembly: Assembly) -> Bool {
+  fragment.report == assembly.report
+    and any stored in assembly.merged.pieces { fragment.piece.is_part_of(stored) }
+}
+
+fn unconfirmed_fragments(assembly: Assembly, peer: Summary) -> List<Fragment> {
+  claim every fragment in result { is_cut_from(fragment, assembly) }
+  claim every fragment in result {
+    every at in fragment.piece.offset..fragment.piece.end() {
+      not peer.confirms(wire.id_of(assembly.report), at)
+    }
+  }
+
+  id = wire.id_of(assembly.report)
+  var wanted = List<Fragment>()
+  for stored in assembly.merged.pieces {
+    for gap in peer.unconfirmed(id, stored.span()) {
+      wanted.push(Fragment { report: assembly.report, piece: stored.cut(gap) })
+    }
+  }
+
+  wanted
+}
+
+// Adds as much of the fragment as the allowance has room for.
+fn Transfer.add(edit self, fragment: Fragment, allowance: Size) {
+  require @bytes.size <= allowance
+  claim @bytes.size <= allowance
+  claim every added in @fragments {
+    (old @fragments).has(added)
+      or (added.report == fragment.report and added.piece.is_part_of(fragment.piece))
+  }
+
+  @unsent += fragment.piece.bytes.size
+  part = wire.fit(fragment, allowance - @bytes.size) else return
+  @unsent -= part.piece.bytes.size
+  @bytes += wire.encode(part)
+  @fragments.push(part)
+}

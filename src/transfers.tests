@@ -1,0 +1,99 @@
+import ./samples { fragment, piece, report_of, sighting }
+
+const start = Moment.epoch()
+
+// The header and envelope of a sample fragment that has no carriers yet.
+const overhead = 31
+
+fn camp() -> Handset {
+  var handset = Handset("camp")
+  _ = handset.originate("log", sighting, report_of(sighting).expiry)
+  handset
+}
+
+test "every allowance is used to its last byte, once a header and a byte fit" {
+  for allowance in 0..120 {
+    transfer = plan(camp(), Summary {}, allowance, start)
+    count = (allowance - overhead).clamp(0, sighting.size)
+    expect transfer.unsent == sighting.size - count
+    expect transfer.bytes.size == if count == 0 { 0 } else { overhead + count }
+    if count > 0 {
+      expect wire.decode(transfer.bytes).fragments == [fragment(0, count)]
+    }
+  }
+}
+
+test "a fragment is divided around what the peer has confirmed" {
+  var peer = Handset("asha")
+  expect peer.receive(fragment(10, 20), start)
+  expect plan(camp(), peer.summary(start), 1000, start).fragments
+    == [fragment(0, 10), fragment(20, sighting.size)]
+}
+
+test "the earliest expiry goes first, ties go in order of arrival, and expired reports stay" {
+  var handset = Handset("camp")
+  _ = handset.originate("late", "x", 253_402_300_799)
+  _ = handset.originate("tie-b", "x", 90)
+  _ = handset.originate("tie-a", "x", 90)
+  _ = handset.originate("expired", "x", 60)
+  transfer = plan(handset, Summary {}, 1000, Moment.from_seconds(60))
+  expect transfer.fragments.map(sent => sent.report.name) == ["tie-b", "tie-a", "late"]
+}
+
+test "a header that doesn't fit doesn't block a shorter one" {
+  var handset = camp()
+  _ = handset.originate("x".repeat(100), "x", 60)
+  expect plan(handset, Summary {}, overhead + 5, start).fragments == [fragment(0, 5)]
+}
+
+test "a report with a conflict or a bad checksum isn't passed on" {
+  var handset = each(camp(), Handset("asha"))
+  wrong = piece(0, sighting.replace("two", "ten"))
+  expect handset.receive(Fragment { report: report_of(sighting), piece: wrong }, start)
+  expect plan(handset, Summary {}, 1000, start) == Transfer {}
+}
+
+type Ranger = Int where 0 <= it <= 3
+type Spare = Int where 0 <= it <= 90
+
+// A stale contact uses the summary that the receiver had before its previous one, so that
+// overlaps arrive.
+data Contact { sender: Ranger, receiver: Ranger, spare: Spare, is_stale: Bool }
+
+test "relaying keeps every rule, and ends with the original report" (contacts: List<Contact>) {
+  report = report_of(sighting)
+  var rangers = [camp(), Handset("a"), Handset("b"), Handset("c")]
+  var has = List.filled(4, Set<Int>())
+  for at in 0..sighting.size { has[0].add(at) }
+  var announced = List.filled(4, (Summary {}, Set<Int>()))
+
+  for contact in contacts {
+    to = contact.receiver
+    if not contact.is_stale { announced[to] = (rangers[to].summary(start), has[to]) }
+    (summary, confirmed) = announced[to]
+    var wanted = has[contact.sender].difference(confirmed)
+    transfer = plan(rangers[contact.sender], summary, overhead + contact.spare, start)
+    expect transfer.bytes.size <= overhead + contact.spare
+    expect wire.decode(transfer.bytes)
+      == wire.Decoded { fragments: transfer.fragments, damaged_at: none }
+
+    for sent in transfer.fragments {
+      expect sent.piece.bytes == sighting.bytes[sent.piece.offset..sent.piece.end()]
+      expect rangers[to].receive(sent, start)
+      for at in sent.piece.offset..sent.piece.end() {
+        expect wanted.swap_remove(at)
+        has[to].add(at)
+      }
+    }
+
+    expect transfer.unsent == wanted.size
+  }
+
+  for edit ranger in rangers {
+    for sent in plan(camp(), ranger.summary(start), 10_000, start).fragments {
+      expect ranger.receive(sent, start)
+    }
+
+    expect ranger.assemblies[report].contents() == sighting.bytes
+  }
+}
