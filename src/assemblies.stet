@@ -1,4 +1,5 @@
 // What a handset has of one report, and whether the report can be trusted.
+import bytes { Bytes }
 import ./fragments { Piece, Report, checksum }
 import ./mosaics { Mosaic, any_says }
 
@@ -8,6 +9,8 @@ pub type Assembly {
   // Pieces that contradict the merged bytes. They're kept whole, for the reviewer.
   pub readonly disputed: List<Piece>,
 }
+
+pub Assembly is Bytes
 
 pub table State | label: Str        | is_held: Bool {
   partial       | "partial"         | false
@@ -42,18 +45,18 @@ pub fn Assembly.state(self) -> State {
   claim (result == :conflict) == (@disputed.size > 0)
 
   if @disputed.size > 0 { return :conflict }
-  bytes = @merged.contents(@report.size) else return :partial
-  if checksum(bytes) == @report.checksum { :complete } else { :bad_checksum }
+  contents = @merged.contents(@report.size) else return :partial
+  if checksum(contents) == @report.checksum { :complete } else { :bad_checksum }
 }
 
 // Returns the report's bytes, unless it's partial or held.
 pub fn Assembly.contents(self) -> List<u8>? {
   claim (result is not none) == (@state() == :complete)
   claim if @disputed.size > 0 { result is none }
-  claim if result is some(bytes) {
-    bytes.size == @report.size
-      and checksum(bytes) == @report.checksum
-      and every at, byte in bytes { any_says(@merged.pieces, at, byte) }
+  claim if result is some(contents) {
+    contents.size == @report.size
+      and checksum(contents) == @report.checksum
+      and every at, byte in contents { any_says(@merged.pieces, at, byte) }
   }
 
   if @state() == :complete { @merged.contents(@report.size) } else { none }

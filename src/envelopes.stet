@@ -7,6 +7,7 @@ import leb128
 pub table Kind | tag: u8 {
   fragment     | 'F'
   summary      | 'S'
+  store        | 'H'
 }
 
 // The bytes are cut short or damaged, or are something else altogether.

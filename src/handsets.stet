@@ -1,4 +1,5 @@
 // All that one handset carries.
+import bytes { Bytes }
 import ./assemblies { Assembly }
 import ./fragments { Fragment, Name, Piece, Report, UnixTime, checksum }
 import ./summaries { Summary }
@@ -6,6 +7,8 @@ import ./wire
 
 pub type Handset { pub readonly name: Name, pub readonly assemblies: Map<Report, Assembly> }
   claim every report, assembly in @assemblies { assembly.report == report }
+
+pub Handset is Bytes { is_saved = true }
 
 pub fn Handset.new(name: Name) -> Handset { Handset { name, assemblies: Map() } }
 

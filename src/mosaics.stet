@@ -22,6 +22,20 @@ pub spec fn any_has(pieces: [Piece], at: Int) -> Bool {
 
 pub fn Mosaic.new() -> Mosaic { Mosaic {} }
 
+// Testing `in_order` as it's written would compare every two pieces at each load.
+pub Mosaic is StandIn {
+  fn stand_in(self) -> List<Piece> { copy @pieces }
+
+  fn from_stand_in(take pieces: List<Piece>) -> Mosaic? {
+    var mosaic = Mosaic()
+    for piece in pieces {
+      if not mosaic.merge(piece) { return none }
+    }
+
+    mosaic
+  }
+}
+
 pub fn Mosaic.coverage(self) -> Coverage { coverage_of(@pieces) }
 
 fn coverage_of(pieces: [Piece]) -> Coverage {

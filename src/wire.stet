@@ -9,6 +9,10 @@ import ./spans { Span }
 // A short name for a report, which every handset works out from the report's header.
 pub data ReportId { hash: u64 }
 
+pub ReportId is Shown {
+  fn text(self) -> Text { @hash.hex(16) }
+}
+
 pub fn id_of(report: Report) -> ReportId {
   ReportId { hash: fragments.checksum(report_bytes(report)) }
 }
