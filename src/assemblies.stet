@@ -61,3 +61,14 @@ pub fn Assembly.contents(self) -> List<u8>? {
 
   if @state() == :complete { @merged.contents(@report.size) } else { none }
 }
+
+// How far a report has got. `received` counts its merged bytes.
+pub data Progress { report: Report, received: Int, state: State }
+
+pub fn Assembly.progress(self) -> Progress {
+  Progress {
+    report: @report,
+    received: @merged.pieces.sum(piece => piece.bytes.size),
+    state: @state(),
+  }
+}

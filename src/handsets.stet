@@ -1,6 +1,6 @@
 // All that one handset carries.
 import bytes { Bytes }
-import ./assemblies { Assembly }
+import ./assemblies { Assembly, Progress }
 import ./fragments { Fragment, Name, Piece, Report, UnixTime, checksum }
 import ./summaries { Summary }
 import ./wire
@@ -30,6 +30,18 @@ pub fn Handset.receive(edit self, fragment: Fragment, now: Moment) -> Bool {
 
   @store(fragment.report, Piece { ..fragment.piece, carriers: fragment.piece.carriers + [@name] })
   true
+}
+
+// The reports that a transfer had fragments of, and how many fragments came too late.
+pub data Intake { reports: List<Progress>, expired: Int }
+
+pub fn Handset.receive_all(edit self, incoming: [Fragment], now: Moment) -> Intake {
+  var reports = Set<Report>(), expired = 0
+  for fragment in incoming {
+    if @receive(fragment, now) { reports.add(fragment.report) } else { expired += 1 }
+  }
+
+  Intake { reports: reports.map(report => @assemblies[report].progress()), expired }
 }
 
 fn Handset.store(edit self, report: Report, piece: Piece) {

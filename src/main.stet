@@ -3,8 +3,11 @@ import cli
 import error
 import io
 import ./display
+import ./envelopes { Malformed }
 import ./fragments { Name, UnixTime }
 import ./storage
+import ./summaries
+import ./transfers
 import ./wire
 
 // Carries field reports between handsets, in fragments that fit brief radio contacts.
@@ -14,23 +17,45 @@ data Options {
 }
 
 type Command =
-  | init(handset: Name)              // create the store of a handset with this name
-  | add(file: cli.File, AddOptions)  // start a report on its way, and print its id
-  | status                           // list the reports that this handset has
+  | init(handset: Name)                         // create the store of a handset with this name
+  | add(file: cli.File, AddOptions)             // start a report on its way, and print its id
+  | summary(SummaryOptions)                     // write a receipt summary for a peer
+  | send(summary: cli.FileOrDash, SendOptions)  // write a transfer for the peer with this summary
+  | receive(transfer: cli.FileOrDash)           // merge a transfer into the store
+  | status                                      // list the reports that this handset has
 
 data AddOptions {
   name: Name?,       // what to call the report, if not by its file's name
   expires: Moment?,  // when it stops traveling, if not in 7 days
 }
 
+data SummaryOptions {
+  out: cli.FileOrDash,  // where to write it, or - for standard output
+}
+
+data SendOptions {
+  allowance: Size,      // the most bytes that the contact can carry, headers included
+  out: cli.FileOrDash,  // where to write it, or - for standard output
+}
+
 Options is cli.Cli { store as "STORE", command as "COMMAND" }
 AddOptions is cli.Cli { name as "--name NAME", expires as "--expires TIME" }
+SummaryOptions is cli.Cli { out as "-o --out FILE" }
+SendOptions is cli.Cli { allowance as "-a --allowance BYTES", out as "-o --out FILE" }
 
 const default_lifetime = 168h
 
+// The command did all that it could, but someone should look at these.
+data NeedsAttention { warnings: List<Text> }
+
 fn main() -> u8 {
   options = cli.read<Options>("patrol") catch e { return cli.report(e) }
-  run(options.store.path(), options.command) catch e { return io.report(1, "patrol: {e}") }
+  run(options.store.path(), options.command) catch e {
+    NeedsAttention(attention) = e else return io.report(1, "patrol: {e}")
+    for warning in attention.warnings { io.print_error("patrol: {warning}") }
+    return 3
+  }
+
   0
 }
 
@@ -38,6 +63,9 @@ fn run(store: Path, command: Command) {
   match command {
     :init(name) => storage.create(store, name)
     :add(file, options) => add(store, file, options)
+    :summary(options) => summarize(store, options.out.path())
+    :send(summary, options) => send(store, summary.path(), options.allowance, options.out.path())
+    :receive(transfer) => receive(store, transfer.path())
     :status => io.write_stdout(display.status(storage.load(store), Clock.now()))
   }
 }
@@ -61,4 +89,55 @@ fn add(store: Path, file: cli.File, options: AddOptions) {
 fn file_name(file: cli.File) -> Text {
   path = file.text()
   if path.find_last('/') is some(slash) { path[slash + 1..] } else { path }
+}
+
+fn summarize(store: Path, out: Path?) {
+  write_output(store, out, summaries.encode(storage.load(store).summary(Clock.now())))
+}
+
+fn send(store: Path, summary: Path?, allowance: Size, out: Path?) {
+  claim before write_output(_, _, written) { written.size <= allowance }
+  claim write_output.calls.size <= 1
+
+  peer = summaries.decode(read_input(summary)) catch Malformed(_) {
+    fail error.other("the peer's summary is damaged, or isn't a summary")
+  }
+
+  transfer = transfers.plan(storage.load(store), peer, allowance, Clock.now())
+  write_output(store, out, transfer.bytes)
+  io.print_error(display.sent(transfer, allowance))
+}
+
+fn receive(store: Path, transfer: Path?) {
+  decoded = wire.decode(read_input(transfer))
+  now = Clock.now()
+  intake = storage.change(store, (edit handset) => handset.receive_all(decoded.fragments, now))
+
+  var warnings = List<Text>()
+  if decoded.damaged_at is some(position) {
+    warnings.push(
+      "the transfer is damaged or cut short, so only its first {position} bytes were used"
+    )
+  }
+
+  for progress in intake.reports {
+    Console.print(display.arrival(progress))
+    if progress.state.is_held { warnings.push(display.held(progress.report)) }
+  }
+
+  if intake.expired > 0 {
+    Console.print("ignored {intake.expired.with_noun("expired fragment", "expired fragments")}")
+  }
+
+  if not warnings.is_empty() { fail NeedsAttention { warnings } }
+}
+
+fn read_input(path: Path?) -> List<u8> { io.reader_or_stdin(path).read_all() }
+
+fn write_output(store: Path, out: Path?, contents: [u8]) {
+  if out is some(path) and io.is_same_file(path, store) {
+    fail error.other("the output would overwrite the store")
+  }
+
+  io.save_or_print(out, write => write(contents))
 }

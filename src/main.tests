@@ -2,7 +2,9 @@
 import server/scenarios {
   CommandResult, check_all_or_nothing, check_concurrent, read_file_bytes, run_command, write_file,
 }
-import ./samples { report_of, sighting }
+import tasks
+import ./fragments { Fragment }
+import ./samples { fragment, piece, report_of, sighting }
 
 const expiry = "2096-10-02T07:06:40Z"
 const add_log = "add log --expires 2096-10-02T07:06:40Z"
@@ -72,19 +74,108 @@ test "a store that exists, is missing or is damaged is left as it is" with scena
   })
 }
 
+// Writes the transfer that one handset would send another, in a file named for the two.
+fn prepare(sender: Str, receiver: Str, allowance: Int) -> Text {
+  _ = patrol("{receiver} summary -o receipts")
+  _ = patrol("{sender} send receipts --allowance {allowance} -o {sender}-{receiver}")
+  "{sender}-{receiver}"
+}
+
+fn meet(sender: Str, receiver: Str, allowance: Int) -> Text {
+  patrol("{receiver} receive {prepare(sender, receiver, allowance)}")
+}
+
+// A fragment from a faulty handset, which says "ten" where the report says "two".
+fn faulty_transfer() -> List<u8> {
+  wire.encode(Fragment { report: report_of(sighting), piece: piece(18, "ten cubs", ["bala"]) })
+}
+
+test "two carriers split a report in different places, and the base merges them" with scenarios {
+  with_handsets(() => {
+    expect meet("camp", "asha", 71) == "{log_id()} log from camp: 40/56 bytes, partial\n"
+    _ = meet("camp", "bala", 500)
+    _ = meet("asha", "base", 46)
+
+    // Both answer the same summary, so they overlap.
+    from_asha = prepare("asha", "base", 500)
+    from_bala = prepare("bala", "base", 500)
+    expect patrol("base receive {from_asha}").ends_with("40/56 bytes, partial\n")
+    expect patrol("base receive {from_bala}").ends_with("56/56 bytes, complete\n")
+    expect read_file_bytes(prepare("bala", "base", 500))?.size == 0
+  })
+}
+
+test "send says what's left, and refuses a bad summary, allowance or output" with scenarios {
+  with_handsets(() => {
+    _ = patrol("asha summary -o receipts")
+    expect run_command("camp send receipts -a 41 -o out")
+      == CommandResult { stderr: "1 fragment in 41 of 41 bytes, with 46 left to send\n" }
+    expect run_command("camp send out -a 41 -o again")
+      == refusal("the peer's summary is damaged, or isn't a summary")
+    expect run_command("camp send receipts -a -1 -o out").exit_code == 2
+    expect run_command("camp send receipts -a 41 -o ./camp")
+      == refusal("the output would overwrite the store")
+  })
+}
+
+test "a contact that breaks off keeps its whole fragments" with scenarios {
+  with_handsets(() => {
+    transfer = wire.encode(fragment(0, 9)) + wire.encode(fragment(20, 30))
+    expect run_command("asha receive -", input: transfer[..60]) == CommandResult {
+      exit_code: 3,
+      stdout: "{log_id()} log from camp: 9/56 bytes, partial\n",
+      stderr: "patrol: the transfer is damaged or cut short, so only its first 40 bytes were used\n",
+    }
+  })
+}
+
+test "a conflict is reported, and stops the report from traveling" with scenarios {
+  with_handsets(() => {
+    _ = meet("camp", "asha", 500)
+    expect run_command("asha receive -", input: faulty_transfer()) == CommandResult {
+      exit_code: 3,
+      stdout: "{log_id()} log from camp: 56/56 bytes, held (conflict)\n",
+      stderr: "patrol: {log_id()} log from camp is held for review\n",
+    }
+
+    expect meet("asha", "base", 500) == ""
+  })
+}
+
+test "a report travels for seven days unless it says otherwise" with scenarios {
+  with_handsets(() => {
+    _ = patrol("asha add log")
+    _ = tasks.sleep(167h)
+    late = prepare("asha", "base", 500)
+    _ = tasks.sleep(1h)
+    expect patrol("base receive {late}") == "ignored 1 expired fragment\n"
+    expect meet("asha", "base", 500) == ""
+    expect patrol("asha status").contains("56/56  expired  complete")
+  })
+}
+
 // The commands that change a store.
-table Change | arguments: Str {
-  add        | "camp add log --name again --expires 2090-01-01T00:00:00Z"
+fn changes() -> List<Text> {
+  ["camp add log --name again --expires 2090-01-01T00:00:00Z", "camp receive other-report"]
+}
+
+// Sets up something for each of `changes` to do.
+fn with_work_to_do(scene: fn()) {
+  with_handsets(() => {
+    other = Fragment { report: report_of("pugmarks"), piece: piece(0, "pug") }
+    write_file("other-report", wire.encode(other))
+    scene()
+  })
 }
 
 test "two commands at once act as if one ran after the other" with scenarios {
-  first = each(Change.all)
-  with_handsets(() => {
-    check_concurrent(first.arguments, "camp {add_log} --name other", reads: ["camp status"])
+  first = each(changes())
+  with_work_to_do(() => {
+    check_concurrent(first, "camp {add_log} --name other", reads: ["camp status"])
   })
 }
 
 test "whatever fails, the store is the old one or the new one" with scenarios {
-  change = each(Change.all)
-  with_handsets(() => check_all_or_nothing(change.arguments, reads: ["camp status"]))
+  change = each(changes())
+  with_work_to_do(() => check_all_or_nothing(change, reads: ["camp status"]))
 }

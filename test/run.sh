@@ -6,3 +6,11 @@ seq 1 500 > census.txt
 "$PROGRAM" camp init camp
 "$PROGRAM" camp add census.txt
 "$PROGRAM" camp status | grep -q 'census.txt  1892/1892 .* complete'
+
+# A whole contact works as one pipeline.
+"$PROGRAM" base init base
+"$PROGRAM" base summary -o - | "$PROGRAM" camp send - -a 1000 -o - | tee transfer |
+  "$PROGRAM" base receive - | grep -q partial
+[ "$(wc -c < transfer)" -eq 1000 ]
+"$PROGRAM" base summary -o - | "$PROGRAM" camp send - -a 1000 -o - |
+  "$PROGRAM" base receive - | grep -q complete
