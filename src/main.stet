@@ -2,6 +2,7 @@
 import cli
 import error
 import io
+import ./assemblies { Assembly }
 import ./display
 import ./envelopes { Malformed }
 import ./fragments { Name, UnixTime }
@@ -17,12 +18,13 @@ data Options {
 }
 
 type Command =
-  | init(handset: Name)                         // create the store of a handset with this name
-  | add(file: cli.File, AddOptions)             // start a report on its way, and print its id
-  | summary(SummaryOptions)                     // write a receipt summary for a peer
+  | init(handset: Name)  // create the store of a handset with this name
+  | add(file: cli.File, AddOptions)  // start a report on its way, and print its id
+  | summary(SummaryOptions)  // write a receipt summary for a peer
   | send(summary: cli.FileOrDash, SendOptions)  // write a transfer for the peer with this summary
-  | receive(transfer: cli.FileOrDash)           // merge a transfer into the store
-  | status                                      // list the reports that this handset has
+  | receive(transfer: cli.FileOrDash)  // merge a transfer into the store
+  | deliver(folder: cli.File)  // write each complete report to a file in this folder
+  | status  // list the reports that this handset has
 
 data AddOptions {
   name: Name?,       // what to call the report, if not by its file's name
@@ -66,6 +68,7 @@ fn run(store: Path, command: Command) {
     :summary(options) => summarize(store, options.out.path())
     :send(summary, options) => send(store, summary.path(), options.allowance, options.out.path())
     :receive(transfer) => receive(store, transfer.path())
+    :deliver(folder) => deliver(store, folder.path())
     :status => io.write_stdout(display.status(storage.load(store), Clock.now()))
   }
 }
@@ -130,6 +133,44 @@ fn receive(store: Path, transfer: Path?) {
   }
 
   if not warnings.is_empty() { fail NeedsAttention { warnings } }
+}
+
+fn deliver(store: Path, folder: Path) {
+  claim before deliver_one(_, written) {
+    last Assembly.contents returned some(whole) and written == whole
+  }
+
+  handset = storage.load(store)
+  io.make_folders(folder)
+  var warnings = List<Text>()
+  for report, assembly in handset.assemblies {
+    contents = assembly.contents() else {
+      if assembly.state().is_held { warnings.push(display.held(report)) }
+      continue
+    }
+
+    name = "{wire.id_of(report)}-{report.origin}-{report.name}"
+    is_new = deliver_one("{folder}/{name}", contents) catch e {
+      warnings.push("couldn't deliver {e}")
+      continue
+    }
+
+    if is_new { Console.print(name) }
+  }
+
+  if not warnings.is_empty() { fail NeedsAttention { warnings } }
+}
+
+// Returns false if the report was delivered before. A file with other contents is never replaced.
+fn deliver_one(path: Path, contents: [u8]) -> Bool {
+  if io.exists(path) and io.read(path) == contents {
+    // The run that wrote it may have been killed before its name reached the disk.
+    io.sync_parent(path)
+    return false
+  }
+
+  io.save_new(path, contents)
+  true
 }
 
 fn read_input(path: Path?) -> List<u8> { io.reader_or_stdin(path).read_all() }

@@ -154,6 +154,49 @@ test "a report travels for seven days unless it says otherwise" with scenarios {
   })
 }
 
+fn delivered_name() -> Text { "{log_id()}-camp-log" }
+
+test "a report is delivered once it's complete, and only once" with scenarios {
+  with_handsets(() => {
+    _ = meet("camp", "base", 60)
+    expect patrol("base deliver inbox") == ""
+    _ = meet("camp", "base", 60)
+    expect patrol("base deliver inbox") == "{delivered_name()}\n"
+    expect read_file_bytes("inbox/{delivered_name()}") == sighting.bytes
+    expect patrol("base deliver inbox") == ""
+  })
+}
+
+test "a held report isn't delivered" with scenarios {
+  with_handsets(() => {
+    _ = run_command("camp receive -", input: faulty_transfer())
+    expect run_command("camp deliver inbox") == CommandResult {
+      exit_code: 3,
+      stderr: "patrol: {log_id()} log from camp is held for review\n",
+    }
+
+    expect read_file_bytes("inbox/{delivered_name()}") is none
+  })
+}
+
+test "a file that someone has edited is kept, and the other reports are delivered" with scenarios {
+  with_handsets(() => {
+    _ = patrol("camp deliver inbox")
+    write_file("inbox/{delivered_name()}", "annotated")
+    id = patrol("camp add log --name ..")
+    outcome = run_command("camp deliver inbox")
+    expect outcome.exit_code == 3 and outcome.stdout == "{id.trim()}-camp-..\n"
+    expect read_file_bytes("inbox/{delivered_name()}") == "annotated".bytes
+  })
+}
+
+test "whatever fails, a report's file is whole or absent" with scenarios {
+  with_handsets(() => {
+    _ = patrol("base deliver inbox")
+    check_all_or_nothing("camp deliver inbox")
+  })
+}
+
 // The commands that change a store.
 fn changes() -> List<Text> {
   ["camp add log --name again --expires 2090-01-01T00:00:00Z", "camp receive other-report"]

@@ -14,3 +14,6 @@ seq 1 500 > census.txt
 [ "$(wc -c < transfer)" -eq 1000 ]
 "$PROGRAM" base summary -o - | "$PROGRAM" camp send - -a 1000 -o - |
   "$PROGRAM" base receive - | grep -q complete
+
+"$PROGRAM" base deliver inbox
+cmp census.txt inbox/*-camp-census.txt
