@@ -62,6 +62,36 @@ pub fn Assembly.contents(self) -> List<u8>? {
   if @state() == :complete { @merged.contents(@report.size) } else { none }
 }
 
+// The two sides of a conflict.
+pub type Side = stored | incoming
+
+pub type SettleError = no_such_conflict | fails_checksum
+
+// Decides the conflict over `disputed[index]`. Other conflicts that this resolves go too.
+pub fn Assembly.settle(edit self, index: Size, keep: Side) {
+  claim @report == old @report
+  claim if fails { identical(self, old self) }
+
+  chosen = @disputed.get(index) else fail SettleError.no_such_conflict
+  var settled = Assembly { ..self, disputed: [] }
+  if keep == :incoming {
+    if @matches_checksum() { fail SettleError.fails_checksum }
+    settled.merged.overwrite(chosen)
+  }
+
+  for other, piece in @disputed {
+    if other != index { settled.add(piece) }
+  }
+
+  if settled.state() == :bad_checksum { fail SettleError.fails_checksum }
+  self = settled
+}
+
+// Returns true if the merged bytes are the whole report, whatever is disputed.
+pub fn Assembly.matches_checksum(self) -> Bool {
+  @merged.contents(@report.size) is some(contents) and checksum(contents) == @report.checksum
+}
+
 // How far a report has got. `received` counts its merged bytes.
 pub data Progress { report: Report, received: Int, state: State }
 

@@ -1,8 +1,9 @@
 // Text for the person who holds the handset.
+import codec
 import time
 import unicode
-import ./assemblies { Progress }
-import ./fragments { Report }
+import ./assemblies { Assembly, Progress }
+import ./fragments { Piece, Report }
 import ./handsets { Handset }
 import ./transfers { Transfer }
 import ./wire
@@ -38,5 +39,37 @@ pub fn arrival(progress: Progress) -> Text {
 }
 
 pub fn held(report: Report) -> Text { "{label(report)} is held for review" }
+
+// Lists a report's pieces with their routes, and both sides of each conflict.
+pub fn review(assembly: Assembly) -> Text {
+  report = assembly.report
+  var text = "{arrival(assembly.progress())}\n"
+  for piece in assembly.merged.pieces { text.add("  {span_and_route(report, piece)}\n") }
+
+  for index, incoming in assembly.disputed {
+    text.add("conflict {index + 1}\n")
+    for stored in assembly.merged.overlapping(incoming.span()) {
+      at = stored.first_difference(incoming) else continue
+      text.add("  from byte {at}:\n")
+      text.add("    stored    {excerpt(stored, at)}  {span_and_route(report, stored)}\n")
+      text.add("    incoming  {excerpt(incoming, at)}  {span_and_route(report, incoming)}\n")
+    }
+  }
+
+  if assembly.matches_checksum() { text.add("the stored bytes match the report's checksum\n") }
+  text
+}
+
+fn span_and_route(report: Report, piece: Piece) -> Text {
+  var text = "bytes {piece.offset}-{piece.end() - 1} by {report.origin}"
+  for carrier in piece.carriers { text.add(" > {carrier}") }
+  text
+}
+
+const excerpt_bytes = 24
+
+fn excerpt(piece: Piece, at: Size) -> Text {
+  "\"{codec.escape_bytes(piece.bytes[at - piece.offset..].first_items(excerpt_bytes))}\""
+}
 
 fn label(report: Report) -> Text { "{wire.id_of(report)} {report.name} from {report.origin}" }

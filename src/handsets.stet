@@ -1,6 +1,6 @@
 // All that one handset carries.
 import bytes { Bytes }
-import ./assemblies { Assembly, Progress }
+import ./assemblies { Assembly, Progress, Side }
 import ./fragments { Fragment, Name, Piece, Report, UnixTime, checksum }
 import ./summaries { Summary }
 import ./wire
@@ -46,6 +46,14 @@ pub fn Handset.receive_all(edit self, incoming: [Fragment], now: Moment) -> Inta
 
 fn Handset.store(edit self, report: Report, piece: Piece) {
   @assemblies.get_or_insert(report, Assembly(report)).add(piece)
+}
+
+pub fn Handset.find(self, id: wire.ReportId) -> Report? {
+  @assemblies.keys().first_where(report => wire.id_of(report) == id)
+}
+
+pub fn Handset.settle(edit self, report: Report, index: Size, keep: Side) {
+  @assemblies[report].settle(index, keep)
 }
 
 // Confirms the merged bytes of every report that a peer might still send.

@@ -2,14 +2,15 @@
 import cli
 import error
 import io
-import ./assemblies { Assembly }
+import ./assemblies { Assembly, Side }
 import ./display
 import ./envelopes { Malformed }
-import ./fragments { Name, UnixTime }
+import ./fragments { Name, Report, UnixTime }
+import ./handsets { Handset }
 import ./storage
 import ./summaries
 import ./transfers
-import ./wire
+import ./wire { ReportId }
 
 // Carries field reports between handsets, in fragments that fit brief radio contacts.
 data Options {
@@ -25,6 +26,10 @@ type Command =
   | receive(transfer: cli.FileOrDash)  // merge a transfer into the store
   | deliver(folder: cli.File)  // write each complete report to a file in this folder
   | status  // list the reports that this handset has
+  | review(id: ReportId)  // show a report's pieces, routes and conflicts
+  | settle(id: ReportId, conflict: ConflictNumber, SettleOptions)  // decide one conflict
+
+type ConflictNumber = Size where it >= 1
 
 data AddOptions {
   name: Name?,       // what to call the report, if not by its file's name
@@ -40,10 +45,15 @@ data SendOptions {
   out: cli.FileOrDash,  // where to write it, or - for standard output
 }
 
+data SettleOptions {
+  keep: Side,  // whose bytes are right
+}
+
 Options is cli.Cli { store as "STORE", command as "COMMAND" }
 AddOptions is cli.Cli { name as "--name NAME", expires as "--expires TIME" }
 SummaryOptions is cli.Cli { out as "-o --out FILE" }
 SendOptions is cli.Cli { allowance as "-a --allowance BYTES", out as "-o --out FILE" }
+SettleOptions is cli.Cli { keep as "--keep" }
 
 const default_lifetime = 168h
 
@@ -70,6 +80,8 @@ fn run(store: Path, command: Command) {
     :receive(transfer) => receive(store, transfer.path())
     :deliver(folder) => deliver(store, folder.path())
     :status => io.write_stdout(display.status(storage.load(store), Clock.now()))
+    :review(id) => review(store, id)
+    :settle(id, conflict, options) => settle(store, id, conflict, options.keep)
   }
 }
 
@@ -171,6 +183,31 @@ fn deliver_one(path: Path, contents: [u8]) -> Bool {
 
   io.save_new(path, contents)
   true
+}
+
+fn review(store: Path, id: ReportId) {
+  handset = storage.load(store)
+  io.write_stdout(display.review(handset.assemblies[find_report(handset, id)]))
+}
+
+fn settle(store: Path, id: ReportId, conflict: ConflictNumber, keep: Side) {
+  remaining = storage.change(store, (edit handset) => {
+    report = find_report(handset, id)
+    handset.settle(report, conflict - 1, keep) catch e {
+      fail error.other(match e {
+        :no_such_conflict => "the report has no conflict {conflict}"
+        :fails_checksum => "that fails the report's checksum, so keep the other side or discard it"
+      })
+    }
+
+    display.review(handset.assemblies[report])
+  })
+
+  io.write_stdout(remaining)
+}
+
+fn find_report(handset: Handset, id: ReportId) -> Report {
+  handset.find(id) else fail error.other("this handset has no report with that id")
 }
 
 fn read_input(path: Path?) -> List<u8> { io.reader_or_stdin(path).read_all() }

@@ -197,9 +197,38 @@ test "whatever fails, a report's file is whole or absent" with scenarios {
   })
 }
 
+test "a reviewer sees both sides of a conflict, and settles it" with scenarios {
+  with_handsets(() => {
+    id = log_id()
+    honest = prepare("camp", "base", 61)
+    _ = run_command("base receive -", input: faulty_transfer())
+    expect run_command("base receive {honest}").exit_code == 3
+    expect patrol("base review {id}").lines() == [
+      "{id} log from camp: 8/56 bytes, held (conflict)",
+      "  bytes 18-25 by camp > bala > base",
+      "conflict 1",
+      "  from byte 19:",
+      `    stored    "en cubs"  bytes 18-25 by camp > bala > base`,
+      `    incoming  "wo cubs at "  bytes 0-29 by camp > base`,
+    ]
+
+    expect run_command("base settle {id} 2 --keep stored")
+      == refusal("the report has no conflict 2")
+    expect run_command("asha review {id}") == refusal("this handset has no report with that id")
+    _ = patrol("base settle {id} 1 --keep incoming")
+    _ = meet("camp", "base", 500)
+    _ = patrol("base deliver inbox")
+    expect read_file_bytes("inbox/{delivered_name()}") == sighting.bytes
+  })
+}
+
 // The commands that change a store.
 fn changes() -> List<Text> {
-  ["camp add log --name again --expires 2090-01-01T00:00:00Z", "camp receive other-report"]
+  [
+    "camp add log --name again --expires 2090-01-01T00:00:00Z",
+    "camp receive other-report",
+    "camp settle {log_id()} 1 --keep stored",
+  ]
 }
 
 // Sets up something for each of `changes` to do.
@@ -207,6 +236,7 @@ fn with_work_to_do(scene: fn()) {
   with_handsets(() => {
     other = Fragment { report: report_of("pugmarks"), piece: piece(0, "pug") }
     write_file("other-report", wire.encode(other))
+    _ = run_command("camp receive -", input: faulty_transfer())
     scene()
   })
 }

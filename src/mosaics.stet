@@ -152,6 +152,19 @@ fn Mosaic.join_next(edit self, index: Size) {
   @pieces[index].bytes.extend(next.bytes)
 }
 
+// Puts a piece in place of whatever it overlaps.
+pub fn Mosaic.overwrite(edit self, piece: Piece) {
+  var rebuilt = Mosaic { pieces: [piece] }
+  replaced = rebuilt.coverage()
+  for stored in @pieces {
+    for kept in replaced.gaps(stored.span()) {
+      if not rebuilt.merge(stored.cut(kept)) { panic("pieces that don't overlap can't conflict") }
+    }
+  }
+
+  self = rebuilt
+}
+
 // Returns the report's bytes, or none if some are still missing.
 pub fn Mosaic.contents(self, size: Size) -> List<u8>? {
   claim if result is some(bytes) {

@@ -1,5 +1,6 @@
 // How fragments are written for the radio. Every byte of a header comes out of a contact's
 // allowance, so this is a compact format of its own. README.md has the layout.
+import codec
 import cursor
 import leb128
 import ./envelopes { Malformed }
@@ -9,8 +10,15 @@ import ./spans { Span }
 // A short name for a report, which every handset works out from the report's header.
 pub data ReportId { hash: u64 }
 
-pub ReportId is Shown {
+pub ReportId is Shown, FromText {
+  misfit = "must be a report's id, which is 16 hex digits"
+
   fn text(self) -> Text { @hash.hex(16) }
+
+  fn read(text: Str) -> ReportId? {
+    if text.size != 16 { return none }
+    ReportId { hash: try (try codec.from_hex(text)).be64(0) }
+  }
 }
 
 pub fn id_of(report: Report) -> ReportId {
