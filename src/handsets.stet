@@ -56,6 +56,24 @@ pub fn Handset.settle(edit self, report: Report, index: Size, keep: Side) {
   @assemblies[report].settle(index, keep)
 }
 
+// Forgets a report, so that peers will send it afresh.
+pub fn Handset.discard(edit self, report: Report) {
+  @assemblies.retain((other, _) => other != report)
+}
+
+// Forgets the expired reports, apart from those that await review, and returns how many went.
+pub fn Handset.prune(edit self, now: Moment) -> Int {
+  claim every report, assembly in old @assemblies {
+    if now < Moment.from_seconds(report.expiry) or assembly.disputed.size > 0 {
+      @assemblies.has(report)
+    }
+  }
+
+  before = @assemblies.size
+  @assemblies.retain((report, assembly) => not report.is_expired(now) or assembly.state().is_held)
+  before - @assemblies.size
+}
+
 // Confirms the merged bytes of every report that a peer might still send.
 pub fn Handset.summary(self, now: Moment) -> Summary {
   var summary = Summary {}

@@ -28,6 +28,8 @@ type Command =
   | status  // list the reports that this handset has
   | review(id: ReportId)  // show a report's pieces, routes and conflicts
   | settle(id: ReportId, conflict: ConflictNumber, SettleOptions)  // decide one conflict
+  | discard(id: ReportId)  // forget a report
+  | prune  // forget expired reports that aren't held
 
 type ConflictNumber = Size where it >= 1
 
@@ -82,6 +84,8 @@ fn run(store: Path, command: Command) {
     :status => io.write_stdout(display.status(storage.load(store), Clock.now()))
     :review(id) => review(store, id)
     :settle(id, conflict, options) => settle(store, id, conflict, options.keep)
+    :discard(id) => discard(store, id)
+    :prune => prune(store)
   }
 }
 
@@ -204,6 +208,16 @@ fn settle(store: Path, id: ReportId, conflict: ConflictNumber, keep: Side) {
   })
 
   io.write_stdout(remaining)
+}
+
+fn discard(store: Path, id: ReportId) {
+  storage.change(store, (edit handset) => handset.discard(find_report(handset, id)))
+}
+
+fn prune(store: Path) {
+  now = Clock.now()
+  count = storage.change(store, (edit handset) => handset.prune(now))
+  Console.print("removed {count.with_noun("expired report", "expired reports")}")
 }
 
 fn find_report(handset: Handset, id: ReportId) -> Report {

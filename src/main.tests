@@ -222,12 +222,38 @@ test "a reviewer sees both sides of a conflict, and settles it" with scenarios {
   })
 }
 
+test "a report that fails its checksum can be discarded and collected again" with scenarios {
+  with_handsets(() => {
+    _ = run_command("base receive -", input: faulty_transfer())
+    outcome = run_command("base receive {prepare("camp", "base", 500)}")
+    expect outcome.exit_code == 3 and outcome.stdout.ends_with("56/56 bytes, held (checksum)\n")
+    _ = patrol("base add log")
+    _ = patrol("base discard {log_id()}")
+    expect patrol("base status").starts_with("base has 1 report\n")
+    expect meet("camp", "base", 500).ends_with("56/56 bytes, complete\n")
+  })
+}
+
+test "pruning keeps reports that are live or held" with scenarios {
+  with_handsets(() => {
+    _ = patrol("camp add log --name weekly")
+    doubtful = report_of("pugmarks", expiry: Clock.now().seconds() + 3600)
+    faulty = wire.encode(Fragment { report: doubtful, piece: piece(0, "pugbarks") })
+    expect run_command("camp receive -", input: faulty).exit_code == 3
+    _ = tasks.sleep(168h)
+    expect patrol("camp prune") == "removed 1 expired report\n"
+    status = patrol("camp status")
+    expect status.starts_with("camp has 2 reports\n") and not status.contains("weekly")
+  })
+}
+
 // The commands that change a store.
 fn changes() -> List<Text> {
   [
     "camp add log --name again --expires 2090-01-01T00:00:00Z",
     "camp receive other-report",
     "camp settle {log_id()} 1 --keep stored",
+    "camp discard {log_id()}",
   ]
 }
 
