@@ -1,0 +1,88 @@
+#!/usr/bin/env python3
+"""Runs the built program on large inputs, which are written here from README.md's formats."""
+import hashlib
+import os
+import random
+import subprocess
+import time
+import zlib
+from pathlib import Path
+
+EXPIRY = 253_402_300_799
+rng = random.Random(17)
+
+
+def patrol(*arguments, given=b""):
+    start = time.monotonic()
+    run = subprocess.run(
+        [os.environ["PROGRAM"], *arguments], input=given, stdout=subprocess.PIPE, check=True
+    )
+    print(f"{time.monotonic() - start:.2f} s:", *arguments)
+    return run.stdout
+
+
+def varint(number):
+    return bytes([number]) if number < 128 else bytes([128 + number % 128]) + varint(number // 128)
+
+
+def sized(data):
+    return varint(len(data)) + data
+
+
+def report_header(name, contents):
+    checksum = hashlib.sha256(contents).digest()[:8]
+    return sized(b"camp") + sized(name) + varint(len(contents)) + varint(EXPIRY) + checksum
+
+
+def fragment(header, offset, carrier, data):
+    body = header + varint(offset) + varint(1) + sized(carrier) + data
+    return b"F" + sized(body) + zlib.crc32(body).to_bytes(4, "big")
+
+
+def relay(sender, allowance):
+    """Passes everything on to a new handset, and returns the reports that it delivers."""
+    receiver = f"{sender}-peer"
+    patrol(receiver, "init", "peer")
+    for _ in range(10):
+        summary = patrol(receiver, "summary", "-o", "-")
+        transfer = patrol(sender, "send", "-", "-a", str(allowance), "-o", "-", given=summary)
+        assert len(transfer) <= allowance
+        if not transfer:
+            patrol(receiver, "deliver", f"{sender}-inbox")
+            return sorted(path.read_bytes() for path in Path(f"{sender}-inbox").iterdir())
+        patrol(receiver, "receive", "-", given=transfer)
+    raise AssertionError("the sender never ran out of things to send")
+
+
+def one_large_report_with_the_longest_names():
+    contents = rng.randbytes(50_000_000)
+    Path("video").write_bytes(contents)
+    patrol("large", "init", "c" * 100)
+    patrol("large", "add", "video", "--name", "v" * 100)
+    assert relay("large", 20_000_000) == [contents]
+
+
+def many_overlapping_fragments_in_any_order():
+    contents = rng.randbytes(1_000_000)
+    header = report_header(b"photo", contents)
+    fragments = [
+        fragment(header, at, b"r%d" % rng.randrange(50), contents[at : at + rng.randint(20, 60)])
+        for at in range(0, len(contents), 20)
+    ]
+    rng.shuffle(fragments)
+    patrol("shuffled", "init", "asha")
+    patrol("shuffled", "receive", "-", given=b"".join(fragments))
+    assert relay("shuffled", 1_000_000) == [contents]
+
+
+def many_reports():
+    reports = [b"sighting %d" % number for number in range(1000)]
+    transfer = b"".join(fragment(report_header(b"log", text), 0, b"r", text) for text in reports)
+    patrol("many", "init", "asha")
+    patrol("many", "receive", "-", given=transfer)
+    assert relay("many", 30_000) == sorted(reports)
+
+
+one_large_report_with_the_longest_names()
+many_overlapping_fragments_in_any_order()
+many_reports()
