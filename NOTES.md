@@ -17,3 +17,22 @@
 5. Overlaps that conflict hold the report back until someone has reviewed it.
 6. A report that's output is whole, and is what the camp wrote.
 7. A crash, or two commands at once, never leaves a handset's store half changed.
+
+## Other rules
+- Fragments are of one report only if origin, name, size, expiry and checksum all match. So adding a
+  file again with another expiry makes a second report.
+- An empty report is refused, and so is an expiry that has passed. Expiries are rounded down to a
+  second, and each handset judges them by its own clock.
+- A handset's or a report's name is 1 to 100 bytes, with no slash, backslash or control character,
+  since it goes into a file's name.
+- Reports have no addressee. Every handset passes on all that it has, and any may deliver.
+- Only the peer's summary counts as confirmation. `send` changes nothing in the store, and doesn't
+  skip a peer because it's on a fragment's route.
+- Reports with the same expiry are sent in the order that they arrived, each from its lowest offset.
+- A byte that arrives twice keeps the route that it first came by.
+- No part of a conflicting fragment is merged or confirmed, unless a reviewer keeps it.
+- `settle` refuses to replace bytes that already match the checksum, or to end the last conflict with
+  a whole report that doesn't match it.
+- `deliver` never replaces a file. It writes a report again if its file has been moved away, and a
+  later conflict doesn't take back a file that was delivered.
+- Nothing is removed from a store unless someone runs `settle`, `discard` or `prune`.

@@ -29,7 +29,7 @@ type Command =
   | review(id: ReportId)  // show a report's pieces, routes and conflicts
   | settle(id: ReportId, conflict: ConflictNumber, SettleOptions)  // decide one conflict
   | discard(id: ReportId)  // forget a report
-  | prune  // forget expired reports that aren't held
+  | prune  // forget expired reports that aren't held, delivered or not
 
 type ConflictNumber = Size where it >= 1
 
