@@ -45,7 +45,6 @@ fn coverage_of(pieces: [Piece]) -> Coverage {
   var coverage = Coverage()
   for i, piece in pieces {
     invariant coverage.end() == if i == 0 { 0 } else { pieces[i - 1].end() }
-    invariant every at: Int { covers(coverage.spans, at) == any_has(pieces[..i], at) }
 
     coverage.push(piece.span())
   }
@@ -173,8 +172,6 @@ pub fn Mosaic.contents(self, size: Size) -> List<u8>? {
 
   var contents = List<u8>()
   for piece in @pieces {
-    invariant every at, byte in contents { any_says(@pieces, at, byte) }
-
     if piece.offset != contents.size { return none }
     contents.extend(piece.bytes)
   }

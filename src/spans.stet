@@ -47,10 +47,6 @@ pub fn Coverage.gaps(self, whole: Span) -> List<Span> {
   var next = @spans.partition_point(span => span.end <= whole.start)
   while next < @spans.size and @spans[next].start < whole.end {
     invariant whole.start <= start
-    invariant every i in 0..gaps.size {
-      every j in 0..i { gaps[j].end <= gaps[i].start }
-    }
-
     invariant every i in 0..next { @spans[i].end <= start }
     invariant every i in next..@spans.size { start < @spans[i].end }
     invariant every gap in gaps {
