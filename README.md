@@ -37,8 +37,8 @@ cmp census.txt inbox/$id-camp-census.txt
 
 `review` shows how each part came:
 
-      bytes 0-74 by camp > asha > base
-      bytes 75-291 by camp > bala > base
+      bytes 0-75 by camp > asha > base
+      bytes 76-291 by camp > bala > base
 
 ## Commands
 
