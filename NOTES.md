@@ -30,6 +30,8 @@
   skip a peer because it's on a fragment's route.
 - Reports with the same expiry are sent in the order that they arrived, each from its lowest offset.
 - A byte that arrives twice keeps the route that it first came by.
+- Conflicts are numbered in the order that they arrived, but those of one transfer go by offset,
+  unless overlapping fragments link them.
 - No part of a conflicting fragment is merged or confirmed, unless a reviewer keeps it.
 - `settle` refuses to replace bytes that already match the checksum, or to end the last conflict with
   a whole report that doesn't match it.

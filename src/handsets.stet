@@ -37,11 +37,34 @@ pub data Intake { reports: List<Progress>, expired: Int }
 
 pub fn Handset.receive_all(edit self, incoming: [Fragment], now: Moment) -> Intake {
   var reports = Set<Report>(), expired = 0
-  for fragment in incoming {
+  for index in merge_order(incoming) {
+    fragment = incoming[index]
     if @receive(fragment, now) { reports.add(fragment.report) } else { expired += 1 }
   }
 
   Intake { reports: reports.map(report => @assemblies[report].progress()), expired }
+}
+
+// Returns the fragments' indexes by report and then by offset, since a piece that's merged in front
+// of others has to move them all. Reports stay in the order that they arrived, and so does each
+// chain of overlapping fragments, where it's the first to arrive that counts.
+fn merge_order(incoming: [Fragment]) -> List<Int> {
+  claim is_permutation(result, range_list(0, incoming.size))
+
+  var ranks = Map<Report, Int>(), starts = List<(Int, Int)>()
+  for index, fragment in incoming {
+    starts.push((ranks.get_or_insert(fragment.report, index), fragment.piece.offset))
+  }
+
+  indexes = List.filled_by(incoming.size, index => Int(index))
+  var chains = List.filled(incoming.size, 0), chain = 0, chain_end = (0, 0)
+  for index in indexes.sorted_by(index => starts[index]) {
+    if starts[index] >= chain_end { chain += 1 }
+    chains[index] = chain
+    chain_end = max(chain_end, (starts[index].0, incoming[index].piece.end()))
+  }
+
+  indexes.sorted_by(index => chains[index])
 }
 
 fn Handset.store(edit self, report: Report, piece: Piece) {

@@ -29,3 +29,38 @@ test "two reports with one name and one size stay apart" {
   expect handset.assemblies[first].contents() == "two cubs".bytes
   expect handset.assemblies[second].contents() == "ten deer".bytes
 }
+
+test "fragments are merged by offset, unless they overlap" {
+  other = Fragment { report: report_of("pugmarks"), piece: piece(0, "pug") }
+  expect merge_order([]).is_empty()
+  expect merge_order([fragment(20, 30), other, fragment(10, 20), fragment(0, 10)]) == [3, 2, 0, 1]
+  expect merge_order([fragment(30, 40), fragment(20, 25), fragment(5, 9), fragment(0, 30)])
+    == [1, 2, 3, 0]
+}
+
+type Start = Int where 0 <= it <= 12
+type Few = Int where 0 <= it <= 3
+data Arrival { is_log: Bool, offset: Start, more: Few, carrier: Few, is_wrong: Bool }
+
+fn Arrival.fragment(self) -> Fragment {
+  Fragment {
+    report: report_of(sighting, if @is_log { "log" } else { "copy" }),
+    piece: piece(@offset, List.filled(@more + 1, if @is_wrong { u8(1) } else { u8(0) }), [
+      "ranger {@carrier}",
+    ]),
+  }
+}
+
+test "a transfer is merged as if its fragments came one at a time" (arrivals: List<Arrival>) {
+  incoming = arrivals.map(arrival => arrival.fragment())
+  var together = Handset("base"), singly = Handset("base")
+  intake = together.receive_all(incoming, start)
+  for next in incoming { expect singly.receive(next, start) }
+
+  expect intake.reports == singly.assemblies.map((_, assembly) => assembly.progress())
+  expect together.assemblies.keys() == singly.assemblies.keys()
+  for report, expected in singly.assemblies {
+    expect together.assemblies[report].merged == expected.merged
+    expect Set.of(together.assemblies[report].disputed) == Set.of(expected.disputed)
+  }
+}

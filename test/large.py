@@ -75,6 +75,37 @@ def many_overlapping_fragments_in_any_order():
     assert relay("shuffled", 1_000_000) == [contents]
 
 
+def processor_seconds():
+    times = os.times()
+    return times.children_user + times.children_system
+
+
+def many_small_fragments_in_each_order(routes):
+    """With two routes no neighbors join, and with one they all do."""
+    contents = rng.randbytes(2_000_000)
+    header = report_header(b"photo", contents)
+    ascending = [
+        fragment(header, at, b"r%d" % (at // 20 % routes), contents[at : at + 20])
+        for at in range(0, len(contents), 20)
+    ]
+    orders = {
+        "ascending": ascending,
+        "descending": ascending[::-1],
+        "shuffled": rng.sample(ascending, len(ascending)),
+    }
+    seconds = {}
+    for order, fragments in orders.items():
+        store = f"{order}-{routes}"
+        patrol(store, "init", "asha")
+        start = processor_seconds()
+        patrol(store, "receive", "-", given=b"".join(fragments))
+        seconds[order] = processor_seconds() - start
+        assert relay(store, 2_000_000) == [contents]
+
+    # Merged in the order that they come, descending fragments take over 30 times as long.
+    assert max(seconds.values()) < 8 * seconds["ascending"] + 0.3, seconds
+
+
 def many_reports():
     reports = [b"sighting %d" % number for number in range(1000)]
     transfer = b"".join(fragment(report_header(b"log", text), 0, b"r", text) for text in reports)
@@ -85,4 +116,6 @@ def many_reports():
 
 one_large_report_with_the_longest_names()
 many_overlapping_fragments_in_any_order()
+many_small_fragments_in_each_order(routes=2)
+many_small_fragments_in_each_order(routes=1)
 many_reports()
