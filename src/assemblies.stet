@@ -1,7 +1,7 @@
 // What a handset has of one report, and whether the report can be trusted.
 import bytes { Bytes }
 import ./fragments { Piece, Report, checksum }
-import ./mosaics { Mosaic, any_says }
+import ./mosaics { Mosaic, any_says, contradicts }
 
 pub type Assembly {
   pub readonly report: Report,
@@ -27,7 +27,7 @@ pub fn Assembly.add(edit self, piece: Piece) {
   require piece.end() <= @report.size
 
   // A piece that agrees with what's here is merged, and any other is kept for review.
-  spec agrees = every stored in old @merged.pieces { stored.agrees_with(piece) }
+  spec agrees = not contradicts(piece, old @merged.pieces)
   claim every at: Int, byte: u8 {
     any_says(@merged.pieces, at, byte)
       == (any_says(old @merged.pieces, at, byte) or (agrees and piece.says(at, byte)))
@@ -37,6 +37,7 @@ pub fn Assembly.add(edit self, piece: Piece) {
 
   // Nothing that arrives later can lift a hold.
   claim every earlier in old @disputed { @disputed.has(earlier) }
+  claim every kept in @disputed { kept == piece or (old @disputed).has(kept) }
 
   if not @merged.merge(piece) { @disputed.push_unique(piece) }
 }

@@ -66,6 +66,14 @@ pub fn Piece.cut(self, span: Span) -> Piece {
   }
 }
 
+// Returns the piece with one more handset on its route.
+pub fn Piece.carried_by(self, carrier: Name) -> Piece {
+  claim result.offset == @offset and result.bytes == @bytes
+  claim result.carriers == @carriers + [carrier]
+
+  Piece { ..self, carriers: @carriers + [carrier] }
+}
+
 // Returns the first offset at which both pieces have a byte, and the two differ.
 pub fn Piece.first_difference(self, other: Piece) -> Size? {
   claim (result is none) == @agrees_with(other)

@@ -2,6 +2,7 @@
 import bytes { Bytes }
 import ./assemblies { Assembly, Progress, Side }
 import ./fragments { Fragment, Name, Piece, Report, UnixTime, checksum }
+import ./mosaics { any_says, contradicts, has_all_of }
 import ./summaries { Summary }
 import ./wire
 
@@ -12,9 +13,45 @@ pub Handset is Bytes { is_saved = true }
 
 pub fn Handset.new(name: Name) -> Handset { Handset { name, assemblies: Map() } }
 
+// The pieces that have been merged into a report, which are none if it's unknown here.
+pub spec fn Handset.merged(self, report: Report) -> [Piece] {
+  if @assemblies.get(report) is some(assembly) { assembly.merged.pieces } else { [] }
+}
+
+// The pieces that hold a report back for review.
+pub spec fn Handset.disputed(self, report: Report) -> [Piece] {
+  if @assemblies.get(report) is some(assembly) { assembly.disputed } else { [] }
+}
+
+// The two handsets have just the same of this report, down to its routes, or both lack it.
+spec fn Handset.has_same(self, other: Handset, report: Report) -> Bool {
+  identical(@assemblies.get(report), other.assemblies.get(report))
+}
+
+spec fn Handset.differs_only_in(self, other: Handset, changed: Report) -> Bool {
+  @name == other.name and every report: Report { report == changed or @has_same(other, report) }
+}
+
+// This is `earlier` with a piece added to one report: merged if it agrees, and otherwise disputed.
+spec fn Handset.is_after_adding(self, earlier: Handset, report: Report, piece: Piece) -> Bool {
+  agrees = not contradicts(piece, earlier.merged(report))
+  @differs_only_in(earlier, report)
+    and every at: Int, byte: u8 {
+      any_says(@merged(report), at, byte)
+        == (any_says(earlier.merged(report), at, byte) or (agrees and piece.says(at, byte)))
+    }
+    and every kept: Piece {
+      @disputed(report).has(kept)
+        == (earlier.disputed(report).has(kept) or (not agrees and kept == piece))
+    }
+}
+
 // Starts a report on its way from this handset.
 pub fn Handset.originate(edit self, name: Name, contents: [u8], expiry: UnixTime) -> Report {
   require contents.size > 0
+  claim result
+    == Report { origin: @name, name, size: contents.size, expiry, checksum: checksum(contents) }
+  claim @is_after_adding(old self, result, Piece { offset: 0, bytes: contents, carriers: [] })
 
   report = Report { origin: @name, name, size: contents.size, expiry, checksum: checksum(contents) }
   @store(report, Piece { offset: 0, bytes: contents, carriers: [] })
@@ -25,10 +62,13 @@ pub fn Handset.originate(edit self, name: Name, contents: [u8], expiry: UnixTime
 pub fn Handset.receive(edit self, fragment: Fragment, now: Moment) -> Bool {
   claim result == (now < Moment.from_seconds(fragment.report.expiry))
   claim result or identical(self, old self)
+  claim if result {
+    @is_after_adding(old self, fragment.report, fragment.piece.carried_by(@name))
+  }
 
   if fragment.report.is_expired(now) { return false }
 
-  @store(fragment.report, Piece { ..fragment.piece, carriers: fragment.piece.carriers + [@name] })
+  @store(fragment.report, fragment.piece.carried_by(@name))
   true
 }
 
@@ -36,13 +76,64 @@ pub fn Handset.receive(edit self, fragment: Fragment, now: Moment) -> Bool {
 pub data Intake { reports: List<Progress>, expired: Int }
 
 pub fn Handset.receive_all(edit self, incoming: [Fragment], now: Moment) -> Intake {
+  // Each live fragment is merged in full, or else holds its report back.
+  claim every fragment in incoming { fragment.report.is_expired(now) or @has_kept(fragment) }
+
+  claim @has_lost_nothing_of(old self)
+  claim @has_gained_only(old self, incoming, now)
+  claim @name == old @name
+
   var reports = Set<Report>(), expired = 0
-  for index in merge_order(incoming) {
+  order = merge_order(incoming)
+  for done, index in order {
+    invariant every earlier in order[..done] {
+      incoming[earlier].report.is_expired(now) or @has_kept(incoming[earlier])
+    }
+
+    invariant @has_lost_nothing_of(old self)
+    invariant @has_gained_only(old self, incoming, now)
+    invariant @name == old @name
+
     fragment = incoming[index]
     if @receive(fragment, now) { reports.add(fragment.report) } else { expired += 1 }
   }
 
   Intake { reports: reports.map(report => @assemblies[report].progress()), expired }
+}
+
+spec fn Handset.has_kept(self, fragment: Fragment) -> Bool {
+  has_all_of(@merged(fragment.report), fragment.piece) or any kept in @disputed(fragment.report) {
+    kept.offset == fragment.piece.offset and kept.bytes == fragment.piece.bytes
+  }
+}
+
+// Every byte and every conflict that `earlier` had is still here.
+spec fn Handset.has_lost_nothing_of(self, earlier: Handset) -> Bool {
+  every report: Report, at: Int, byte: u8 {
+    if any_says(earlier.merged(report), at, byte) { any_says(@merged(report), at, byte) }
+  }
+    and every report: Report, piece: Piece {
+      if earlier.disputed(report).has(piece) { @disputed(report).has(piece) }
+    }
+}
+
+// Only reports with a live fragment have changed, each new byte is from a fragment of its report,
+// and each new conflict is a real one.
+spec fn Handset.has_gained_only(self, earlier: Handset, incoming: [Fragment], now: Moment) -> Bool {
+  every report: Report {
+    @has_same(earlier, report)
+      or (not report.is_expired(now) and any fragment in incoming { fragment.report == report })
+  }
+    and every report: Report, at: Int, byte: u8 {
+      if any_says(@merged(report), at, byte) and not any_says(earlier.merged(report), at, byte) {
+        any fragment in incoming { fragment.report == report and fragment.piece.says(at, byte) }
+      }
+    }
+    and every report: Report, piece: Piece {
+      if @disputed(report).has(piece) and not earlier.disputed(report).has(piece) {
+        contradicts(piece, @merged(report))
+      }
+    }
 }
 
 // Returns the fragments' indexes by report and then by offset, since a piece that's merged in front
@@ -68,6 +159,8 @@ fn merge_order(incoming: [Fragment]) -> List<Int> {
 }
 
 fn Handset.store(edit self, report: Report, piece: Piece) {
+  claim @is_after_adding(old self, report, piece)
+
   @assemblies.get_or_insert(report, Assembly(report)).add(piece)
 }
 

@@ -20,6 +20,20 @@ pub spec fn any_has(pieces: [Piece], at: Int) -> Bool {
   any piece in pieces { piece.offset <= at < piece.end() }
 }
 
+// Every byte of `piece` is among the pieces, at the same offset.
+pub spec fn has_all_of(pieces: [Piece], piece: Piece) -> Bool {
+  every at: Int, byte: u8 {
+    if piece.says(at, byte) { any_says(pieces, at, byte) }
+  }
+}
+
+// At some offset, `piece` has one byte and the pieces have another.
+pub spec fn contradicts(piece: Piece, pieces: [Piece]) -> Bool {
+  any at: Int, ours: u8, theirs: u8 {
+    any_says(pieces, at, ours) and piece.says(at, theirs) and ours != theirs
+  }
+}
+
 pub fn Mosaic.new() -> Mosaic { Mosaic {} }
 
 // Testing `in_order` as it's written would compare every two pieces at each load.
@@ -67,7 +81,7 @@ pub fn Mosaic.overlapping(self, span: Span) -> [Piece] {
 
 // Adds the bytes that are new, or returns false if the piece contradicts a byte that's here.
 pub fn Mosaic.merge(edit self, piece: Piece) -> Bool {
-  claim result == every stored in old @pieces { stored.agrees_with(piece) }
+  claim result == not contradicts(piece, old @pieces)
   claim every at: Int, byte: u8 {
     any_says(@pieces, at, byte)
       == (any_says(old @pieces, at, byte) or (result and piece.says(at, byte)))
