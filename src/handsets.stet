@@ -2,7 +2,7 @@
 import bytes { Bytes }
 import ./assemblies { Assembly, Progress, Side }
 import ./fragments { Fragment, Name, Piece, Report, UnixTime, checksum }
-import ./mosaics { any_says, contradicts, has_all_of }
+import ./mosaics { any_has, any_says, contradicts, has_all_of }
 import ./summaries { Summary }
 import ./wire
 
@@ -192,6 +192,23 @@ pub fn Handset.prune(edit self, now: Moment) -> Int {
 
 // Confirms the merged bytes of every report that a peer might still send.
 pub fn Handset.summary(self, now: Moment) -> Summary {
+  // No peer would ever send a byte that was confirmed by mistake.
+  claim every id: wire.ReportId, at: Int {
+    if result.confirms(id, at) {
+      any report, assembly in @assemblies {
+        wire.id_of(report) == id and any_has(assembly.merged.pieces, at)
+      }
+    }
+  }
+
+  claim every report, assembly in @assemblies {
+    if not report.is_expired(now) and @is_alone_with_its_id(report) {
+      every at: Int {
+        result.confirms(wire.id_of(report), at) == any_has(assembly.merged.pieces, at)
+      }
+    }
+  }
+
   var summary = Summary {}
   for report, assembly in @assemblies {
     if not report.is_expired(now) {
@@ -200,4 +217,9 @@ pub fn Handset.summary(self, now: Moment) -> Summary {
   }
 
   summary
+}
+
+// An id is a 64-bit hash, so two reports could share one.
+spec fn Handset.is_alone_with_its_id(self, report: Report) -> Bool {
+  every other, _ in @assemblies { other == report or wire.id_of(other) != wire.id_of(report) }
 }

@@ -22,6 +22,13 @@ test "the summary confirms what has arrived by any route, until it expires" {
   expect handset.summary(Moment.from_seconds(report.expiry)) == Summary {}
 }
 
+test "the summary confirms no part of a conflicting fragment" {
+  var handset = Handset("bala")
+  report = report_of(sighting)
+  _ = handset.receive_all([fragment(0, 5), Fragment { report, piece: piece(3, "er cub") }], start)
+  expect handset.summary(start).receipts[wire.id_of(report)].spans == [Span { start: 0, end: 5 }]
+}
+
 test "two reports with one name and one size stay apart" {
   var handset = Handset("camp")
   first = handset.originate("log", "two cubs", 60)
