@@ -42,8 +42,16 @@ pub fn Assembly.add(edit self, piece: Piece) {
   if not @merged.merge(piece) { @disputed.push_unique(piece) }
 }
 
+// The report has a conflict, or all its bytes have arrived and fail its checksum.
+pub spec fn Assembly.needs_review(self) -> Bool {
+  @disputed.size > 0
+    or (@merged.is_whole(@report.size) and checksum(@merged.joined()) != @report.checksum)
+}
+
 pub fn Assembly.state(self) -> State {
   claim (result == :conflict) == (@disputed.size > 0)
+  claim result.is_held == @needs_review()
+  claim (result == :complete) == (@merged.is_whole(@report.size) and not @needs_review())
 
   if @disputed.size > 0 { return :conflict }
   contents = @merged.contents(@report.size) else return :partial

@@ -174,16 +174,21 @@ pub fn Handset.settle(edit self, report: Report, index: Size, keep: Side) {
 
 // Forgets a report, so that peers will send it afresh.
 pub fn Handset.discard(edit self, report: Report) {
+  claim not @assemblies.has(report)
+  claim @differs_only_in(old self, report)
+
   @assemblies.retain((other, _) => other != report)
 }
 
 // Forgets the expired reports, apart from those that await review, and returns how many went.
 pub fn Handset.prune(edit self, now: Moment) -> Int {
   claim every report, assembly in old @assemblies {
-    if now < Moment.from_seconds(report.expiry) or assembly.disputed.size > 0 {
-      @assemblies.has(report)
-    }
+    is_live = now < Moment.from_seconds(report.expiry)
+    @assemblies.has(report) == (is_live or assembly.needs_review())
   }
+
+  claim every report, _ in @assemblies { @has_same(old self, report) }
+  claim @name == old @name
 
   before = @assemblies.size
   @assemblies.retain((report, assembly) => not report.is_expired(now) or assembly.state().is_held)

@@ -178,17 +178,34 @@ pub fn Mosaic.overwrite(edit self, piece: Piece) {
   self = rebuilt
 }
 
+// Every byte of a report of this size is here, and none beyond it.
+pub spec fn Mosaic.is_whole(self, size: Int) -> Bool {
+  every at: Int { any_has(@pieces, at) == (0 <= at < size) }
+}
+
+pub spec fn Mosaic.joined(self) -> [u8] { @pieces.flat_map(piece => piece.bytes) }
+
 // Returns the report's bytes, or none if some are still missing.
 pub fn Mosaic.contents(self, size: Size) -> List<u8>? {
+  claim (result is not none) == @is_whole(size)
+  claim if result is some(bytes) { bytes == @joined() }
   claim if result is some(bytes) {
     bytes.size == size and every at, byte in bytes { any_says(@pieces, at, byte) }
   }
 
   var contents = List<u8>()
-  for piece in @pieces {
+  for i, piece in @pieces {
+    invariant contents == @pieces[..i].flat_map(done => done.bytes)
+    invariant contents.size == if i == 0 { 0 } else { @pieces[i - 1].end() }
+    invariant every at in 0..contents.size { any_has(@pieces, at) }
+
+    prove any_has(@pieces, piece.offset)
+    prove piece.offset == contents.size or not any_has(@pieces, contents.size)
     if piece.offset != contents.size { return none }
     contents.extend(piece.bytes)
   }
 
+  prove not any_has(@pieces, contents.size)
+  prove contents.size == 0 or any_has(@pieces, contents.size - 1)
   if contents.size == size { contents } else { none }
 }

@@ -34,9 +34,8 @@ pub fn plan(handset: Handset, peer: Summary, allowance: Size, now: Moment) -> Tr
 }
 
 fn may_send(assembly: Assembly, now: Moment) -> Bool {
-  claim if result {
-    assembly.disputed.is_empty() and now < Moment.from_seconds(assembly.report.expiry)
-  }
+  claim result
+    == (now < Moment.from_seconds(assembly.report.expiry) and not assembly.needs_review())
 
   not assembly.report.is_expired(now) and not assembly.state().is_held
 }
