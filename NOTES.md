@@ -32,7 +32,8 @@
 - A byte that arrives twice keeps the route that it first came by.
 - Conflicts are numbered in the order that they arrived, but those of one transfer go by offset,
   unless overlapping fragments link them.
-- No part of a conflicting fragment is merged or confirmed, unless a reviewer keeps it.
+- No part of a conflicting fragment is merged or confirmed, unless a reviewer keeps it, or settles
+  another conflict so that it no longer disagrees.
 - `settle` refuses to replace bytes that already match the checksum, or to end the last conflict with
   a whole report that doesn't match it.
 - `deliver` never replaces a file. It writes a report again if its file has been moved away, and a

@@ -1,7 +1,7 @@
 // What a handset has of one report, and whether the report can be trusted.
 import bytes { Bytes }
 import ./fragments { Piece, Report, checksum }
-import ./mosaics { Mosaic, any_says, contradicts }
+import ./mosaics { Mosaic, any_has, any_says, contradicts, has_all_of }
 
 pub type Assembly {
   pub readonly report: Report,
@@ -80,6 +80,19 @@ pub type SettleError = no_such_conflict | fails_checksum
 pub fn Assembly.settle(edit self, index: Size, keep: Side) {
   claim @report == old @report
   claim if fails { identical(self, old self) }
+  claim if succeeds { @is_after_settling(old self, index, keep) }
+  claim if succeeds {
+    @state() != :bad_checksum and (keep == :stored or not (old self).matches_checksum())
+  }
+
+  // While part of the report has never arrived, the checksum can't rule out either side.
+  claim every at in 0..@report.size {
+    if index < old @disputed.size
+        and not any_has(old @merged.pieces, at)
+        and not any_has(old @disputed, at) {
+      succeeds
+    }
+  }
 
   chosen = @disputed.get(index) else fail SettleError.no_such_conflict
   var settled = Assembly { ..self, disputed: [] }
@@ -88,12 +101,67 @@ pub fn Assembly.settle(edit self, index: Size, keep: Side) {
     settled.merged.overwrite(chosen)
   }
 
+  spec decided = settled.merged.pieces
   for other, piece in @disputed {
+    invariant settled.report == @report
+    invariant every at: Int, byte: u8 {
+      if any_says(decided, at, byte) { any_says(settled.merged.pieces, at, byte) }
+    }
+
+    invariant every at: Int, byte: u8 {
+      if any_says(settled.merged.pieces, at, byte) {
+        any_says(decided, at, byte) or any i in 0..other {
+          i != index
+            and @disputed[i].says(at, byte)
+            and has_all_of(settled.merged.pieces, @disputed[i])
+        }
+      }
+    }
+
+    invariant every i in 0..other {
+      i == index
+        or has_all_of(settled.merged.pieces, @disputed[i])
+        or settled.disputed.has(@disputed[i])
+    }
+
+    invariant every kept in settled.disputed {
+      contradicts(kept, settled.merged.pieces)
+        and any i in 0..other { i != index and @disputed[i] == kept }
+    }
+
     if other != index { settled.add(piece) }
   }
 
   if settled.state() == :bad_checksum { fail SettleError.fails_checksum }
   self = settled
+}
+
+pub spec fn Assembly.is_after_settling(self, earlier: Assembly, index: Size, keep: Side) -> Bool {
+  chosen = earlier.disputed.get(index) else return false
+  others = earlier.disputed.without(index)
+  pieces = @merged.pieces
+
+  // The reviewer's choice stands, and every other stored byte stays.
+  keeps_bytes = (keep == :stored or has_all_of(pieces, chosen)) and every at: Int, byte: u8 {
+    if any_says(earlier.merged.pieces, at, byte) and (keep == :stored or not chosen.has(at)) {
+      any_says(pieces, at, byte)
+    }
+  }
+
+  // A new byte is from the piece that was kept, or from one that now agrees in full.
+  invents_none = every at: Int, byte: u8 {
+    if any_says(pieces, at, byte) {
+      any_says(earlier.merged.pieces, at, byte)
+        or (keep == :incoming and chosen.says(at, byte))
+        or any other in others { other.says(at, byte) and has_all_of(pieces, other) }
+    }
+  }
+
+  // The conflicts that are left are just the others that still disagree.
+  keeps_conflicts = every other in others { has_all_of(pieces, other) or @disputed.has(other) }
+    and every kept in @disputed { others.has(kept) and contradicts(kept, pieces) }
+
+  keeps_bytes and invents_none and keeps_conflicts
 }
 
 // Returns true if the merged bytes are the whole report, whatever is disputed.

@@ -51,3 +51,90 @@ test "a choice that the checksum shows to be wrong is refused" {
   var bad = assembled([piece(0, "pugbarks"), piece(3, "m")])
   expect bad.settle(0, :stored) fails :fails_checksum
 }
+
+test "a conflict that's settled for the incoming side leaves one that still disagrees" {
+  rival = piece(2, "gxar", ["bala"])
+  var assembly = assembled([piece(0, "pugb"), piece(3, "ma", ["asha"]), rival])
+  assembly.settle(0, :incoming)
+  expect assembly.merged.pieces == [piece(0, "pug"), piece(3, "ma", ["asha"])]
+  expect assembly.disputed == [rival]
+}
+
+const truth = "tiger"
+
+// A cell for each byte of `truth`, with its route.
+data Model { cells: Map<Int, (u8, List<fragments.Name>)> = Map(), conflicts: List<Piece> = [] }
+
+fn Model.add(edit self, arrival: Piece) {
+  for i, byte in arrival.bytes {
+    if @cells.get(arrival.offset + i) is some(cell) and cell.0 != byte {
+      @conflicts.push_unique(arrival)
+      return
+    }
+  }
+
+  for i, byte in arrival.bytes {
+    _ = @cells.get_or_insert(arrival.offset + i, (byte, arrival.carriers))
+  }
+}
+
+fn Model.is_right(self) -> Bool {
+  @cells.size == truth.size and @cells.all((at, cell) => cell.0 == truth[at])
+}
+
+fn Model.state(self) -> State {
+  if not @conflicts.is_empty() { return :conflict }
+  if @is_right() { :complete } else if @cells.size == truth.size { :bad_checksum } else { :partial }
+}
+
+// Returns none if the choice is refused.
+fn Model.settled(self, index: Size, keep: Side) -> Model? {
+  chosen = try @conflicts.get(index)
+  var next = Model { cells: @cells }
+  if keep == :incoming {
+    if @is_right() { return none }
+    for i, byte in chosen.bytes { next.cells[chosen.offset + i] = (byte, chosen.carriers) }
+  }
+
+  for other in @conflicts {
+    if other != chosen { next.add(other) }
+  }
+
+  if next.state() == :bad_checksum { none } else { next }
+}
+
+type Offset = Int where 0 <= it <= 4
+type Few = Int where 0 <= it <= 2
+
+type Step =
+  | add(start: Offset, more: Few, wrong_at: Few?, is_direct: Bool)
+  | settle(index: Few, keep: Side)
+
+test "adding and settling match a model with a cell for each byte" (steps: List<Step>) {
+  var assembly = Assembly(report_of(truth)), model = Model {}
+  for step in steps {
+    match step {
+      :add(start, more, wrong_at, is_direct) => {
+        var sent = copy truth.bytes[start..].first_items(more + 1)
+        if wrong_at is some(at) and at < sent.size { sent[at] = '?' }
+        carriers: List<fragments.Name> = if is_direct { [] } else { ["asha"] }
+        assembly.add(piece(start, sent, carriers))
+        model.add(piece(start, sent, carriers))
+      }
+      :settle(index, keep) => if model.settled(index, keep) is some(next) {
+        assembly.settle(index, keep)
+        model = next
+      } else if index < model.conflicts.size {
+        expect assembly.settle(index, keep) fails :fails_checksum
+      } else {
+        expect assembly.settle(index, keep) fails :no_such_conflict
+      }
+    }
+
+    var found = Model {}
+    for stored in assembly.merged.pieces { found.add(stored) }
+    expect found.cells == model.cells and assembly.disputed == model.conflicts
+    expect assembly.progress()
+      == Progress { report: assembly.report, received: model.cells.size, state: model.state() }
+  }
+}

@@ -38,6 +38,8 @@ pub fn Piece.end(self) -> Size { @offset + @bytes.size }
 
 pub fn Piece.span(self) -> Span { Span { start: @offset, end: @end() } }
 
+pub spec fn Piece.has(self, at: Int) -> Bool { @offset <= at < @offset + @bytes.size }
+
 // The piece says that the original report has `byte` at offset `at`.
 pub spec fn Piece.says(self, at: Int, byte: u8) -> Bool {
   @offset <= at < @offset + @bytes.size and @bytes[at - @offset] == byte

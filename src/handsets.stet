@@ -169,6 +169,15 @@ pub fn Handset.find(self, id: wire.ReportId) -> Report? {
 }
 
 pub fn Handset.settle(edit self, report: Report, index: Size, keep: Side) {
+  require @assemblies.has(report)
+  claim if succeeds {
+    @assemblies[report].is_after_settling((old @assemblies)[report], index, keep)
+  } else {
+    @has_same(old self, report)
+  }
+
+  claim @differs_only_in(old self, report)
+
   @assemblies[report].settle(index, keep)
 }
 

@@ -167,10 +167,27 @@ fn Mosaic.join_next(edit self, index: Size) {
 
 // Puts a piece in place of whatever it overlaps.
 pub fn Mosaic.overwrite(edit self, piece: Piece) {
+  claim every at: Int, byte: u8 {
+    any_says(@pieces, at, byte)
+      == if piece.has(at) { piece.says(at, byte) } else { any_says(old @pieces, at, byte) }
+  }
+
   var rebuilt = Mosaic { pieces: [piece] }
   replaced = rebuilt.coverage()
-  for stored in @pieces {
-    for kept in replaced.gaps(stored.span()) {
+  for i, stored in @pieces {
+    invariant every at: Int, byte: u8 {
+      any_says(rebuilt.pieces, at, byte)
+        == if piece.has(at) { piece.says(at, byte) } else { any_says(@pieces[..i], at, byte) }
+    }
+
+    spec before = rebuilt.pieces
+    gaps = replaced.gaps(stored.span())
+    for j, kept in gaps {
+      invariant every at: Int, byte: u8 {
+        any_says(rebuilt.pieces, at, byte)
+          == (any_says(before, at, byte) or (covers(gaps[..j], at) and stored.says(at, byte)))
+      }
+
       if not rebuilt.merge(stored.cut(kept)) { panic("pieces that don't overlap can't conflict") }
     }
   }
