@@ -21,7 +21,12 @@ pub spec fn sealed_size(body_size: Int) -> Int {
   1 + leb128.encoding(body_size).size + body_size + 4
 }
 
+pub spec fn envelope(kind: Kind, body: [u8]) -> List<u8> {
+  [kind.tag] + leb128.encoding(body.size) + body + big_endian_bytes(Int(crc.crc32_of(0, body)), 4)
+}
+
 pub fn seal(kind: Kind, body: [u8]) -> List<u8> {
+  claim result == envelope(kind, body)
   claim result.size == sealed_size(body.size)
 
   var out: List<u8> = [kind.tag]
@@ -32,6 +37,12 @@ pub fn seal(kind: Kind, body: [u8]) -> List<u8> {
 
 // Reads the next envelope, and returns its body.
 pub fn open_next(kind: Kind, edit input: cursor.Cursor) -> [u8] {
+  claim every sent: List<u8> {
+    if (old input.rest).starts_with(envelope(kind, sent)) {
+      succeeds and result == sent and old input.rest == envelope(kind, sent) + input.rest
+    }
+  }
+
   (tag, body, sum) = (input.u8(), input.length_prefixed(), input.be32()) catch _ {
     fail Malformed {}
   }
@@ -42,6 +53,10 @@ pub fn open_next(kind: Kind, edit input: cursor.Cursor) -> [u8] {
 
 // Returns the body of an envelope that has nothing after it.
 pub fn open(kind: Kind, sealed: [u8]) -> [u8] {
+  claim every sent: List<u8> {
+    if sealed == envelope(kind, sent) { succeeds and result == sent }
+  }
+
   var input = cursor.new(sealed)
   body = open_next(kind, edit input)
   if not input.is_at_end() { fail Malformed {} }

@@ -1,5 +1,8 @@
 // How fragments are written for the radio. Every byte of a header comes out of a contact's
 // allowance, so this is a compact format of its own. README.md has the layout.
+//
+// Each part has a spec function that gives its layout. Its writer claims to produce those bytes,
+// and its reader claims that if they come next, it returns the same value and moves past them.
 import codec
 import cursor
 import leb128
@@ -25,7 +28,42 @@ pub fn id_of(report: Report) -> ReportId {
   ReportId { hash: fragments.checksum(report_bytes(report)) }
 }
 
+pub spec fn transfer_layout(sent: [Fragment]) -> List<u8> { sent.flat_map(fragment_layout) }
+
+pub spec fn fragment_layout(fragment: Fragment) -> List<u8> {
+  opaque
+
+  claim result.size > 0
+
+  envelopes.envelope(:fragment, body_layout(fragment))
+}
+
+spec fn body_layout(fragment: Fragment) -> List<u8> {
+  piece = fragment.piece
+  header_layout(fragment.report, piece.offset, piece.carriers) + piece.bytes
+}
+
+spec fn header_layout(report: Report, offset: Size, carriers: [Name]) -> List<u8> {
+  report_layout(report) + leb128.encoding(offset) + route_layout(carriers)
+}
+
+spec fn report_layout(report: Report) -> List<u8> {
+  name_layout(report.origin)
+    + name_layout(report.name)
+    + leb128.encoding(report.size)
+    + leb128.encoding(report.expiry)
+    + big_endian_bytes(Int(report.checksum), 8)
+}
+
+spec fn route_layout(carriers: [Name]) -> List<u8> {
+  leb128.encoding(carriers.size) + carriers.flat_map(name_layout)
+}
+
+spec fn name_layout(name: Name) -> List<u8> { leb128.encoding(name.size) + name.bytes }
+
 pub fn encode(fragment: Fragment) -> List<u8> {
+  claim result == fragment_layout(fragment)
+
   piece = fragment.piece
   envelopes.seal(:fragment, header(fragment.report, piece.offset, piece.carriers) + piece.bytes)
 }
@@ -52,10 +90,29 @@ pub fn fit(fragment: Fragment, room: Size) -> Fragment? {
 pub data Decoded { fragments: List<Fragment>, damaged_at: Size? }
 
 pub fn decode(transfer: [u8]) -> Decoded {
+  claim every sent: List<Fragment> {
+    if transfer == transfer_layout(sent) { result.fragments == sent and result.damaged_at is none }
+  }
+
   var input = cursor.new(transfer), intact = List<Fragment>()
   while not input.is_at_end() {
+    invariant every sent: List<Fragment> {
+      if transfer == transfer_layout(sent) {
+        intact.is_prefix_of(sent) and input.rest == transfer_layout(sent[intact.size..])
+      }
+    }
+
+    prove every sent: List<Fragment> {
+      if transfer == transfer_layout(sent) {
+        intact.size < sent.size
+          and input.rest
+            == fragment_layout(sent[intact.size]) + transfer_layout(sent[intact.size + 1..])
+          and input.rest.starts_with(fragment_layout(sent[intact.size]))
+      }
+    }
+
     position = input.position()
-    fragment = read_fragment(envelopes.open_next(:fragment, edit input)) catch _ {
+    fragment = read_fragment(edit input) catch _ {
       return Decoded { fragments: intact, damaged_at: position }
     }
 
@@ -66,14 +123,28 @@ pub fn decode(transfer: [u8]) -> Decoded {
 }
 
 fn header(report: Report, offset: Size, carriers: [Name]) -> List<u8> {
+  claim result == header_layout(report, offset, carriers)
+
   var out = report_bytes(report)
   leb128.put(edit out, u64(offset))
-  leb128.put(edit out, u64(carriers.size))
-  for carrier in carriers { cursor.put_length_prefixed(edit out, carrier) }
+  put_route(edit out, carriers)
   out
 }
 
+fn put_route(edit out: List<u8>, carriers: [Name]) {
+  claim out == old out + route_layout(carriers)
+
+  leb128.put(edit out, u64(carriers.size))
+  for i, carrier in carriers {
+    invariant out == old out + leb128.encoding(carriers.size) + carriers[..i].flat_map(name_layout)
+
+    cursor.put_length_prefixed(edit out, carrier)
+  }
+}
+
 fn report_bytes(report: Report) -> List<u8> {
+  claim result == report_layout(report)
+
   var out = List<u8>()
   cursor.put_length_prefixed(edit out, report.origin)
   cursor.put_length_prefixed(edit out, report.name)
@@ -83,16 +154,36 @@ fn report_bytes(report: Report) -> List<u8> {
   out
 }
 
-fn read_fragment(body: [u8]) -> Fragment {
-  var input = cursor.new(body), carriers = List<Name>()
+fn read_fragment(edit input: cursor.Cursor) -> Fragment {
+  claim every sent: Fragment {
+    if (old input.rest).starts_with(fragment_layout(sent)) {
+      succeeds and result == sent and old input.rest == fragment_layout(sent) + input.rest
+    }
+  }
+
+  read_body(envelopes.open_next(:fragment, edit input))
+}
+
+fn read_body(body: [u8]) -> Fragment {
+  claim every sent: Fragment {
+    if body == body_layout(sent) { succeeds and result == sent }
+  }
+
+  var input = cursor.new(body)
   report = read_report(edit input)
   offset = input.varint_size()
-  for _ in 0..input.varint_size() { carriers.push(read_name(edit input)) }
+  carriers = read_route(edit input)
   if not (0 < input.remaining() <= report.size - offset) { fail Malformed {} }
   Fragment { report, piece: Piece { offset, bytes: input.rest, carriers } }
 }
 
 fn read_report(edit input: cursor.Cursor) -> Report {
+  claim every sent: Report {
+    if (old input.rest).starts_with(report_layout(sent)) {
+      succeeds and result == sent and old input.rest == report_layout(sent) + input.rest
+    }
+  }
+
   origin = read_name(edit input)
   name = read_name(edit input)
   size = input.varint_size()
@@ -101,7 +192,38 @@ fn read_report(edit input: cursor.Cursor) -> Report {
   Report { origin, name, size, expiry, checksum: input.be64() }
 }
 
+fn read_route(edit input: cursor.Cursor) -> List<Name> {
+  claim every sent: List<Name> {
+    if (old input.rest).starts_with(route_layout(sent)) {
+      succeeds and result == sent and old input.rest == route_layout(sent) + input.rest
+    }
+  }
+
+  count = input.varint_size()
+  var carriers = List<Name>()
+  for i in 0..count {
+    invariant every sent: List<Name> {
+      if (old input.rest).starts_with(route_layout(sent)) {
+        count == sent.size
+          and carriers == sent[..i]
+          and old input.rest
+            == leb128.encoding(count) + sent[..i].flat_map(name_layout) + input.rest
+      }
+    }
+
+    carriers.push(read_name(edit input))
+  }
+
+  carriers
+}
+
 fn read_name(edit input: cursor.Cursor) -> Name {
+  claim every sent: Name {
+    if (old input.rest).starts_with(name_layout(sent)) {
+      succeeds and result == sent and old input.rest == name_layout(sent) + input.rest
+    }
+  }
+
   text = input.length_prefixed().utf8() else fail Malformed {}
   Name.of(text) else fail Malformed {}
 }
