@@ -44,8 +44,7 @@ pub fn Assembly.add(edit self, piece: Piece) {
 
 // The report has a conflict, or all its bytes have arrived and fail its checksum.
 pub spec fn Assembly.needs_review(self) -> Bool {
-  @disputed.size > 0
-    or (@merged.is_whole(@report.size) and checksum(@merged.joined()) != @report.checksum)
+  @disputed.size > 0 or (@merged.is_whole(@report.size) and not @report.matches(@merged.joined()))
 }
 
 pub fn Assembly.state(self) -> State {

@@ -24,8 +24,15 @@ pub data Report { origin: Name, name: Name, size: Size, expiry: UnixTime, checks
 
 pub fn Report.is_expired(self, now: Moment) -> Bool { now >= Moment.from_seconds(@expiry) }
 
+// These contents have the report's checksum.
+pub spec fn Report.matches(self, contents: [u8]) -> Bool {
+  big_endian(sha256.sha256_of(contents)[..8]) == @checksum
+}
+
 // Returns the first 64 bits of the SHA-256 hash.
 pub fn checksum(contents: [u8]) -> u64 {
+  claim result == big_endian(sha256.sha256_of(contents)[..8])
+
   sha256.sha256(contents).be64(0) else panic("a SHA-256 hash has 32 bytes")
 }
 

@@ -117,6 +117,35 @@ fn summarize(store: Path, out: Path?) {
 fn send(store: Path, summary: Path?, allowance: Size, out: Path?) {
   claim before write_output(_, _, written) { written.size <= allowance }
   claim write_output.calls.size <= 1
+  claim if succeeds { write_output returned _ }
+  claim never uses Stdout except [write_output]
+  claim never uses files except [files.read, write_output]
+
+  // What's written is the plan for this store, this summary and this moment.
+  claim before transfers.plan(handset, peer, limit, now) {
+    last storage.load returned loaded
+      and identical(handset, loaded)
+      and last summaries.decode returned decoded
+      and identical(peer, decoded)
+      and last Clock.now returned time
+      and now == time
+      and limit == allowance
+  }
+
+  claim before write_output(_, _, written) {
+    last transfers.plan returned transfer and written == transfer.bytes
+  }
+
+  // The rules hold of the fragments as the peer will read them.
+  claim before write_output(_, _, written) {
+    if wire.decode(written) returns arriving {
+      last transfers.plan(handset, peer, _, now) returned _
+        and arriving.damaged_at is none
+        and every fragment in arriving.fragments {
+          transfers.is_sendable(fragment, handset, peer, now)
+        }
+    }
+  }
 
   peer = summaries.decode(read_input(summary)) catch Malformed(_) {
     fail error.other("the peer's summary is damaged, or isn't a summary")

@@ -118,6 +118,16 @@ test "send says what's left, and refuses a bad summary, allowance or output" wit
   })
 }
 
+test "send writes the missing bytes and nothing else, to a file or a pipe" with scenarios {
+  with_handsets(() => {
+    _ = run_command("asha receive -", input: wire.encode(fragment(10, 20)))
+    missing = wire.encode(fragment(0, 10)) + wire.encode(fragment(20, sighting.size))
+    write_file("camp-asha", "left from a longer contact ".repeat(20))
+    expect read_file_bytes(prepare("camp", "asha", 500)) == missing
+    expect patrol("camp send receipts -a 500 -o -") == missing.utf8_lossy()
+  })
+}
+
 test "a contact that breaks off keeps its whole fragments" with scenarios {
   with_handsets(() => {
     transfer = wire.encode(fragment(0, 9)) + wire.encode(fragment(20, 30))

@@ -6,22 +6,28 @@ import ./summaries { Summary }
 import ./wire
 
 // `unsent` counts the bytes of reports that the peer lacks, and that didn't fit.
-pub data Transfer { fragments: List<Fragment> = [], bytes: List<u8> = [], unsent: Int = 0 }
+pub type Transfer {
+  pub readonly fragments: List<Fragment> = [],
+  pub readonly bytes: List<u8> = [],
+  pub readonly unsent: Int = 0,
+}
+  claim @bytes == wire.transfer_layout(@fragments)
+
+// The fragment repeats no confirmed byte, and is cut from a report that's live and isn't held.
+pub spec fn is_sendable(fragment: Fragment, handset: Handset, peer: Summary, now: Moment) -> Bool {
+  assembly = handset.assemblies.get(fragment.report) else return false
+  is_cut_from(fragment, assembly)
+    and now < Moment.from_seconds(fragment.report.expiry)
+    and not assembly.needs_review()
+    and every at in fragment.piece.offset..fragment.piece.end() {
+      not peer.confirms(wire.id_of(fragment.report), at)
+    }
+}
 
 // Fills the allowance with bytes that the peer lacks, starting with the reports that expire first.
 pub fn plan(handset: Handset, peer: Summary, allowance: Size, now: Moment) -> Transfer {
   claim result.bytes.size <= allowance
-  claim every fragment in result.fragments {
-    every at in fragment.piece.offset..fragment.piece.end() {
-      not peer.confirms(wire.id_of(fragment.report), at)
-    }
-  }
-
-  claim every fragment in result.fragments {
-    handset.assemblies.get(fragment.report) is some(assembly)
-      and is_cut_from(fragment, assembly)
-      and may_send(assembly, now)
-  }
+  claim every fragment in result.fragments { is_sendable(fragment, handset, peer, now) }
 
   var transfer = Transfer {}
   for report in handset.assemblies.keys().sorted_by(report => report.expiry) {
