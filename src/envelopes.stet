@@ -82,6 +82,13 @@ pub proof fn varint_size_grows(smaller: Int, larger: Int) {
   if smaller >= 128 { varint_size_grows(smaller / 128, larger / 128) }
 }
 
+pub proof fn varint_size_grows_by_one(number: Int) {
+  require number >= 0
+  claim leb128.encoding(number + 1).size <= leb128.encoding(number).size + 1
+
+  if number >= 128 { varint_size_grows_by_one(number / 128) }
+}
+
 fn varint_size(number: Size) -> Int {
   claim result == leb128.encoding(number).size
 

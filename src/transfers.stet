@@ -1,6 +1,6 @@
 // Chooses what to send in one contact.
 import ./assemblies { Assembly }
-import ./fragments { Fragment }
+import ./fragments { Fragment, Name, Report }
 import ./handsets { Handset }
 import ./summaries { Summary }
 import ./wire
@@ -28,15 +28,62 @@ pub spec fn is_sendable(fragment: Fragment, handset: Handset, peer: Summary, now
 pub fn plan(handset: Handset, peer: Summary, allowance: Size, now: Moment) -> Transfer {
   claim result.bytes.size <= allowance
   claim every fragment in result.fragments { is_sendable(fragment, handset, peer, now) }
+  claim every report, assembly in handset.assemblies {
+    report.is_expired(now) or assembly.needs_review() or result.serves(assembly, peer, allowance)
+  }
 
   var transfer = Transfer {}
-  for report in handset.assemblies.keys().sorted_by(report => report.expiry) {
+  reports = handset.assemblies.keys().sorted_by(report => report.expiry)
+  for i, report in reports {
+    invariant every done in reports[..i] {
+      done.is_expired(now)
+        or handset.assemblies[done].needs_review()
+        or transfer.serves(handset.assemblies[done], peer, allowance)
+    }
+
     assembly = handset.assemblies[report]
     if not may_send(assembly, now) { continue }
-    for fragment in unconfirmed_fragments(assembly, peer) { transfer.add(fragment, allowance) }
+    spec before = transfer
+    wanted = unconfirmed_fragments(assembly, peer)
+    for j, fragment in wanted {
+      invariant transfer.extends(before)
+      invariant every done in wanted[..j] {
+        every at in done.piece.offset..done.piece.end() {
+          transfer.has_or_cannot_fit(report, at, done.piece.carriers, allowance)
+        }
+      }
+
+      transfer.add(fragment, allowance)
+    }
   }
 
   transfer
+}
+
+// Each of the report's bytes that the peer lacks is in the transfer, or wouldn't fit in what's
+// left.
+spec fn Transfer.serves(self, assembly: Assembly, peer: Summary, allowance: Size) -> Bool {
+  every stored in assembly.merged.pieces {
+    every at in stored.offset..stored.end() {
+      peer.confirms(wire.id_of(assembly.report), at)
+        or @has_or_cannot_fit(assembly.report, at, stored.carriers, allowance)
+    }
+  }
+}
+
+spec fn Transfer.has_or_cannot_fit(
+  self,
+  report: Report,
+  at: Size,
+  carriers: [Name],
+  allowance: Size,
+) -> Bool {
+  any sent in @fragments { sent.report == report and sent.piece.has(at) }
+    or @bytes.size + wire.least_size(report, at, carriers) > allowance
+}
+
+spec fn Transfer.extends(self, earlier: Transfer) -> Bool {
+  @bytes.size >= earlier.bytes.size and every sent in earlier.fragments { @fragments.has(sent) }
 }
 
 fn may_send(assembly: Assembly, now: Moment) -> Bool {
@@ -59,6 +106,14 @@ fn unconfirmed_fragments(assembly: Assembly, peer: Summary) -> List<Fragment> {
     }
   }
 
+  claim every stored in assembly.merged.pieces {
+    every at in stored.offset..stored.end() {
+      peer.confirms(wire.id_of(assembly.report), at) or any fragment in result {
+        fragment.piece.has(at) and fragment.piece.carriers == stored.carriers
+      }
+    }
+  }
+
   id = wire.id_of(assembly.report)
   var wanted = List<Fragment>()
   for stored in assembly.merged.pieces {
@@ -77,6 +132,11 @@ fn Transfer.add(edit self, fragment: Fragment, allowance: Size) {
   claim every added in @fragments {
     (old @fragments).has(added)
       or (added.report == fragment.report and added.piece.is_part_of(fragment.piece))
+  }
+
+  claim @extends(old self)
+  claim every at in fragment.piece.offset..fragment.piece.end() {
+    @has_or_cannot_fit(fragment.report, at, fragment.piece.carriers, allowance)
   }
 
   @unsent += fragment.piece.bytes.size

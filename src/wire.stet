@@ -68,6 +68,24 @@ pub fn encode(fragment: Fragment) -> List<u8> {
   envelopes.seal(:fragment, header(fragment.report, piece.offset, piece.carriers) + piece.bytes)
 }
 
+// What it takes to send the byte at `at` alone.
+pub spec fn least_size(report: Report, at: Size, carriers: [Name]) -> Int {
+  opaque
+
+  envelopes.sealed_size(header_layout(report, at, carriers).size + 1)
+}
+
+proof fn least_size_grows(report: Report, earlier: Size, later: Size, carriers: [Name]) {
+  require earlier <= later
+  claim 2 <= least_size(report, earlier, carriers) <= least_size(report, later, carriers)
+
+  envelopes.varint_size_grows(earlier, later)
+  envelopes.varint_size_grows(
+    header_layout(report, earlier, carriers).size + 1,
+    header_layout(report, later, carriers).size + 1,
+  )
+}
+
 // Returns as much of the start of a fragment as can be written in `room` bytes, or none if there's
 // no room for its header and one byte.
 pub fn fit(fragment: Fragment, room: Size) -> Fragment? {
@@ -76,9 +94,28 @@ pub fn fit(fragment: Fragment, room: Size) -> Fragment? {
     part.report == fragment.report and part.piece.is_part_of(fragment.piece)
   }
 
+  // No byte that's left out would fit in the room that remains.
+  claim every at in fragment.piece.offset..fragment.piece.end() {
+    needed = least_size(fragment.report, at, fragment.piece.carriers)
+    match result {
+      some(part) => part.piece.has(at) or fragment_layout(part).size + needed > room
+      none => needed > room
+    }
+  }
+
   piece = fragment.piece
+  prove every at in piece.offset..piece.end() {
+    2
+      <= least_size(fragment.report, piece.offset, piece.carriers)
+      <= least_size(fragment.report, at, piece.carriers)
+  } by {
+    least_size_grows(fragment.report, piece.offset, at, piece.carriers)
+  }
+
   capacity = try envelopes.capacity(room)
   header_size = header(fragment.report, piece.offset, piece.carriers).size
+  proof if capacity <= header_size { envelopes.varint_size_grows(capacity + 1, header_size + 1) }
+  proof envelopes.varint_size_grows_by_one(capacity)
   count = min(capacity - header_size, piece.bytes.size)
   if count <= 0 { return none }
 
