@@ -264,6 +264,7 @@ fn changes() -> List<Text> {
     "camp receive other-report",
     "camp settle {log_id()} 1 --keep stored",
     "camp discard {log_id()}",
+    "camp prune",
   ]
 }
 
@@ -273,6 +274,8 @@ fn with_work_to_do(scene: fn()) {
     other = Fragment { report: report_of("pugmarks"), piece: piece(0, "pug") }
     write_file("other-report", wire.encode(other))
     _ = run_command("camp receive -", input: faulty_transfer())
+    _ = patrol("camp add log --name weekly")
+    _ = tasks.sleep(168h)
     scene()
   })
 }
@@ -287,4 +290,22 @@ test "two commands at once act as if one ran after the other" with scenarios {
 test "whatever fails, the store is the old one or the new one" with scenarios {
   change = each(changes())
   with_work_to_do(() => check_all_or_nothing(change, reads: ["camp status"]))
+}
+
+test "whatever fails, a new store is whole or absent" with scenarios {
+  with_handsets(() => check_all_or_nothing("gate init gate", reads: ["gate status"]))
+}
+
+test "of two commands that create one store at once, just one does" with scenarios {
+  with_handsets(() => check_concurrent("gate init east", "gate init west", reads: ["gate status"]))
+}
+
+test "two transfers at once that contradict each other hold the report" with scenarios {
+  with_handsets(() => {
+    write_file("faulty", faulty_transfer())
+    honest = prepare("camp", "base", 500)
+    check_concurrent("base receive faulty", "base receive {honest}", reads: [
+      "base review {log_id()}",
+    ])
+  })
 }

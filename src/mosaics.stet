@@ -38,9 +38,19 @@ pub fn Mosaic.new() -> Mosaic { Mosaic {} }
 
 // Testing `in_order` as it's written would compare every two pieces at each load.
 pub Mosaic is StandIn {
-  fn stand_in(self) -> List<Piece> { copy @pieces }
+  fn stand_in(self) -> List<Piece> {
+    claim result == @pieces
+
+    copy @pieces
+  }
 
   fn from_stand_in(take pieces: List<Piece>) -> Mosaic? {
+    claim if in_order(pieces) {
+      result is some(loaded) and every at: Int, byte: u8 {
+        any_says(loaded.pieces, at, byte) == any_says(pieces, at, byte)
+      }
+    }
+
     var mosaic = Mosaic()
     for piece in pieces {
       if not mosaic.merge(piece) { return none }

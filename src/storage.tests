@@ -1,0 +1,19 @@
+import ./fragments { Fragment }
+import ./samples { piece, report_of }
+
+type Offset = Int where 0 <= it <= 6
+data Arrival { is_log: Bool, offset: Offset, is_direct: Bool, is_wrong: Bool }
+
+test "a store reads back with its routes, its conflicts and its order" (arrivals: List<Arrival>) {
+  var handset = Handset("base")
+  for arrival in arrivals {
+    report = report_of("pugmarks", if arrival.is_log { "log" } else { "copy" })
+    sent = if arrival.is_wrong { "??" } else { "pugmarks"[arrival.offset..arrival.offset + 2] }
+    carriers: List<Name> = if arrival.is_direct { [] } else { ["asha"] }
+    fragment = Fragment { report, piece: piece(arrival.offset, sent, carriers) }
+    expect handset.receive(fragment, Moment.epoch())
+  }
+
+  loaded = decode(encode(handset))
+  expect loaded == handset and loaded.assemblies.keys() == handset.assemblies.keys()
+}
