@@ -7,6 +7,7 @@ import ./display
 import ./envelopes { Malformed }
 import ./fragments { Name, Report, UnixTime }
 import ./handsets { Handset }
+import ./mosaics { Mosaic }
 import ./storage
 import ./summaries
 import ./transfers
@@ -62,6 +63,23 @@ const default_lifetime = 168h
 // The command did all that it could, but someone should look at these.
 data NeedsAttention { warnings: List<Text> }
 
+// Files are written, and stored bytes are replaced or removed, only in these places.
+claim never uses files except [
+  files.read,
+  storage.create,
+  storage.change,
+  write_output,
+  io.make_folders,
+  deliver_one,
+]
+
+claim never uses write_output except [summarize, send]
+claim never uses deliver_one except [deliver]
+claim never uses Mosaic.overwrite except [Assembly.settle]
+claim never uses Assembly.settle except [settle]
+claim never uses Handset.discard except [discard]
+claim never uses Handset.prune except [prune]
+
 fn main() -> u8 {
   options = cli.read<Options>("patrol") catch e { return cli.report(e) }
   run(options.store.path(), options.command) catch e {
@@ -111,6 +129,10 @@ fn file_name(file: cli.File) -> Text {
 }
 
 fn summarize(store: Path, out: Path?) {
+  claim before write_output(_, _, written) {
+    last Handset.summary returned summary and written == summaries.summary_layout(summary)
+  }
+
   write_output(store, out, summaries.encode(storage.load(store).summary(Clock.now())))
 }
 
@@ -157,6 +179,12 @@ fn send(store: Path, summary: Path?, allowance: Size, out: Path?) {
 }
 
 fn receive(store: Path, transfer: Path?) {
+  claim before Handset.receive_all(_, incoming, _) {
+    last wire.decode returned arrived and incoming == arrived.fragments
+  }
+
+  claim if succeeds { Handset.receive_all returned _ }
+
   decoded = wire.decode(read_input(transfer))
   now = Clock.now()
   intake = storage.change(store, (edit handset) => handset.receive_all(decoded.fragments, now))
