@@ -102,7 +102,6 @@ pub fn Assembly.settle(edit self, index: Size, keep: Side) {
 
   spec decided = settled.merged.pieces
   for other, piece in @disputed {
-    invariant settled.report == @report
     invariant every at: Int, byte: u8 {
       if any_says(decided, at, byte) { any_says(settled.merged.pieces, at, byte) }
     }

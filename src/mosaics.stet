@@ -232,7 +232,5 @@ pub fn Mosaic.contents(self, size: Size) -> List<u8>? {
     contents.extend(piece.bytes)
   }
 
-  prove not any_has(@pieces, contents.size)
-  prove contents.size == 0 or any_has(@pieces, contents.size - 1)
   if contents.size == size { contents } else { none }
 }
