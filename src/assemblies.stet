@@ -9,6 +9,9 @@ pub type Assembly {
   // Pieces that contradict the merged bytes. They're kept whole, for the reviewer.
   pub readonly disputed: List<Piece>,
 }
+  // No piece runs past the report's end. A store that breaks this is refused as it's loaded.
+  claim every piece in @merged.pieces { piece.end() <= @report.size }
+  claim every piece in @disputed { piece.end() <= @report.size }
 
 pub Assembly is Bytes
 
@@ -98,6 +101,10 @@ pub fn Assembly.settle(edit self, index: Size, keep: Side) {
   if keep == :incoming {
     if @matches_checksum() { fail SettleError.fails_checksum }
     settled.merged.overwrite(chosen)
+    prove every piece in settled.merged.pieces { piece.end() <= @report.size } by {
+      prove piece.says(piece.end() - 1, piece.bytes[piece.bytes.size - 1])
+      prove any_says(settled.merged.pieces, piece.end() - 1, piece.bytes[piece.bytes.size - 1])
+    }
   }
 
   spec decided = settled.merged.pieces

@@ -1,4 +1,4 @@
-import ./fragments { Fragment }
+import ./fragments { Fragment, Report }
 import ./samples { piece, report_of }
 
 type Offset = Int where 0 <= it <= 6
@@ -16,4 +16,21 @@ test "a store reads back with its routes, its conflicts and its order" (arrivals
 
   loaded = decode(encode(handset))
   expect loaded == handset and loaded.assemblies.keys() == handset.assemblies.keys()
+}
+
+test "a store with a piece past its report's end is refused, even under a good CRC" {
+  report = report_of("pugmarks")
+  var handset = Handset("base")
+  for sent in ["XX", "YY"] {
+    expect handset.receive(Fragment { report, piece: piece(6, sent) }, Moment.epoch())
+  }
+
+  // A piece's offset comes just after its bytes.
+  var body = bytes.encode(handset)
+  at = body.find_bytes(each("XX", "YY")) else panic("both pieces are stored")
+  expect body[at + 2] == 6
+  body[at + 2] = 5
+  expect decode(envelopes.seal(:store, body)) != handset
+  body[at + 2] = 7
+  expect decode(envelopes.seal(:store, body)) fails error.Error { .. }
 }
