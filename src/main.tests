@@ -55,6 +55,7 @@ test "a report needs contents, a usable name and a future expiry" with scenarios
     expect run_command("camp add {long}")
       == refusal("the file's name can't be a report's, so give one with --name")
     _ = patrol("camp add {long} --name short")
+    expect patrol("camp add ./log --expires {expiry}") == "{log_id()}\n"
   })
 }
 
@@ -229,6 +230,17 @@ test "a reviewer sees both sides of a conflict, and settles it" with scenarios {
     _ = meet("camp", "base", 500)
     _ = patrol("base deliver inbox")
     expect read_file_bytes("inbox/{delivered_name()}") == sighting.bytes
+  })
+}
+
+test "a choice that fails the checksum, or a mistyped id, leaves the report held" with scenarios {
+  with_handsets(() => {
+    _ = run_command("camp receive -", input: faulty_transfer())
+    saved = read_file_bytes("camp")
+    expect run_command("camp settle {log_id()} 1 --keep incoming")
+      == refusal("that fails the report's checksum, so keep the other side or discard it")
+    expect run_command("camp discard {log_id()}00").exit_code == 2
+    expect read_file_bytes("camp") == saved
   })
 }
 
