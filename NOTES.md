@@ -17,6 +17,9 @@
 5. Overlaps that conflict hold the report back until someone has reviewed it.
 6. A report that's output is whole, and is what the camp wrote.
 7. A crash, or two commands at once, never leaves a handset's store half changed.
+8. A summary never confirms a byte that the handset lacks.
+9. A change to one report never changes another, and settling a conflict replaces no byte outside
+   the piece that's kept.
 
 ## Other rules
 - Fragments are of one report only if origin, name, size, expiry and checksum all match. So adding a

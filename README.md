@@ -70,28 +70,59 @@ The checksums catch accidents. Nothing is encrypted or signed.
 
 ## What's proved and what's tested
 
-Proved:
+Proved, of sending:
 - What `send` writes is never larger than the allowance, headers included.
-- No fragment that's chosen for a transfer has a byte that the peer's summary confirms, or belongs
-  to a report that has expired or has a conflict.
-- Each chosen fragment is a part of a stored one, with the same bytes at the same offsets, and the
-  same route.
-- Merging a fragment into its report never loses, moves or changes a stored byte, and stores each
-  byte once. A fragment that agrees with the stored bytes is merged in full. Any other is kept as a
-  conflict, which no later fragment can remove.
-- A report is delivered only if it has no conflict, is of its full size, and matches its checksum.
-- Pruning keeps every report that hasn't expired, or that has a conflict.
+- Read as `receive` reads it, it has no byte that the peer's summary confirms, and nothing of a
+  report that has expired or is held. Each of its fragments is a part of a stored one, with the same
+  bytes at the same offsets, and the same route.
+- Any other byte that the sender has merged is left out only if it and a header wouldn't fit in what
+  remains of the allowance.
+- A summary confirms just the merged bytes of each live report, and never a byte that the handset
+  lacks.
+- Transfers and summaries that arrive undamaged read back as they were written.
+
+Of receiving and delivering:
+- Each live fragment of a transfer goes to its own report. It's merged in full if it agrees with the
+  stored bytes, and otherwise kept as a conflict, which no later fragment can remove.
+- Receiving never loses, moves, changes or invents a byte, stores each byte once, and leaves the
+  other reports as they were.
+- A report is held just when it has a conflict, or is whole and fails its checksum. It's delivered
+  only if it's whole and isn't held.
+
+Of removing:
+- Settling keeps every stored byte, except that keeping the incoming side puts that piece's bytes in
+  their place. Each other conflict stays if it still disagrees, and is merged if it doesn't.
+- Settling and discarding leave the other reports as they were.
+- Pruning removes just the reports that have expired and aren't held, and leaves the rest as they
+  were.
+
+Where the proofs stop:
+- A summary names a report by its 64-bit id. If two reports shared an id, the bytes of one would be
+  confirmed for both. Likewise, only a 64-bit checksum says that a delivered report is what the camp
+  wrote.
+- They begin with what was read, and end with what's handed over to be written or saved. They assume
+  the claims of Stet's libraries, and don't rule out a panic or running out of memory.
+
+Checked at run time: each envelope's CRC, and that no fragment or stored piece runs past its
+report's end.
 
 Only tested:
-- Transfers, summaries and stores read back as they were written, and damage to them is noticed.
-- A summary confirms just what the handset has, and a received fragment goes to its own report,
-  with the right route.
-- A transfer uses its allowance, and a report that's relayed at random does arrive and is delivered.
-- A report that fails its checksum isn't passed on or pruned.
-- Reviewing, settling and discarding.
+- Reading the command line, finding a report by its id, reading and writing files and pipes, and all
+  that's printed, including `review`.
+- A store reads back as it was written, and damage to a store, a transfer or a summary is noticed.
+- Merging and settling keep each byte's route, and where a transfer's fragments overlap, the first
+  one counts.
+- A transfer goes by earliest expiry and has no byte twice, and a report that's relayed at random
+  does arrive and is delivered.
+- `settle` refuses a choice only if the checksum rules it out.
 - The store survives a kill, a power loss, a failing disk and two commands at once.
-- A 50 MB report, a report in 50,000 shuffled fragments, and 1,000 reports. Each command holds the
-  whole store in memory.
+- A 50 MB report, 1,000 reports, a report in 50,000 shuffled fragments that overlap, and one in
+  100,000 that don't, in ascending, descending and shuffled order.
+
+Each command holds the whole store in memory. With 100,000 fragments, `receive` takes about 0.1 s in
+any order. Three shapes take time that grows with the square of their number, which is 1 to 3 s at
+that size: fragments that fill gaps between stored ones, a chain of overlaps in descending order,
+and conflicts.
 
 ## Formats
 
