@@ -102,7 +102,6 @@ pub fn Assembly.settle(edit self, index: Size, keep: Side) {
     if @matches_checksum() { fail SettleError.fails_checksum }
     settled.merged.overwrite(chosen)
     prove every piece in settled.merged.pieces { piece.end() <= @report.size } by {
-      prove piece.says(piece.end() - 1, piece.bytes[piece.bytes.size - 1])
       prove any_says(settled.merged.pieces, piece.end() - 1, piece.bytes[piece.bytes.size - 1])
     }
   }

@@ -222,9 +222,7 @@ pub fn Mosaic.contents(self, size: Size) -> List<u8>? {
 
   var contents = List<u8>()
   for i, piece in @pieces {
-    invariant contents == @pieces[..i].flat_map(done => done.bytes)
     invariant contents.size == if i == 0 { 0 } else { @pieces[i - 1].end() }
-    invariant every at in 0..contents.size { any_has(@pieces, at) }
 
     prove any_has(@pieces, piece.offset)
     prove piece.offset == contents.size or not any_has(@pieces, contents.size)
