@@ -107,8 +107,8 @@ Checked at run time: each envelope's CRC, and that no fragment or stored piece r
 report's end.
 
 Only tested:
-- Reading the command line, finding a report by its id, reading and writing files and pipes, and all
-  that's printed, including `review`.
+- The commands' own work: reading the command line, finding a report by its id, passing the right
+  store and time to the proved code, files and pipes, and all that's printed, including `review`.
 - A store reads back as it was written, and damage to a store, a transfer or a summary is noticed.
 - Merging and settling keep each byte's route, and where a transfer's fragments overlap, the first
   one counts.
