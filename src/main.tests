@@ -119,6 +119,17 @@ test "send says what's left, and refuses a bad summary, allowance or output" wit
   })
 }
 
+test "an output never replaces another handset's store" with scenarios {
+  command = each("asha summary", "asha send receipts -a 500")
+  with_handsets(() => {
+    _ = patrol("camp summary -o receipts")
+    saved = read_file_bytes("camp")
+    expect run_command("{command} -o camp")
+      == refusal("the output would overwrite another handset's store")
+    expect read_file_bytes("camp") == saved
+  })
+}
+
 test "send writes the missing bytes and nothing else, to a file or a pipe" with scenarios {
   with_handsets(() => {
     _ = run_command("asha receive -", input: wire.encode(fragment(10, 20)))
