@@ -284,6 +284,10 @@ fn find_report(handset: Handset, id: ReportId) -> Report {
 fn read_input(path: Path?) -> List<u8> { io.reader_or_stdin(path).read_all() }
 
 fn write_output(store: Path, out: Path?, contents: [u8]) {
+  claim before io.save_or_print(target, _) {
+    if target is some(path) { last storage.is_store(path) returned false }
+  }
+
   if out is some(path) and io.is_same_file(path, store) {
     fail error.other("the output would overwrite the store")
   }

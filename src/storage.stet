@@ -11,6 +11,14 @@ pub fn create(store: Path, name: Name) { io.save_new(store, encode(Handset(name)
 
 pub fn load(store: Path) -> Handset { decode(io.read(store)) }
 
+// Returns true if the file is any handset's store. A pipe or a device isn't read.
+pub fn is_store(path: Path) -> Bool {
+  if io.stat(path)?.kind != :file { return false }
+  saved = io.read(path)
+  _ = envelopes.open(:store, saved) catch _ { return false }
+  true
+}
+
 // Changes the store while other runs wait, and returns what `apply` did. `apply` is called again
 // if another program replaces the file meanwhile.
 pub fn change<T: Owned>(store: Path, apply: readonly fn(edit Handset) -> T fails error.Error) -> T {
