@@ -41,4 +41,5 @@
   a whole report that doesn't match it.
 - `deliver` never replaces a file. It writes a report again if its file has been moved away, and a
   later conflict doesn't take back a file that was delivered.
+- `-o` replaces the file that it names, unless that's an undamaged store, of any handset.
 - Nothing is removed from a store unless someone runs `settle`, `discard` or `prune`.

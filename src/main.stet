@@ -288,8 +288,11 @@ fn write_output(store: Path, out: Path?, contents: [u8]) {
     if target is some(path) { last storage.is_store(path) returned false }
   }
 
-  if out is some(path) and io.is_same_file(path, store) {
-    fail error.other("the output would overwrite the store")
+  if out is some(path) {
+    if io.is_same_file(path, store) { fail error.other("the output would overwrite the store") }
+    if storage.is_store(path) {
+      fail error.other("the output would overwrite another handset's store")
+    }
   }
 
   io.save_or_print(out, write => write(contents))
