@@ -244,6 +244,24 @@ test "a reviewer sees both sides of a conflict, and settles it" with scenarios {
   })
 }
 
+test "a reviewer sees a second difference between the same two pieces" with scenarios {
+  with_handsets(() => {
+    faulty = piece(0, sighting.replace("T-17", "T-71").replace("06:40", "18:40"), ["bala"])
+    transfer = wire.encode(Fragment { report: report_of(sighting), piece: faulty })
+    _ = run_command("camp receive -", input: transfer)
+    expect patrol("camp review {log_id()}").lines()[2..] == [
+      "conflict 1",
+      "  from byte 10:",
+      `    stored    "17 with two cubs at the "  bytes 0-55 by camp`,
+      `    incoming  "71 with two cubs at the "  bytes 0-55 by camp > bala > camp`,
+      "  from byte 50:",
+      `    stored    "06:40."  bytes 0-55 by camp`,
+      `    incoming  "18:40."  bytes 0-55 by camp > bala > camp`,
+      "the stored bytes match the report's checksum",
+    ]
+  })
+}
+
 test "a choice that fails the checksum, or a mistyped id, leaves the report held" with scenarios {
   with_handsets(() => {
     _ = run_command("camp receive -", input: faulty_transfer())
