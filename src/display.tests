@@ -1,0 +1,37 @@
+import ./samples { piece, report_of }
+
+const size = 600
+type Offset = Int where 0 <= it < size
+type Split = Int where 0 < it < size
+data Damage { start: Offset, more: Offset }
+
+// The stored bytes are all dots, in two pieces, and the incoming one has # wherever it differs.
+test "review shows or counts each byte that differs" (damages: List<Damage>, split: Split) {
+  dots = List.filled(size, u8('.'))
+  var sent = copy dots
+  for damage in damages {
+    for at in damage.start..min(damage.start + damage.more + 1, size) { sent[at] = '#' }
+  }
+
+  var assembly = Assembly(report_of(dots))
+  assembly.add(piece(0, dots[..split], ["asha"]))
+  assembly.add(piece(split, dots[split..]))
+  assembly.add(piece(0, sent))
+
+  var seen = copy dots, at = 0, counted = 0
+  for line in review(assembly).lines() {
+    match line.words().list() {
+      ["from", "byte", offset] => at = number(offset.trim_suffix(":"))
+      ["incoming", quoted, ..] => for i, byte in quoted.trim_chars("\"").bytes {
+        seen[at + i] = byte
+      }
+      ["and", count, ..] => counted += number(count)
+      else => {}
+    }
+  }
+
+  for i, byte in seen { expect byte == '.' or sent[i] == '#' }
+  expect seen.count(byte => byte == '#') + counted == sent.count(byte => byte == '#')
+}
+
+fn number(digits: Str) -> Int { digits.to_int() else panic("review prints a number here") }
