@@ -35,6 +35,8 @@
 - A byte that arrives twice keeps the route that it first came by.
 - Conflicts are numbered in the order that they arrived, but those of one transfer go by offset,
   unless overlapping fragments link them.
+- For each stored piece that a conflict disagrees with, `review` shows up to ten excerpts of 24
+  bytes, and counts any other bytes that differ.
 - No part of a conflicting fragment is merged or confirmed, unless a reviewer keeps it, or settles
   another conflict so that it no longer disagrees.
 - `settle` refuses to replace bytes that already match the checksum, or to end the last conflict with

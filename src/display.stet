@@ -49,14 +49,41 @@ pub fn review(assembly: Assembly) -> Text {
   for index, incoming in assembly.disputed {
     text.add("conflict {index + 1}\n")
     for stored in assembly.merged.overlapping(incoming.span()) {
-      at = stored.first_difference(incoming) else continue
-      text.add("  from byte {at}:\n")
-      text.add("    stored    {excerpt(stored, at)}  {span_and_route(report, stored)}\n")
-      text.add("    incoming  {excerpt(incoming, at)}  {span_and_route(report, incoming)}\n")
+      text.add(differences(report, stored, incoming))
     }
   }
 
   if assembly.matches_checksum() { text.add("the stored bytes match the report's checksum\n") }
+  text
+}
+
+const excerpt_bytes = 24
+
+// Two large pieces can differ throughout, and nobody could read all of that.
+const max_excerpts = 10
+
+// Shows where two pieces differ, and counts the differing bytes that aren't shown.
+fn differences(report: Report, stored: Piece, incoming: Piece) -> Text {
+  var text = "", excerpts = 0, shown_end = 0, unshown = 0
+  for at in max(stored.offset, incoming.offset)..min(stored.end(), incoming.end()) {
+    is_same = stored.bytes[at - stored.offset] == incoming.bytes[at - incoming.offset]
+    if is_same or at < shown_end { continue }
+    if excerpts == max_excerpts {
+      unshown += 1
+      continue
+    }
+
+    text.add("  from byte {at}:\n")
+    text.add("    stored    {excerpt(stored, at)}  {span_and_route(report, stored)}\n")
+    text.add("    incoming  {excerpt(incoming, at)}  {span_and_route(report, incoming)}\n")
+    excerpts += 1
+    shown_end = at + excerpt_bytes
+  }
+
+  if unshown > 0 {
+    text.add("  and {unshown.with_noun("more byte differs", "more bytes differ")}\n")
+  }
+
   text
 }
 
@@ -65,8 +92,6 @@ fn span_and_route(report: Report, piece: Piece) -> Text {
   for carrier in piece.carriers { text.add(" > {carrier}") }
   text
 }
-
-const excerpt_bytes = 24
 
 fn excerpt(piece: Piece, at: Size) -> Text {
   "\"{codec.escape_bytes(piece.bytes[at - piece.offset..].first_items(excerpt_bytes))}\""

@@ -34,4 +34,9 @@ test "review shows or counts each byte that differs" (damages: List<Damage>, spl
   expect seen.count(byte => byte == '#') + counted == sent.count(byte => byte == '#')
 }
 
+test "pieces that differ throughout get ten excerpts, and a count of the rest" {
+  text = differences(report_of("x"), piece(5, ".".repeat(300)), piece(0, "#".repeat(250)))
+  expect text.count("from byte") == 10 and text.ends_with("  and 5 more bytes differ\n")
+}
+
 fn number(digits: Str) -> Int { digits.to_int() else panic("review prints a number here") }
