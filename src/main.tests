@@ -273,6 +273,18 @@ test "a choice that fails the checksum, or a mistyped id, leaves the report held
   })
 }
 
+test "settle doesn't advise the wrong side when the fault is elsewhere" with scenarios {
+  with_handsets(() => {
+    // The incoming side is right about the time, but doesn't reach the wrong "ten".
+    faulty = piece(0, sighting.replace("two", "ten").replace("06:40.", "18"), ["bala"])
+    transfer = wire.encode(Fragment { report: report_of(sighting), piece: faulty })
+    _ = run_command("base receive -", input: transfer + wire.encode(fragment(40, sighting.size)))
+    expect run_command("base settle {log_id()} 1 --keep incoming") == refusal(
+      "the report would fail its checksum, though its wrong bytes may be outside this conflict"
+    )
+  })
+}
+
 test "a report that fails its checksum can be discarded and collected again" with scenarios {
   with_handsets(() => {
     _ = run_command("base receive -", input: faulty_transfer())
