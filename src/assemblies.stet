@@ -76,7 +76,7 @@ pub fn Assembly.contents(self) -> List<u8>? {
 // The two sides of a conflict.
 pub type Side = stored | incoming
 
-pub type SettleError = no_such_conflict | fails_checksum
+pub type SettleError = no_such_conflict | other_side_is_right
 
 // Decides the conflict over `disputed[index]`. Other conflicts that this resolves go too.
 pub fn Assembly.settle(edit self, index: Size, keep: Side) {
@@ -86,6 +86,10 @@ pub fn Assembly.settle(edit self, index: Size, keep: Side) {
   claim if succeeds {
     @state() != :bad_checksum and (keep == :stored or not (old self).matches_checksum())
   }
+
+  // The reviewer is sent to the other side just when the checksum vouches for it.
+  claim (fails :other_side_is_right)
+    == (index < old @disputed.size and keep == :incoming and (old self).matches_checksum())
 
   // While part of the report has never arrived, the checksum can't rule out either side.
   claim every at in 0..@report.size {
@@ -99,7 +103,7 @@ pub fn Assembly.settle(edit self, index: Size, keep: Side) {
   chosen = @disputed.get(index) else fail SettleError.no_such_conflict
   var settled = Assembly { ..self, disputed: [] }
   if keep == :incoming {
-    if @matches_checksum() { fail SettleError.fails_checksum }
+    if @matches_checksum() { fail SettleError.other_side_is_right }
     settled.merged.overwrite(chosen)
     prove every piece in settled.merged.pieces { piece.end() <= @report.size } by {
       prove any_says(settled.merged.pieces, piece.end() - 1, piece.bytes[piece.bytes.size - 1])
@@ -136,7 +140,7 @@ pub fn Assembly.settle(edit self, index: Size, keep: Side) {
     if other != index { settled.add(piece) }
   }
 
-  if settled.state() == :bad_checksum { fail SettleError.fails_checksum }
+  if settled.state() == :bad_checksum { fail SettleError.other_side_is_right }
   self = settled
 }
 
@@ -170,6 +174,8 @@ pub spec fn Assembly.is_after_settling(self, earlier: Assembly, index: Size, kee
 
 // Returns true if the merged bytes are the whole report, whatever is disputed.
 pub fn Assembly.matches_checksum(self) -> Bool {
+  claim result == (@merged.is_whole(@report.size) and @report.matches(@merged.joined()))
+
   @merged.contents(@report.size) is some(contents) and checksum(contents) == @report.checksum
 }
 

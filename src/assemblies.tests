@@ -46,10 +46,10 @@ test "a report stays held until each of its conflicts is settled" {
 
 test "a choice that the checksum shows to be wrong is refused" {
   var good = assembled([piece(0, "pugmarks"), piece(3, "b"), piece(0, "b")])
-  expect good.settle(0, :incoming) fails :fails_checksum
+  expect good.settle(0, :incoming) fails :other_side_is_right
 
   var bad = assembled([piece(0, "pugbarks"), piece(3, "m")])
-  expect bad.settle(0, :stored) fails :fails_checksum
+  expect bad.settle(0, :stored) fails :other_side_is_right
 }
 
 test "a conflict that's settled for the incoming side leaves one that still disagrees" {
@@ -125,7 +125,7 @@ test "adding and settling match a model with a cell for each byte" (steps: List<
         assembly.settle(index, keep)
         model = next
       } else if index < model.conflicts.size {
-        expect assembly.settle(index, keep) fails :fails_checksum
+        expect assembly.settle(index, keep) fails :other_side_is_right
       } else {
         expect assembly.settle(index, keep) fails :no_such_conflict
       }

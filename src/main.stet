@@ -257,7 +257,8 @@ fn settle(store: Path, id: ReportId, conflict: ConflictNumber, keep: Side) {
     handset.settle(report, conflict - 1, keep) catch e {
       fail error.other(match e {
         :no_such_conflict => "the report has no conflict {conflict}"
-        :fails_checksum => "that fails the report's checksum, so keep the other side or discard it"
+        :other_side_is_right =>
+          "that fails the report's checksum, so keep the other side or discard it"
       })
     }
 
