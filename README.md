@@ -60,7 +60,8 @@ Each begins with `patrol STORE`.
 
 A report is *held* if two of its fragments disagree where they overlap, or if all its bytes have
 arrived and fail its checksum. It's then neither delivered nor passed on. Settle its conflicts, or
-discard it.
+discard it. If `settle` refuses the side that you know is right, the report has wrong bytes
+elsewhere too, so settle its other conflicts first, or discard it.
 
 The exit code is 0 for success, 1 for a failure and 2 for a wrong command line. It's 3 if `receive`
 or `deliver` did what it could, but met a held report, a damaged transfer or a file that it
@@ -114,7 +115,8 @@ Only tested:
   one counts.
 - A transfer goes by earliest expiry and has no byte twice, and a report that's relayed at random
   does arrive and is delivered.
-- `settle` refuses a choice only if the checksum rules it out.
+- `settle` refuses a choice only if it would spoil a report that matches its checksum, or leave a
+  whole one that doesn't.
 - The store survives a kill, a power loss, a failing disk and two commands at once.
 - A 50 MB report, 1,000 reports, a report in 50,000 shuffled fragments that overlap, and one in
   100,000 that don't, in ascending, descending and shuffled order.

@@ -76,7 +76,7 @@ pub fn Assembly.contents(self) -> List<u8>? {
 // The two sides of a conflict.
 pub type Side = stored | incoming
 
-pub type SettleError = no_such_conflict | other_side_is_right
+pub type SettleError = no_such_conflict | other_side_is_right | fails_checksum
 
 // Decides the conflict over `disputed[index]`. Other conflicts that this resolves go too.
 pub fn Assembly.settle(edit self, index: Size, keep: Side) {
@@ -140,7 +140,7 @@ pub fn Assembly.settle(edit self, index: Size, keep: Side) {
     if other != index { settled.add(piece) }
   }
 
-  if settled.state() == :bad_checksum { fail SettleError.other_side_is_right }
+  if settled.state() == :bad_checksum { fail SettleError.fails_checksum }
   self = settled
 }
 

@@ -49,7 +49,7 @@ test "a choice that the checksum shows to be wrong is refused" {
   expect good.settle(0, :incoming) fails :other_side_is_right
 
   var bad = assembled([piece(0, "pugbarks"), piece(3, "m")])
-  expect bad.settle(0, :stored) fails :other_side_is_right
+  expect bad.settle(0, :stored) fails :fails_checksum
 }
 
 test "a conflict that's settled for the incoming side leaves one that still disagrees" {
@@ -124,10 +124,12 @@ test "adding and settling match a model with a cell for each byte" (steps: List<
       :settle(index, keep) => if model.settled(index, keep) is some(next) {
         assembly.settle(index, keep)
         model = next
-      } else if index < model.conflicts.size {
+      } else if index >= model.conflicts.size {
+        expect assembly.settle(index, keep) fails :no_such_conflict
+      } else if keep == :incoming and model.is_right() {
         expect assembly.settle(index, keep) fails :other_side_is_right
       } else {
-        expect assembly.settle(index, keep) fails :no_such_conflict
+        expect assembly.settle(index, keep) fails :fails_checksum
       }
     }
 

@@ -259,6 +259,8 @@ fn settle(store: Path, id: ReportId, conflict: ConflictNumber, keep: Side) {
         :no_such_conflict => "the report has no conflict {conflict}"
         :other_side_is_right =>
           "that fails the report's checksum, so keep the other side or discard it"
+        :fails_checksum =>
+          "the report would fail its checksum, though its wrong bytes may be outside this conflict"
       })
     }
 
