@@ -164,6 +164,18 @@ test "a conflict is reported, and stops the report from traveling" with scenario
   })
 }
 
+test "add warns if the report that it starts is held" with scenarios {
+  with_handsets(() => {
+    _ = patrol("camp discard {log_id()}")
+    expect run_command("camp receive -", input: faulty_transfer()).exit_code == 0
+    expect run_command("camp {add_log}") == CommandResult {
+      exit_code: 3,
+      stdout: "{log_id()}\n",
+      stderr: "patrol: {log_id()} log from camp is held for review\n",
+    }
+  })
+}
+
 test "a report travels for seven days unless it says otherwise" with scenarios {
   with_handsets(() => {
     _ = patrol("asha add log")
