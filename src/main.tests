@@ -176,6 +176,23 @@ test "add warns if the report that it starts is held" with scenarios {
   })
 }
 
+test "each command that stores bytes warns just when their report is held" with scenarios {
+  commands = [add_log, "receive faulty", "receive start", "receive rest"]
+  steps = [each(commands), each(commands), each(commands)]
+  with_handsets(() => {
+    _ = patrol("camp discard {log_id()}")
+    write_file("faulty", faulty_transfer())
+    write_file("start", wire.encode(fragment(0, 30)))
+    write_file("rest", wire.encode(fragment(0, 18)) + wire.encode(fragment(26, sighting.size)))
+    for step in steps {
+      outcome = run_command("camp {step}")
+      is_held = patrol("camp status").contains("held")
+      expect outcome.exit_code == if is_held { 3 } else { 0 }
+      expect outcome.stderr.contains("is held for review") == is_held
+    }
+  })
+}
+
 test "a report travels for seven days unless it says otherwise" with scenarios {
   with_handsets(() => {
     _ = patrol("asha add log")
