@@ -63,9 +63,9 @@ arrived and fail its checksum. It's then neither delivered nor passed on. Settle
 discard it. If `settle` refuses the side that you know is right, the report has wrong bytes
 elsewhere too, so settle its other conflicts first, or discard it.
 
-The exit code is 0 for success, 1 for a failure and 2 for a wrong command line. It's 3 if `receive`
-or `deliver` did what it could, but met a held report, a damaged transfer or a file that it
-couldn't write.
+The exit code is 0 for success, 1 for a failure and 2 for a wrong command line. It's 3 if `add`,
+`receive` or `deliver` did what it could, but met a held report, a damaged transfer or a file that
+it couldn't write.
 
 The checksums catch accidents. Nothing is encrypted or signed.
 

@@ -119,8 +119,15 @@ fn add(store: Path, file: cli.File, options: AddOptions) {
   if seconds <= now.seconds() { fail error.other("the expiry has already passed") }
   expiry = UnixTime.of(seconds) else fail error.other("the expiry isn't between 1970 and 9999")
 
-  report = storage.change(store, (edit handset) => handset.originate(name, contents, expiry))
-  Console.print("{wire.id_of(report)}")
+  progress = storage.change(store, (edit handset) => {
+    report = handset.originate(name, contents, expiry)
+    handset.assemblies[report].progress()
+  })
+
+  Console.print("{wire.id_of(progress.report)}")
+  if progress.state.is_held {
+    fail NeedsAttention { warnings: [display.held(progress.report)] }
+  }
 }
 
 fn file_name(file: cli.File) -> Text {
