@@ -106,6 +106,25 @@ def many_small_fragments_in_each_order(routes):
     assert max(seconds.values()) < 8 * seconds["ascending"] + 0.3, seconds
 
 
+def large_overlapping_fragments_in_descending_order():
+    contents = rng.randbytes(50_000_000)
+    header = report_header(b"video", contents)
+    transfer = b"".join(
+        fragment(header, at, b"r", contents[at : at + 1001])
+        for at in reversed(range(0, len(contents), 1000))
+    )
+    patrol("chain", "init", "asha")
+    start = processor_seconds()
+    patrol("chain", "receive", "-", given=transfer)
+    assert processor_seconds() - start < 20
+
+    review = patrol("chain", "review", hashlib.sha256(header).hexdigest()[:16])
+    assert review.splitlines()[1:] == [
+        b"  bytes 0-49999999 by camp > r > asha",
+        b"the stored bytes match the report's checksum",
+    ]
+
+
 def many_reports():
     reports = [b"sighting %d" % number for number in range(1000)]
     transfer = b"".join(fragment(report_header(b"log", text), 0, b"r", text) for text in reports)
@@ -118,4 +137,5 @@ one_large_report_with_the_longest_names()
 many_overlapping_fragments_in_any_order()
 many_small_fragments_in_each_order(routes=2)
 many_small_fragments_in_each_order(routes=1)
+large_overlapping_fragments_in_descending_order()
 many_reports()
