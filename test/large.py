@@ -80,13 +80,13 @@ def processor_seconds():
     return times.children_user + times.children_system
 
 
-def many_small_fragments_in_each_order(routes):
+def fragments_in_each_order(count, step, overlap, routes):
     """With two routes no neighbors join, and with one they all do."""
-    contents = rng.randbytes(2_000_000)
+    contents = rng.randbytes(count * step)
     header = report_header(b"photo", contents)
     ascending = [
-        fragment(header, at, b"r%d" % (at // 20 % routes), contents[at : at + 20])
-        for at in range(0, len(contents), 20)
+        fragment(header, at, b"r%d" % (at // step % routes), contents[at : at + step + overlap])
+        for at in range(0, len(contents), step)
     ]
     orders = {
         "ascending": ascending,
@@ -95,12 +95,13 @@ def many_small_fragments_in_each_order(routes):
     }
     seconds = {}
     for order, fragments in orders.items():
-        store = f"{order}-{routes}"
+        store = f"{order}-{step}-{overlap}-{routes}"
         patrol(store, "init", "asha")
         start = processor_seconds()
         patrol(store, "receive", "-", given=b"".join(fragments))
         seconds[order] = processor_seconds() - start
-        assert relay(store, 2_000_000) == [contents]
+        assert relay(store, len(contents)) == [contents]
+        subprocess.run(["rm", "-r", store, f"{store}-peer", f"{store}-inbox"], check=True)
 
     # Merged in the order that they come, descending fragments take over 30 times as long.
     assert max(seconds.values()) < 8 * seconds["ascending"] + 0.3, seconds
@@ -135,7 +136,9 @@ def many_reports():
 
 one_large_report_with_the_longest_names()
 many_overlapping_fragments_in_any_order()
-many_small_fragments_in_each_order(routes=2)
-many_small_fragments_in_each_order(routes=1)
+for routes in (2, 1):
+    fragments_in_each_order(count=100_000, step=20, overlap=0, routes=routes)
+    for overlap in (0, 1, 1500):
+        fragments_in_each_order(count=20_000, step=1000, overlap=overlap, routes=routes)
 large_overlapping_fragments_in_descending_order()
 many_reports()
