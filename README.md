@@ -119,12 +119,12 @@ Only tested:
   whole one that doesn't.
 - The store survives a kill, a power loss, a failing disk and two commands at once.
 - A 50 MB report, 1,000 reports, a report in 50,000 shuffled fragments that overlap, and one in
-  100,000 that don't, in ascending, descending and shuffled order.
+  100,000 that don't, or 20,000 that do, in ascending, descending and shuffled order.
 
-Each command holds the whole store in memory. With 100,000 fragments, `receive` takes about 0.1 s in
-any order. Three shapes take time that grows with the square of their number, which is 1 to 3 s at
-that size: fragments that fill gaps between stored ones, a chain of overlaps in descending order,
-and conflicts.
+Each command holds the whole store in memory. With 100,000 fragments, `receive` usually takes about
+0.1 s. Three shapes take time that grows with the square of their number, which is 1 to 4 s at that
+size: fragments that fill gaps between stored ones, a descending chain of overlaps that came by
+different routes, and conflicts.
 
 ## Formats
 

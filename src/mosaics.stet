@@ -135,6 +135,10 @@ proof fn overlap_is_stored(pieces: [Piece], piece: Piece) {
   }
 }
 
+// Joining a new piece to the front of a stored one copies all of that one, so a larger one is left
+// apart. Loading joins them, since it takes the pieces in order and so only ever appends.
+const max_recopied_bytes = 65_536
+
 fn Mosaic.insert(edit self, take piece: Piece) {
   proved require every at in piece.offset..piece.end() { not any_has(@pieces, at) }
   claim every at: Int {
@@ -153,7 +157,10 @@ fn Mosaic.insert(edit self, take piece: Piece) {
 
   index = @pieces.partition_point(stored => stored.end() <= piece.offset)
   @pieces.insert(index, piece)
-  if index + 1 < @pieces.size { @join_next(index) }
+  if index + 1 < @pieces.size and @pieces[index + 1].bytes.size <= max_recopied_bytes {
+    @join_next(index)
+  }
+
   if index > 0 { @join_next(index - 1) }
 }
 

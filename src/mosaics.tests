@@ -17,6 +17,12 @@ test "neighbors that came by the same route become one piece" {
   expect merged([piece(5, "rks"), piece(0, "pu"), piece(2, "gma")]).pieces == [piece(0, "pugmarks")]
 }
 
+test "a piece in front of a large one is joined to it by the time they're loaded" {
+  rest = "s".repeat(max_recopied_bytes + each(0, 1))
+  saved = merged([piece(7, rest), piece(0, "pugmark")]).stand_in()
+  expect Mosaic.from_stand_in(saved) == merged([piece(0, "pugmark{rest}")])
+}
+
 test "there are no contents while the start, the middle or the end is missing" {
   expect merged([piece(1, "ugmarks")]).contents(8) is none
   expect merged([piece(0, "pug"), piece(4, "arks")]).contents(8) is none
