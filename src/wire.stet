@@ -6,6 +6,7 @@
 import codec
 import cursor
 import leb128
+import sha256
 import ./envelopes { Malformed }
 import ./fragments { Fragment, Name, Piece, Report, UnixTime }
 import ./spans { Span }
@@ -25,6 +26,9 @@ pub ReportId is Shown, FromText {
 }
 
 pub fn id_of(report: Report) -> ReportId {
+  // If a field were left out, reports that differ only in it would share a receipt.
+  claim result.hash == big_endian(sha256.sha256_of(report_layout(report))[..8])
+
   ReportId { hash: fragments.checksum(report_bytes(report)) }
 }
 
