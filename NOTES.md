@@ -8,6 +8,17 @@
   transfer alone.
 - What does expiry mean for a report that has already arrived? Taken as: it stops traveling, but can
   still be output.
+- Can handsets' clocks be trusted? Taken as yes. If a report has expired for the receiver but not for
+  the sender, it's sent first at every contact and ignored, which can crowd out live reports. A
+  summary that carried the receiver's time would stop that, and changes the format.
+- Can camps be trusted not to forge ids? Taken as yes. Two reports with one id take under a minute
+  to make on purpose, and a handset that has one is then never sent the other. Matching someone
+  else's report is far harder. A 128-bit id would stop it, for 8 more bytes a report in a summary.
+- Should `settle --keep stored` be refused if the incoming side is the whole report and matches the
+  checksum? Taken as no while the stored side is partial, so a mistaken reviewer can release wrong
+  bytes. They're never delivered, but they hold the report on each handset that they reach.
+- Will a report ever be in several hundred thousand pieces or conflicts? Taken as no. At 400,000,
+  README.md's slow shapes take from 13 s to over 40 s. Mending that means replacing the stored lists.
 
 ## Rules that must always hold
 1. A transfer never exceeds its allowance, headers included.
@@ -31,6 +42,9 @@
 - Reports have no addressee. Every handset passes on all that it has, and any may deliver.
 - Only the peer's summary counts as confirmation. `send` changes nothing in the store, and doesn't
   skip a peer because it's on a fragment's route.
+- A transfer that's cut between two fragments, or cut to nothing, passes for a shorter one, with no
+  warning. The next summary asks for the rest.
+- The bytes that `send` says are left don't include those of held or expired reports.
 - Reports with the same expiry are sent in the order that they arrived, each from its lowest offset.
 - A byte that arrives twice keeps the route that it first came by.
 - Conflicts are numbered in the order that they arrived, but those of one transfer go by offset,

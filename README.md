@@ -93,14 +93,15 @@ Of receiving and delivering:
 Of removing:
 - Settling keeps every stored byte, except that keeping the incoming side puts that piece's bytes in
   their place. Each other conflict stays if it still disagrees, and is merged if it doesn't.
+- Settling advises the other side only if the stored bytes are whole and match the checksum.
 - Settling and discarding leave the other reports as they were.
 - Pruning removes just the reports that have expired and aren't held, and leaves the rest as they
   were.
 
 Where the proofs stop:
-- A summary names a report by its 64-bit id. If two reports shared an id, the bytes of one would be
-  confirmed for both. Likewise, only a 64-bit checksum says that a delivered report is what the camp
-  wrote.
+- A summary names a report by its 64-bit id. If two reports share an id, which can be arranged on
+  purpose, the bytes of one are confirmed for both. Likewise, only a 64-bit checksum says that a
+  delivered report is what the camp wrote.
 - They begin with what was read, and end with what's handed over to be written or saved. They assume
   the claims of Stet's libraries, and don't rule out a panic or running out of memory.
 
@@ -110,7 +111,9 @@ report's end.
 Only tested:
 - The commands' own work: reading the command line, finding a report by its id, passing the right
   store and time to the proved code, files and pipes, and all that's printed, including `review`.
-- A store reads back as it was written, and damage to a store, a transfer or a summary is noticed.
+- A store reads back as it was written, and damage to a store, a transfer or a summary is noticed,
+  unless a transfer is cut exactly between fragments.
+- `-o` never replaces a store. It's proved to check first, but recognizing one is only tested.
 - Merging and settling keep each byte's route, and where a transfer's fragments overlap, the first
   one counts.
 - A transfer goes by earliest expiry and has no byte twice, and a report that's relayed at random
