@@ -314,6 +314,41 @@ test "settle doesn't advise the wrong side when the fault is elsewhere" with sce
   })
 }
 
+const alert = "tiger at gate 4, ref 250742"
+const alert_id = "491ed0579b5458ca"
+
+fn alert_transfer(sent: Str, carriers: [Name] = []) -> List<u8> {
+  report = report_of(alert, "alert", 4_042_294_344)
+  wire.encode(Fragment { report, piece: piece(0, sent, carriers) })
+}
+
+test "a whole copy that matches the checksum is pointed out, and can't be dropped" with scenarios {
+  with_handsets(() => {
+    transfer = alert_transfer("tiger at gate 9", ["bala"]) + alert_transfer(alert)
+    expect run_command("asha receive -", input: transfer).exit_code == 3
+
+    saved = read_file_bytes("asha")
+    expect run_command("asha settle {alert_id} 1 --keep stored")
+      == refusal("that fails the report's checksum, so keep the other side or discard it")
+    expect read_file_bytes("asha") == saved
+    expect patrol("asha review {alert_id}").lines() == [
+      "{alert_id} alert from camp: 15/27 bytes, held (conflict)",
+      "  bytes 0-14 by camp > bala > asha",
+      "conflict 1",
+      "  from byte 14:",
+      `    stored    "9"  bytes 0-14 by camp > bala > asha`,
+      `    incoming  "4, ref 250742"  bytes 0-26 by camp > asha`,
+      "  the incoming bytes match the report's checksum",
+    ]
+
+    expect patrol("asha settle {alert_id} 1 --keep incoming").lines() == [
+      "{alert_id} alert from camp: 27/27 bytes, complete",
+      "  bytes 0-26 by camp > asha",
+      "the stored bytes match the report's checksum",
+    ]
+  })
+}
+
 test "a report that fails its checksum can be discarded and collected again" with scenarios {
   with_handsets(() => {
     _ = run_command("base receive -", input: faulty_transfer())
