@@ -87,6 +87,9 @@ pub fn Assembly.settle(edit self, index: Size, keep: Side) {
     @state() != :bad_checksum and (keep == :stored or not (old self).matches_checksum())
   }
 
+  // No choice, on any conflict, costs the handset its last right copy.
+  claim if (old self).has_right_copy() { @has_right_copy() }
+
   // The reviewer is sent to the other side just when the checksum vouches for it.
   claim (fails :other_side_is_right)
     == (index < old @disputed.size and keep == :incoming and (old self).matches_checksum())
@@ -170,6 +173,13 @@ pub spec fn Assembly.is_after_settling(self, earlier: Assembly, index: Size, kee
     and every kept in @disputed { others.has(kept) and contradicts(kept, pieces) }
 
   keeps_bytes and invents_none and keeps_conflicts
+}
+
+// The whole report is here and matches its checksum, in the merged bytes or in one disputed piece.
+spec fn Assembly.has_right_copy(self) -> Bool {
+  (@merged.is_whole(@report.size) and @report.matches(@merged.joined())) or any piece in @disputed {
+    piece.bytes.size == @report.size and @report.matches(piece.bytes)
+  }
 }
 
 // Returns true if the merged bytes are the whole report, whatever is disputed.

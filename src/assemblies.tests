@@ -87,12 +87,19 @@ fn Model.state(self) -> State {
   if @is_right() { :complete } else if @cells.size == truth.size { :bad_checksum } else { :partial }
 }
 
+// The side of a conflict that alone is the truth, if either is.
+fn Model.right_side(self, index: Size) -> Side? {
+  if @is_right() { return :stored }
+  if @conflicts[index].bytes == truth.bytes { :incoming } else { none }
+}
+
 // Returns none if the choice is refused.
 fn Model.settled(self, index: Size, keep: Side) -> Model? {
   chosen = try @conflicts.get(index)
+  if @right_side(index) is some(right) and keep != right { return none }
+
   var next = Model { cells: @cells }
   if keep == :incoming {
-    if @is_right() { return none }
     for i, byte in chosen.bytes { next.cells[chosen.offset + i] = (byte, chosen.carriers) }
   }
 
@@ -105,17 +112,21 @@ fn Model.settled(self, index: Size, keep: Side) -> Model? {
 
 type Offset = Int where 0 <= it <= 4
 type Few = Int where 0 <= it <= 2
+type Extent = part(start: Offset, more: Few) | whole
 
-type Step =
-  | add(start: Offset, more: Few, wrong_at: Few?, is_direct: Bool)
-  | settle(index: Few, keep: Side)
+type Step = add(extent: Extent, wrong_at: Few?, is_direct: Bool) | settle(index: Few, keep: Side)
 
 test "adding and settling match a model with a cell for each byte" (steps: List<Step>) {
   var assembly = Assembly(report_of(truth)), model = Model {}
   for step in steps {
     match step {
-      :add(start, more, wrong_at, is_direct) => {
-        var sent = copy truth.bytes[start..].first_items(more + 1)
+      :add(extent, wrong_at, is_direct) => {
+        (start, size) = match extent {
+          :part(offset, more) => (offset, more + 1)
+          :whole => (0, truth.size)
+        }
+
+        var sent = copy truth.bytes[start..].first_items(size)
         if wrong_at is some(at) and at < sent.size { sent[at] = '?' }
         carriers: List<fragments.Name> = if is_direct { [] } else { ["asha"] }
         assembly.add(piece(start, sent, carriers))
@@ -126,7 +137,7 @@ test "adding and settling match a model with a cell for each byte" (steps: List<
         model = next
       } else if index >= model.conflicts.size {
         expect assembly.settle(index, keep) fails :no_such_conflict
-      } else if keep == :incoming and model.is_right() {
+      } else if model.right_side(index) is some(right) and keep != right {
         expect assembly.settle(index, keep) fails :other_side_is_right
       } else {
         expect assembly.settle(index, keep) fails :fails_checksum
