@@ -14,9 +14,6 @@
 - Can camps be trusted not to forge ids? Taken as yes. Two reports with one id take under a minute
   to make on purpose, and a handset that has one is then never sent the other. Matching someone
   else's report is far harder. A 128-bit id would stop it, for 8 more bytes a report in a summary.
-- Should `settle --keep stored` be refused if the incoming side is the whole report and matches the
-  checksum? Taken as no while the stored side is partial, so a mistaken reviewer can release wrong
-  bytes. They're never delivered, but they hold the report on each handset that they reach.
 - Will a report ever be in several hundred thousand pieces or conflicts? Taken as no. At 400,000,
   README.md's slow shapes take from 13 s to over 40 s. Mending that means replacing the stored lists.
 
@@ -31,6 +28,7 @@
 8. A summary never confirms a byte that the handset lacks.
 9. A change to one report never changes another, and settling a conflict replaces no byte outside
    the piece that's kept.
+10. Settling never throws away a whole copy that matches the checksum in favor of bytes that don't.
 
 ## Other rules
 - Fragments are of one report only if origin, name, size, expiry and checksum all match. So adding a
@@ -55,6 +53,8 @@
   another conflict so that it no longer disagrees.
 - `settle` refuses to replace bytes that already match the checksum, or to end the last conflict with
   a whole report that doesn't match it.
+- If both sides of a conflict are whole and match the checksum, `review` says so only of the stored
+  side, and only that side can be kept.
 - `deliver` never replaces a file. It writes a report again if its file has been moved away, and a
   later conflict doesn't take back a file that was delivered.
 - `-o` replaces the file that it names, unless that's an undamaged store, of any handset.

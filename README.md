@@ -63,6 +63,10 @@ arrived and fail its checksum. It's then neither delivered nor passed on. Settle
 discard it. If `settle` refuses the side that you know is right, the report has wrong bytes
 elsewhere too, so settle its other conflicts first, or discard it.
 
+If a conflict's incoming side is the whole report and matches the checksum, and the stored bytes
+don't, `review` says so, and `settle` refuses to keep the stored side. The report is still held
+until someone settles it.
+
 The exit code is 0 for success, 1 for a failure and 2 for a wrong command line. It's 3 if `add`,
 `receive` or `deliver` did what it could, but met a held report, a damaged transfer or a file that
 it couldn't write.
@@ -93,7 +97,10 @@ Of receiving and delivering:
 Of removing:
 - Settling keeps every stored byte, except that keeping the incoming side puts that piece's bytes in
   their place. Each other conflict stays if it still disagrees, and is merged if it doesn't.
-- Settling advises the other side only if the stored bytes are whole and match the checksum.
+- If a handset has a whole copy that matches the checksum, as its stored bytes or as one conflict's
+  incoming side, it still has one after any settling.
+- Settling advises the other side only if that side is whole and matches the checksum. If it advises
+  the incoming side, keeping that side succeeds.
 - Settling and discarding leave the other reports as they were.
 - Pruning removes just the reports that have expired and aren't held, and leaves the rest as they
   were.
@@ -118,8 +125,8 @@ Only tested:
   one counts.
 - A transfer goes by earliest expiry and has no byte twice, and a report that's relayed at random
   does arrive and is delivered.
-- `settle` refuses a choice only if it would spoil a report that matches its checksum, or leave a
-  whole one that doesn't.
+- `settle` refuses a choice only if it would lose a copy that matches the checksum, or leave a whole
+  report that doesn't.
 - The store survives a kill, a power loss, a failing disk and two commands at once.
 - A 50 MB report, 1,000 reports, a report in 50,000 shuffled fragments that overlap, and one in
   100,000 that don't, or 20,000 that do, in ascending, descending and shuffled order.

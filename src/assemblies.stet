@@ -92,7 +92,15 @@ pub fn Assembly.settle(edit self, index: Size, keep: Side) {
 
   // The reviewer is sent to the other side just when the checksum vouches for it.
   claim (fails :other_side_is_right)
-    == (index < old @disputed.size and keep == :incoming and (old self).matches_checksum())
+    == (index < old @disputed.size and match keep {
+      :incoming => (old self).matches_checksum()
+      :stored => (old self).checksum_favors(old @disputed[index])
+    })
+
+  // An incoming side that the checksum favors can always be kept.
+  claim if keep == :incoming and (old @disputed).get(index) is some(incoming) {
+    if (old self).checksum_favors(incoming) { succeeds and @has_merged_right_copy() }
+  }
 
   // While part of the report has never arrived, the checksum can't rule out either side.
   claim every at in 0..@report.size {
@@ -104,6 +112,8 @@ pub fn Assembly.settle(edit self, index: Size, keep: Side) {
   }
 
   chosen = @disputed.get(index) else fail SettleError.no_such_conflict
+  if keep == :stored and @checksum_favors(chosen) { fail SettleError.other_side_is_right }
+
   var settled = Assembly { ..self, disputed: [] }
   if keep == :incoming {
     if @matches_checksum() { fail SettleError.other_side_is_right }
@@ -143,6 +153,16 @@ pub fn Assembly.settle(edit self, index: Size, keep: Side) {
     if other != index { settled.add(piece) }
   }
 
+  proof mosaics.joins_into(@merged, @report.size, @merged.joined())
+  proof mosaics.joins_into(settled.merged, @report.size, @merged.joined())
+  prove every piece in @disputed {
+    if piece.bytes.size == @report.size and has_all_of(settled.merged.pieces, piece) {
+      settled.merged.is_whole(@report.size) and settled.merged.joined() == piece.bytes
+    }
+  } by {
+    mosaics.joins_into(settled.merged, @report.size, piece.bytes)
+  }
+
   if settled.state() == :bad_checksum { fail SettleError.fails_checksum }
   self = settled
 }
@@ -175,18 +195,33 @@ pub spec fn Assembly.is_after_settling(self, earlier: Assembly, index: Size, kee
   keeps_bytes and invents_none and keeps_conflicts
 }
 
-// The whole report is here and matches its checksum, in the merged bytes or in one disputed piece.
+// A right copy is the whole report, and matches its checksum.
+spec fn Assembly.is_right_copy(self, piece: Piece) -> Bool {
+  piece.bytes.size == @report.size and @report.matches(piece.bytes)
+}
+
+spec fn Assembly.has_merged_right_copy(self) -> Bool {
+  @merged.is_whole(@report.size) and @report.matches(@merged.joined())
+}
+
 spec fn Assembly.has_right_copy(self) -> Bool {
-  (@merged.is_whole(@report.size) and @report.matches(@merged.joined())) or any piece in @disputed {
-    piece.bytes.size == @report.size and @report.matches(piece.bytes)
-  }
+  @has_merged_right_copy() or any piece in @disputed { @is_right_copy(piece) }
 }
 
 // Returns true if the merged bytes are the whole report, whatever is disputed.
 pub fn Assembly.matches_checksum(self) -> Bool {
-  claim result == (@merged.is_whole(@report.size) and @report.matches(@merged.joined()))
+  claim result == @has_merged_right_copy()
 
   @merged.contents(@report.size) is some(contents) and checksum(contents) == @report.checksum
+}
+
+// Returns true if the piece is a right copy, and the merged bytes aren't.
+pub fn Assembly.checksum_favors(self, incoming: Piece) -> Bool {
+  claim result == (@is_right_copy(incoming) and not @has_merged_right_copy())
+
+  incoming.bytes.size == @report.size
+    and checksum(incoming.bytes) == @report.checksum
+    and not @matches_checksum()
 }
 
 // How far a report has got. `received` counts its merged bytes.

@@ -1,4 +1,4 @@
-import ./samples { piece, report_of }
+import ./samples { piece, report_of, twins }
 
 fn assembled(pieces: [Piece]) -> Assembly {
   var assembly = Assembly(report_of("pugmarks"))
@@ -50,6 +50,27 @@ test "a choice that the checksum shows to be wrong is refused" {
 
   var bad = assembled([piece(0, "pugbarks"), piece(3, "m")])
   expect bad.settle(0, :stored) fails :fails_checksum
+}
+
+test "a right copy outlasts other conflicts, whether the stored side is partial or whole" {
+  right = piece(0, "pugmarks")
+  var assembly = assembled([piece(0, each("pugb", "pugbarks")), piece(0, "mugmarks"), right])
+  expect assembly.settle(1, :stored) fails :other_side_is_right
+  assembly.settle(0, each(Side.all))
+  expect assembly.disputed == [right]
+  expect assembly.settle(0, :stored) fails :other_side_is_right
+  assembly.settle(0, :incoming)
+  expect assembly.contents() == right.bytes
+}
+
+test "if both sides match the checksum, the stored one can be kept" {
+  var assembly = Assembly(report_of(twins.0))
+  expect report_of(twins.1) == assembly.report
+  assembly.add(piece(0, twins.0))
+  assembly.add(piece(0, twins.1))
+  expect assembly.settle(0, :incoming) fails :other_side_is_right
+  assembly.settle(0, :stored)
+  expect assembly.contents() == twins.0.bytes
 }
 
 test "a conflict that's settled for the incoming side leaves one that still disagrees" {

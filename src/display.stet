@@ -51,6 +51,10 @@ pub fn review(assembly: Assembly) -> Text {
     for stored in assembly.merged.overlapping(incoming.span()) {
       text.add(differences(report, stored, incoming))
     }
+
+    if assembly.checksum_favors(incoming) {
+      text.add("  the incoming bytes match the report's checksum\n")
+    }
   }
 
   if assembly.matches_checksum() { text.add("the stored bytes match the report's checksum\n") }

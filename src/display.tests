@@ -1,4 +1,4 @@
-import ./samples { piece, report_of }
+import ./samples { piece, report_of, twins }
 
 const size = 600
 type Offset = Int where 0 <= it < size
@@ -37,6 +37,30 @@ test "review shows or counts each byte that differs" (damages: List<Damage>, spl
 test "pieces that differ throughout get ten excerpts, and a count of the rest" {
   text = differences(report_of("x"), piece(5, ".".repeat(300)), piece(0, "#".repeat(250)))
   expect text.count("from byte") == 10 and text.ends_with("  and 5 more bytes differ\n")
+}
+
+// Returns review's headings of conflicts, and what it says of the checksum.
+fn verdicts(contents: Str, arrivals: [Str]) -> List<Text> {
+  var assembly = Assembly(report_of(contents))
+  for sent in arrivals { assembly.add(piece(0, sent)) }
+  var kept = List<Text>()
+  for line in review(assembly).lines() {
+    if line.starts_with("conflict") or line.ends_with("checksum") { kept.push(line) }
+  }
+
+  kept
+}
+
+test "review points out just the conflicts that the checksum decides for the incoming side" {
+  expect verdicts("pugmarks", [each("pugb", "pugbarks"), "pugm", "pugmarks", "mugmarks"]) == [
+    "conflict 1",
+    "conflict 2",
+    "  the incoming bytes match the report's checksum",
+    "conflict 3",
+  ]
+
+  expect verdicts(twins.0, [twins.0, twins.1])
+    == ["conflict 1", "the stored bytes match the report's checksum"]
 }
 
 fn number(digits: Str) -> Int { digits.to_int() else panic("review prints a number here") }

@@ -219,6 +219,43 @@ pub spec fn Mosaic.is_whole(self, size: Int) -> Bool {
 
 pub spec fn Mosaic.joined(self) -> [u8] { @pieces.flat_map(piece => piece.bytes) }
 
+// A mosaic joins up into `contents` just when it has each of their bytes.
+pub proof fn joins_into(mosaic: Mosaic, size: Size, contents: [u8]) {
+  require every piece in mosaic.pieces { piece.end() <= size }
+  claim (mosaic.is_whole(size) and mosaic.joined() == contents)
+    == (contents.size == size and every at, byte in contents { any_says(mosaic.pieces, at, byte) })
+
+  if contents.size == size and every at, byte in contents { any_says(mosaic.pieces, at, byte) } {
+    prove every at in 0..size { any_has(mosaic.pieces, at) } by {
+      prove any_says(mosaic.pieces, at, contents[at])
+    }
+
+    prove mosaic.is_whole(size)
+  }
+
+  if mosaic.is_whole(size) {
+    joins_without_gaps(mosaic, size, mosaic.pieces.size)
+    prove size == 0 or any_has(mosaic.pieces, size - 1)
+    prove mosaic.joined().size == size
+  }
+}
+
+proof fn joins_without_gaps(mosaic: Mosaic, size: Size, count: Size) {
+  require mosaic.is_whole(size) and count <= mosaic.pieces.size
+
+  spec joined = mosaic.pieces[..count].flat_map(piece => piece.bytes)
+  claim joined.size == if count == 0 { 0 } else { mosaic.pieces[count - 1].end() }
+  claim every at, byte in joined { any_says(mosaic.pieces, at, byte) }
+
+  if count > 0 {
+    joins_without_gaps(mosaic, size, count - 1)
+    start = mosaic.pieces[count - 1].offset
+    prove any_has(mosaic.pieces, start)
+    prove start == 0 or any_has(mosaic.pieces, start - 1)
+    prove start == if count == 1 { 0 } else { mosaic.pieces[count - 2].end() }
+  }
+}
+
 // Returns the report's bytes, or none if some are still missing.
 pub fn Mosaic.contents(self, size: Size) -> List<u8>? {
   claim (result is not none) == @is_whole(size)

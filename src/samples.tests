@@ -4,6 +4,9 @@ import ./spans { Span }
 
 pub const sighting = "Tigress T-17 with two cubs at the east waterhole, 06:40."
 
+// Two texts with the same checksum, which a search found.
+pub const twins = ("19fed8407f7f22b3", "ef39978e4f8d925e")
+
 pub fn report_of(contents: [u8], name: Name = "log", expiry: UnixTime = 4_000_000_000) -> Report {
   checksum = fragments.checksum(contents)
   Report { origin: "camp", name, size: contents.size, expiry, checksum }
