@@ -145,6 +145,7 @@ pub fn Assembly.settle(edit self, index: Size, keep: Side) {
         or settled.disputed.has(@disputed[i])
     }
 
+    // A conflict that stays is one of the others, and still disagrees.
     invariant every kept in settled.disputed {
       contradicts(kept, settled.merged.pieces)
         and any i in 0..other { i != index and @disputed[i] == kept }
@@ -153,6 +154,7 @@ pub fn Assembly.settle(edit self, index: Size, keep: Side) {
     if other != index { settled.add(piece) }
   }
 
+  // A whole copy that's now among the merged bytes is what they join into.
   proof mosaics.joins_into(@merged, @report.size, @merged.joined())
   proof mosaics.joins_into(settled.merged, @report.size, @merged.joined())
   prove every piece in @disputed {

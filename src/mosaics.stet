@@ -225,19 +225,7 @@ pub proof fn joins_into(mosaic: Mosaic, size: Size, contents: [u8]) {
   claim (mosaic.is_whole(size) and mosaic.joined() == contents)
     == (contents.size == size and every at, byte in contents { any_says(mosaic.pieces, at, byte) })
 
-  if contents.size == size and every at, byte in contents { any_says(mosaic.pieces, at, byte) } {
-    prove every at in 0..size { any_has(mosaic.pieces, at) } by {
-      prove any_says(mosaic.pieces, at, contents[at])
-    }
-
-    prove mosaic.is_whole(size)
-  }
-
-  if mosaic.is_whole(size) {
-    joins_without_gaps(mosaic, size, mosaic.pieces.size)
-    prove size == 0 or any_has(mosaic.pieces, size - 1)
-    prove mosaic.joined().size == size
-  }
+  if mosaic.is_whole(size) { joins_without_gaps(mosaic, size, mosaic.pieces.size) }
 }
 
 proof fn joins_without_gaps(mosaic: Mosaic, size: Size, count: Size) {
@@ -252,7 +240,6 @@ proof fn joins_without_gaps(mosaic: Mosaic, size: Size, count: Size) {
     start = mosaic.pieces[count - 1].offset
     prove any_has(mosaic.pieces, start)
     prove start == 0 or any_has(mosaic.pieces, start - 1)
-    prove start == if count == 1 { 0 } else { mosaic.pieces[count - 2].end() }
   }
 }
 
