@@ -1,6 +1,7 @@
 // These tests run the real main on a simulated machine.
 import server/scenarios {
-  CommandResult, check_all_or_nothing, check_concurrent, read_file_bytes, run_command, write_file,
+  CommandResult, check_all_or_nothing, check_concurrent, main_host, read_file_bytes, run_command,
+  write_file,
 }
 import tasks
 import ./fragments { Fragment }
@@ -202,6 +203,20 @@ test "a report travels for seven days unless it says otherwise" with scenarios {
     expect patrol("base receive {late}") == "ignored 1 expired fragment\n"
     expect meet("asha", "base", 500) == ""
     expect patrol("asha status").contains("56/56  expired  complete")
+  })
+}
+
+test "a report that has expired only for the peer doesn't crowd out a live one" with scenarios {
+  with_handsets(() => {
+    _ = patrol("camp add log --name weekly")
+
+    // The base's clock is a week ahead of the camp's.
+    main_host().move_clock(168h)
+    _ = patrol("base summary -o receipts")
+    main_host().move_clock(-168h)
+    _ = patrol("camp send receipts -a 90 -o transfer")
+    main_host().move_clock(168h)
+    expect patrol("base receive transfer") == "{log_id()} log from camp: 56/56 bytes, complete\n"
   })
 }
 
