@@ -60,6 +60,20 @@ pub fn plan(handset: Handset, peer: Summary, allowance: Size, now: Moment) -> Tr
   transfer
 }
 
+// However the clocks differ, nothing is sent that the peer would already ignore as it wrote its
+// summary.
+pub proof fn peer_ignores_nothing(
+  sender: Handset,
+  now: Moment,
+  peer: Handset,
+  peer_now: Moment,
+  allowance: Size,
+) {
+  claim every fragment in plan(sender, peer.summary(peer_now), allowance, now).fragments {
+    not fragment.report.is_expired(peer_now)
+  }
+}
+
 // Each of the report's bytes that the peer lacks is in the transfer, or wouldn't fit in what's
 // left.
 spec fn Transfer.serves(self, assembly: Assembly, peer: Summary, allowance: Size) -> Bool {

@@ -53,6 +53,35 @@ test "a report with a conflict or a bad checksum isn't passed on" {
   expect plan(handset, Summary {}, 1000, start) == Transfer {}
 }
 
+type Expiry = Int where 0 <= it <= 4
+type HalfSeconds = Int where -2 <= it <= 8
+type Allowance = Int where 0 <= it <= 300
+data Carried { expiry: Expiry, is_partly_confirmed: Bool }
+
+test "reports that have expired by either clock might as well be gone" (
+  reports: List<Carried>,
+  ours: HalfSeconds,
+  theirs: HalfSeconds,
+  allowance: Allowance,
+) {
+  var sender = Handset("camp"), only_live = Handset("camp"), peer = Handset("asha")
+  for i, carried in reports {
+    report = sender.originate("log {i}", sighting, carried.expiry)
+    if carried.is_partly_confirmed {
+      _ = peer.receive(Fragment { report, piece: piece(8, "T-17") }, start)
+    }
+
+    // A summary gives a clock that's before 1970 as 0.
+    if 2 * carried.expiry > max(ours, max(theirs, 0)) {
+      _ = only_live.originate(report.name, sighting, report.expiry)
+    }
+  }
+
+  written = summaries.encode(peer.summary(Moment.from_ms(500 * theirs)))
+  transfer = plan(sender, summaries.decode(written), allowance, Moment.from_ms(500 * ours))
+  expect transfer == plan(only_live, peer.summary(start), allowance, start)
+}
+
 type Ranger = Int where 0 <= it <= 3
 type Spare = Int where 0 <= it <= 90
 
