@@ -138,9 +138,9 @@ different routes, and conflicts.
 
 ## Formats
 
-A *number* is an unsigned LEB128 varint, and a *name* is its size as a number and then its UTF-8.
-An *envelope* is a tag byte, the body's size as a number, the body, and the body's CRC-32 in four
-big-endian bytes.
+A *number* is an unsigned LEB128 varint of up to 64 bits, and a *name* is its size as a number and
+then its UTF-8. An *envelope* is a tag byte, the body's size as a number, the body, and the body's
+CRC-32 in four big-endian bytes.
 
 A **transfer** is any number of envelopes with the tag `F`, each holding one fragment:
 
@@ -155,5 +155,8 @@ A **transfer** is any number of envelopes with the tag `F`, each holding one fra
 
 A report's **id** is the first 8 bytes of the SHA-256 of the first three rows.
 
-A **summary** is one envelope with the tag `S`. For each report it has the id, the number of ranges,
-and each range in ascending order, as two numbers: its first offset, and the one after its last.
+A **summary** is two envelopes, in this order:
+- `T` holds one number: the writer's time in whole seconds since 1970, or 0 if its clock is earlier.
+  A summary without it, as older handsets write, is still read.
+- `S` has, for each report, the id, the number of ranges, and each range in ascending order, as two
+  numbers: its first offset, and the one after its last.

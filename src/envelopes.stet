@@ -6,6 +6,7 @@ import leb128
 
 pub table Kind | tag: u8 {
   fragment     | 'F'
+  time         | 'T'
   summary      | 'S'
   store        | 'H'
 }

@@ -204,7 +204,7 @@ pub fn Handset.prune(edit self, now: Moment) -> Int {
   before - @assemblies.size
 }
 
-// Confirms the merged bytes of every report that a peer might still send.
+// Gives the time, and confirms the merged bytes of every report that a peer might still send.
 pub fn Handset.summary(self, now: Moment) -> Summary {
   // No peer would ever send a byte that was confirmed by mistake.
   claim every id: wire.ReportId, at: Int {
@@ -223,7 +223,9 @@ pub fn Handset.summary(self, now: Moment) -> Summary {
     }
   }
 
-  var summary = Summary {}
+  claim result.time is some(time) and time == max(now.seconds(), 0)
+
+  var summary = Summary { time: u64(max(now.seconds(), 0)) }
   for report, assembly in @assemblies {
     if not report.is_expired(now) {
       summary.receipts[wire.id_of(report)] = assembly.merged.coverage()

@@ -19,7 +19,12 @@ test "the summary confirms what has arrived by any route, until it expires" {
   report = report_of(sighting)
   expect handset.summary(start).receipts[wire.id_of(report)].spans
     == [Span { start: 0, end: 9 }, Span { start: 20, end: 30 }]
-  expect handset.summary(Moment.from_seconds(report.expiry)) == Summary {}
+  expect handset.summary(Moment.from_seconds(report.expiry)) == Summary { time: 4_000_000_000 }
+}
+
+test "the summary's time is in whole seconds, and is 0 before 1970" {
+  (ms, seconds) = each((-5000, 0), (-1, 0), (999, 0), (59_999, 59), (60_000, 60))
+  expect Handset("bala").summary(Moment.from_ms(ms)).time == u64(seconds)
 }
 
 test "the summary confirms no part of a conflicting fragment" {

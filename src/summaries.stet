@@ -5,7 +5,8 @@ import ./envelopes { Malformed }
 import ./spans { Coverage, Span, covers }
 import ./wire { ReportId }
 
-pub data Summary { receipts: Map<ReportId, Coverage> = Map() }
+// `time` is the writer's clock in seconds since 1970, which older handsets don't send.
+pub data Summary { time: u64? = none, receipts: Map<ReportId, Coverage> = Map() }
 
 pub spec fn Summary.confirms(self, id: ReportId, at: Int) -> Bool {
   @receipts.get(id) is some(coverage) and covers(coverage.spans, at)
@@ -22,7 +23,16 @@ pub fn Summary.unconfirmed(self, id: ReportId, whole: Span) -> List<Span> {
 
 // As in wire.stet, the writers and readers each claim to follow these layouts.
 pub spec fn summary_layout(summary: Summary) -> List<u8> {
-  envelopes.envelope(:summary, receipts_layout(summary.receipts.entry_list()))
+  time_layout(summary.time) + sealed_receipts_layout(summary.receipts)
+}
+
+spec fn time_layout(time: u64?) -> List<u8> {
+  seconds = time else return []
+  envelopes.envelope(:time, leb128.encoding(Int(seconds)))
+}
+
+spec fn sealed_receipts_layout(receipts: Map<ReportId, Coverage>) -> List<u8> {
+  envelopes.envelope(:summary, receipts_layout(receipts.entry_list()))
 }
 
 spec fn receipts_layout(receipts: [MapEntry<ReportId, Coverage>]) -> List<u8> {
@@ -50,7 +60,16 @@ pub fn encode(summary: Summary) -> List<u8> {
 
   var body = List<u8>()
   for id, coverage in summary.receipts { put_receipt(edit body, id, coverage) }
-  envelopes.seal(:summary, body)
+  time_bytes(summary.time) + envelopes.seal(:summary, body)
+}
+
+fn time_bytes(time: u64?) -> List<u8> {
+  claim result == time_layout(time)
+
+  seconds = time else return []
+  var body = List<u8>()
+  leb128.put(edit body, seconds)
+  envelopes.seal(:time, body)
 }
 
 fn put_receipt(edit out: List<u8>, id: ReportId, coverage: Coverage) {
@@ -73,32 +92,55 @@ pub fn decode(sealed: [u8]) -> Summary {
     if sealed == summary_layout(sent) { succeeds and result == sent }
   }
 
-  var input = cursor.new(envelopes.open(:summary, sealed)), summary = Summary {}
+  var input = cursor.new(sealed)
+  time = if sealed.first() == envelopes.Kind.time.tag { some(read_time(edit input)) } else { none }
+  Summary { time, receipts: read_receipts(input.rest) }
+}
+
+fn read_time(edit input: cursor.Cursor) -> u64 {
+  claim every sent: u64 {
+    if (old input.rest).starts_with(time_layout(sent)) {
+      succeeds and result == sent and old input.rest == time_layout(sent) + input.rest
+    }
+  }
+
+  var body = cursor.new(envelopes.open_next(:time, edit input))
+  seconds = body.varint() catch _ { fail Malformed {} }
+  if not body.is_at_end() { fail Malformed {} }
+  seconds
+}
+
+fn read_receipts(sealed: [u8]) -> Map<ReportId, Coverage> {
+  claim every sent: Map<ReportId, Coverage> {
+    if sealed == sealed_receipts_layout(sent) { succeeds and result == sent }
+  }
+
+  var input = cursor.new(envelopes.open(:summary, sealed)), receipts = Map<ReportId, Coverage>()
   while not input.is_at_end() {
-    invariant every sent: Summary {
-      if sealed == summary_layout(sent) {
-        receipts = sent.receipts.entry_list()
-        summary.receipts.entry_list().is_prefix_of(receipts)
-          and input.rest == receipts_layout(receipts[summary.receipts.size..])
+    invariant every sent: Map<ReportId, Coverage> {
+      if sealed == sealed_receipts_layout(sent) {
+        entries = sent.entry_list()
+        receipts.entry_list().is_prefix_of(entries)
+          and input.rest == receipts_layout(entries[receipts.size..])
       }
     }
 
-    prove every sent: Summary {
-      if sealed == summary_layout(sent) {
-        left = sent.receipts.entry_list()[summary.receipts.size..]
+    prove every sent: Map<ReportId, Coverage> {
+      if sealed == sealed_receipts_layout(sent) {
+        left = sent.entry_list()[receipts.size..]
         left.size > 0
           and input.rest == receipt_layout(left[0].key, left[0].value) + receipts_layout(left[1..])
           and input.rest.starts_with(receipt_layout(left[0].key, left[0].value))
-          and not summary.receipts.has(left[0].key)
+          and not receipts.has(left[0].key)
       }
     }
 
     (id, coverage) = read_receipt(edit input) catch _ { fail Malformed {} }
-    if summary.receipts.has(id) { fail Malformed {} }
-    summary.receipts[id] = coverage
+    if receipts.has(id) { fail Malformed {} }
+    receipts[id] = coverage
   }
 
-  summary
+  receipts
 }
 
 fn read_receipt(edit input: cursor.Cursor) -> (ReportId, Coverage) {

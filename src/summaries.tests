@@ -1,7 +1,7 @@
 const report_one: List<u8> = [0, 0, 0, 0, 0, 0, 0, 1]
 
-test "a summary reads back as it was written" (reports: List<(u64, List<Bool>)>) {
-  var summary = Summary {}
+test "a summary reads back as it was written" (time: u64?, reports: List<(u64, List<Bool>)>) {
+  var summary = Summary { time }
   for (hash, has) in reports {
     var coverage = Coverage()
     for at, is_covered in has {
@@ -37,4 +37,36 @@ test "spans that are empty, out of order or cut short, and a repeated report, ar
 test "an empty file isn't an empty summary, and nothing may follow a summary" {
   expect decode([]) fails Malformed {}
   expect decode(encode(Summary {}) + encode(Summary {})) fails Malformed {}
+}
+
+test "the envelopes are T and then S, or S alone" {
+  tags = each("", "T", "S") + each("", "T", "S") + each("", "T", "S") + each("", "T", "S")
+  sealed = tags.bytes.flat_map(tag => {
+    if tag == 'T' { envelopes.seal(:time, [60]) } else { envelopes.seal(:summary, []) }
+  })
+
+  match tags {
+    "TS" => expect decode(sealed) == Summary { time: 60 }
+    "S" => expect decode(sealed) == Summary { time: none }
+    else => expect decode(sealed) fails Malformed {}
+  }
+}
+
+test "a time that isn't just one number is refused" {
+  bodies: List<List<u8>> = [[], [0x80], [60, 0], List.filled(10, u8(0xff)) + [1]]
+  for body in bodies {
+    expect decode(envelopes.seal(:time, body) + envelopes.seal(:summary, [])) fails Malformed {}
+  }
+}
+
+test "a summary that's cut anywhere, or has any bit flipped, is refused" (time: u64) {
+  sealed = encode(Summary { time })
+  for at in 0..sealed.size {
+    expect decode(sealed[..at]) fails Malformed {}
+    for bit in 0..8 {
+      var damaged = copy sealed
+      damaged[at] ^= u8(1) << bit
+      expect decode(damaged) fails Malformed {}
+    }
+  }
 }
