@@ -8,9 +8,6 @@
   transfer alone.
 - What does expiry mean for a report that has already arrived? Taken as: it stops traveling, but can
   still be output.
-- Can handsets' clocks be trusted? Taken as yes. If a report has expired for the receiver but not for
-  the sender, it's sent first at every contact and ignored, which can crowd out live reports. A
-  summary that carried the receiver's time would stop that, and changes the format.
 - Can camps be trusted not to forge ids? Taken as yes. Two reports with one id take under a minute
   to make on purpose, and a handset that has one is then never sent the other. Matching someone
   else's report is far harder. A 128-bit id would stop it, for 8 more bytes a report in a summary.
@@ -29,12 +26,16 @@
 9. A change to one report never changes another, and settling a conflict replaces no byte outside
    the piece that's kept.
 10. Settling never throws away a whole copy that matches the checksum in favor of bytes that don't.
+11. A transfer has nothing of a report that has expired by the sender's clock or by the summary's
+    time, and leaves out no other byte that it would send with those reports gone.
 
 ## Other rules
 - Fragments are of one report only if origin, name, size, expiry and checksum all match. So adding a
   file again with another expiry makes a second report.
 - An empty report is refused, and so is an expiry that has passed. Expiries are rounded down to a
-  second, and each handset judges them by its own clock.
+  second, and a report has expired from that very second. Only `send` looks at a peer's clock too.
+- A summary's time is believed however far ahead it is. The reports that `send` counts as expired by
+  the peer's clock include those that are held, and those that the peer already has.
 - A handset's or a report's name is 1 to 100 bytes, with no slash, backslash or control character,
   since it goes into a file's name.
 - Reports have no addressee. Every handset passes on all that it has, and any may deliver.

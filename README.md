@@ -67,6 +67,10 @@ If a conflict's incoming side is the whole report and matches the checksum, and 
 don't, `review` says so, and `settle` refuses to keep the stored side. The report is still held
 until someone settles it.
 
+Handsets' clocks needn't agree. A summary carries its writer's time, and `send` leaves out any report
+that has expired by that time or by its own clock. It says on standard error how many have expired
+only "by the peer's clock", and still exits with 0. The peer's time is never stored.
+
 The exit code is 0 for success, 1 for a failure and 2 for a wrong command line. It's 3 if `add`,
 `receive` or `deliver` did what it could, but met a held report, a damaged transfer or a file that
 it couldn't write.
@@ -78,12 +82,14 @@ The checksums catch accidents. Nothing is encrypted or signed.
 Proved, of sending:
 - What `send` writes is never larger than the allowance, headers included.
 - Read as `receive` reads it, it has no byte that the peer's summary confirms, and nothing of a
-  report that has expired or is held. Each of its fragments is a part of a stored one, with the same
-  bytes at the same offsets, and the same route.
+  report that's held, or has expired by the sender's clock or the summary's time. Each of its
+  fragments is a part of a stored one, with the same bytes at the same offsets, and the same route.
 - Any other byte that the sender has merged is left out only if it and a header wouldn't fit in what
   remains of the allowance.
 - A summary confirms just the merged bytes of each live report, and never a byte that the handset
   lacks.
+- A summary gives its writer's time, so no handset is sent a report that had expired by its own clock
+  when it wrote the summary.
 - Transfers and summaries that arrive undamaged read back as they were written.
 
 Of receiving and delivering:
@@ -125,6 +131,7 @@ Only tested:
   one counts.
 - A transfer goes by earliest expiry and has no byte twice, and a report that's relayed at random
   does arrive and is delivered.
+- A transfer, and the count of bytes left, are just what they'd be with the expired reports gone.
 - `settle` refuses a choice only if it would lose a copy that matches the checksum, or leave a whole
   report that doesn't.
 - The store survives a kill, a power loss, a failing disk and two commands at once.

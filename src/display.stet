@@ -34,6 +34,10 @@ pub fn sent(transfer: Transfer, allowance: Size) -> Text {
   "{count} in {transfer.bytes.size} of {allowance} bytes, with {transfer.unsent} left to send"
 }
 
+pub fn expired_for_peer(count: Int) -> Text {
+  "{count.with_noun("report has", "reports have")} expired by the peer's clock"
+}
+
 pub fn arrival(progress: Progress) -> Text {
   "{label(progress.report)}: {progress.received}/{progress.report.size} bytes, {progress.state.label}"
 }

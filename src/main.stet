@@ -180,9 +180,14 @@ fn send(store: Path, summary: Path?, allowance: Size, out: Path?) {
     fail error.other("the peer's summary is damaged, or isn't a summary")
   }
 
-  transfer = transfers.plan(storage.load(store), peer, allowance, Clock.now())
+  handset = storage.load(store)
+  now = Clock.now()
+  transfer = transfers.plan(handset, peer, allowance, now)
   write_output(store, out, transfer.bytes)
   io.print_error(display.sent(transfer, allowance))
+
+  expired = transfers.expired_only_for_peer(handset, peer, now)
+  if expired > 0 { io.print_error(display.expired_for_peer(expired)) }
 }
 
 fn receive(store: Path, transfer: Path?) {

@@ -220,6 +220,63 @@ test "a report that has expired only for the peer doesn't crowd out a live one" 
   })
 }
 
+const alert = "tiger at gate 4, ref 250742"
+const alert_id = "491ed0579b5458ca"
+
+fn alert_transfer(sent: Str, carriers: [Name] = []) -> List<u8> {
+  report = report_of(alert, "alert", 4_042_294_344)
+  wire.encode(Fragment { report, piece: piece(0, sent, carriers) })
+}
+
+const patrol_log = "patrol 35182: all quiet along the river"
+
+fn patrol_log_transfer(sent: Str, carriers: [Name] = []) -> List<u8> {
+  report = report_of(patrol_log, "log", 4_040_197_192)
+  wire.encode(Fragment { report, piece: piece(0, sent, carriers) })
+}
+
+test "the summary's time counts from the second of expiry, for that one transfer" with scenarios {
+  no_time = "S\u{0}\u{0}\u{0}\u{0}\u{0}"
+  at_expiry = "T\u{5}\u{208}\u{86}\u{f}X\u{7aa1}" + no_time
+  a_second_before = "T\u{5}\u{1c8}\u{86}\u{f}\u{6b7}=p" + no_time
+  with_handsets(() => {
+    _ = run_command(
+      "asha receive -",
+      input: alert_transfer(alert) + patrol_log_transfer(patrol_log),
+    )
+    saved = read_file_bytes("asha")
+    expect run_command("asha send - -a 70 -o -", input: at_expiry) == CommandResult {
+      stdout: alert_transfer(alert, ["asha"]).utf8_lossy(),
+      stderr: "1 fragment in 65 of 70 bytes, with 0 left to send\n"
+        + "1 report has expired by the peer's clock\n",
+    }
+
+    expect read_file_bytes("asha") == saved
+    for summary in [a_second_before, no_time] {
+      expect run_command("asha send - -a 70 -o -", input: summary) == CommandResult {
+        stdout: patrol_log_transfer("patrol 35182: all quiet along the ", ["asha"]).utf8_lossy(),
+        stderr: "1 fragment in 70 of 70 bytes, with 32 left to send\n",
+      }
+    }
+  })
+}
+
+test "send counts what only the peer's clock has expired, however far ahead it is" with scenarios {
+  time: u64 = each(4_000_000_000, 253_402_300_800, u64.max_value())
+  with_handsets(() => {
+    // One report is held, one is ready to go, and one has expired by both clocks.
+    _ = run_command("camp receive -", input: faulty_transfer())
+    _ = patrol("camp {add_log} --name ready")
+    _ = patrol("camp add log --name weekly")
+    _ = tasks.sleep(168h)
+    write_file("receipts", summaries.encode(summaries.Summary { time }))
+    expect run_command("camp send receipts -a 500 -o -") == CommandResult {
+      stderr: "0 fragments in 0 of 500 bytes, with 0 left to send\n"
+        + "2 reports have expired by the peer's clock\n",
+    }
+  })
+}
+
 fn delivered_name() -> Text { "{log_id()}-camp-log" }
 
 test "a report is delivered once it's complete, and only once" with scenarios {
@@ -327,14 +384,6 @@ test "settle doesn't advise the wrong side when the fault is elsewhere" with sce
       "the report would fail its checksum, though its wrong bytes may be outside this conflict"
     )
   })
-}
-
-const alert = "tiger at gate 4, ref 250742"
-const alert_id = "491ed0579b5458ca"
-
-fn alert_transfer(sent: Str, carriers: [Name] = []) -> List<u8> {
-  report = report_of(alert, "alert", 4_042_294_344)
-  wire.encode(Fragment { report, piece: piece(0, sent, carriers) })
 }
 
 test "a whole copy that matches the checksum is pointed out, and can't be dropped" with scenarios {

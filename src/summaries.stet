@@ -2,11 +2,17 @@
 import cursor
 import leb128
 import ./envelopes { Malformed }
+import ./fragments { Report }
 import ./spans { Coverage, Span, covers }
 import ./wire { ReportId }
 
 // `time` is the writer's clock in seconds since 1970, which older handsets don't send.
 pub data Summary { time: u64? = none, receipts: Map<ReportId, Coverage> = Map() }
+
+// Returns true if the report has expired by the summary's time.
+pub fn Summary.has_outlived(self, report: Report) -> Bool {
+  @time is some(time) and time >= u64(report.expiry)
+}
 
 pub spec fn Summary.confirms(self, id: ReportId, at: Int) -> Bool {
   @receipts.get(id) is some(coverage) and covers(coverage.spans, at)

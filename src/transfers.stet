@@ -5,7 +5,7 @@ import ./handsets { Handset }
 import ./summaries { Summary }
 import ./wire
 
-// `unsent` counts the bytes of reports that the peer lacks, and that didn't fit.
+// `unsent` counts the bytes of live reports that the peer lacks, and that didn't fit.
 pub type Transfer {
   pub readonly fragments: List<Fragment> = [],
   pub readonly bytes: List<u8> = [],
@@ -13,11 +13,17 @@ pub type Transfer {
 }
   claim @bytes == wire.transfer_layout(@fragments)
 
+// The report has expired by neither the sender's clock nor the summary's time.
+spec fn is_live(report: Report, peer: Summary, now: Moment) -> Bool {
+  now < Moment.from_seconds(report.expiry)
+    and not (peer.time is some(time) and time >= report.expiry)
+}
+
 // The fragment repeats no confirmed byte, and is cut from a report that's live and isn't held.
 pub spec fn is_sendable(fragment: Fragment, handset: Handset, peer: Summary, now: Moment) -> Bool {
   assembly = handset.assemblies.get(fragment.report) else return false
   is_cut_from(fragment, assembly)
-    and now < Moment.from_seconds(fragment.report.expiry)
+    and is_live(fragment.report, peer, now)
     and not assembly.needs_review()
     and every at in fragment.piece.offset..fragment.piece.end() {
       not peer.confirms(wire.id_of(fragment.report), at)
@@ -29,20 +35,22 @@ pub fn plan(handset: Handset, peer: Summary, allowance: Size, now: Moment) -> Tr
   claim result.bytes.size <= allowance
   claim every fragment in result.fragments { is_sendable(fragment, handset, peer, now) }
   claim every report, assembly in handset.assemblies {
-    report.is_expired(now) or assembly.needs_review() or result.serves(assembly, peer, allowance)
+    not is_live(report, peer, now)
+      or assembly.needs_review()
+      or result.serves(assembly, peer, allowance)
   }
 
   var transfer = Transfer {}
   reports = handset.assemblies.keys().sorted_by(report => report.expiry)
   for i, report in reports {
     invariant every done in reports[..i] {
-      done.is_expired(now)
+      not is_live(done, peer, now)
         or handset.assemblies[done].needs_review()
         or transfer.serves(handset.assemblies[done], peer, allowance)
     }
 
     assembly = handset.assemblies[report]
-    if not may_send(assembly, now) { continue }
+    if not may_send(assembly, peer, now) { continue }
     spec before = transfer
     wanted = unconfirmed_fragments(assembly, peer)
     for j, fragment in wanted {
@@ -100,11 +108,17 @@ spec fn Transfer.extends(self, earlier: Transfer) -> Bool {
   @bytes.size >= earlier.bytes.size and every sent in earlier.fragments { @fragments.has(sent) }
 }
 
-fn may_send(assembly: Assembly, now: Moment) -> Bool {
-  claim result
-    == (now < Moment.from_seconds(assembly.report.expiry) and not assembly.needs_review())
+fn may_send(assembly: Assembly, peer: Summary, now: Moment) -> Bool {
+  claim result == (is_live(assembly.report, peer, now) and not assembly.needs_review())
 
-  not assembly.report.is_expired(now) and not assembly.state().is_held
+  not assembly.report.is_expired(now)
+    and not peer.has_outlived(assembly.report)
+    and not assembly.state().is_held
+}
+
+// Counts the stored reports that have expired by the summary's time, but not by the sender's clock.
+pub fn expired_only_for_peer(handset: Handset, peer: Summary, now: Moment) -> Int {
+  handset.assemblies.count((report, _) => peer.has_outlived(report) and not report.is_expired(now))
 }
 
 spec fn is_cut_from(fragment: Fragment, assembly: Assembly) -> Bool {
