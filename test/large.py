@@ -12,11 +12,10 @@ EXPIRY = 253_402_300_799
 rng = random.Random(17)
 
 
-def patrol(*arguments, given=b""):
+def patrol(*arguments, given=b"", exit_code=0):
     start = time.monotonic()
-    run = subprocess.run(
-        [os.environ["PROGRAM"], *arguments], input=given, stdout=subprocess.PIPE, check=True
-    )
+    run = subprocess.run([os.environ["PROGRAM"], *arguments], input=given, stdout=subprocess.PIPE)
+    assert run.returncode == exit_code, (arguments, run.returncode)
     print(f"{time.monotonic() - start:.2f} s:", *arguments)
     return run.stdout
 
@@ -34,9 +33,12 @@ def report_header(name, contents):
     return sized(b"camp") + sized(name) + varint(len(contents)) + varint(EXPIRY) + checksum
 
 
+def envelope(tag, body):
+    return tag + sized(body) + zlib.crc32(body).to_bytes(4, "big")
+
+
 def fragment(header, offset, carrier, data):
-    body = header + varint(offset) + varint(1) + sized(carrier) + data
-    return b"F" + sized(body) + zlib.crc32(body).to_bytes(4, "big")
+    return envelope(b"F", header + varint(offset) + varint(1) + sized(carrier) + data)
 
 
 def relay(sender, allowance):
@@ -126,12 +128,29 @@ def large_overlapping_fragments_in_descending_order():
     ]
 
 
+def a_large_right_copy_among_many_conflicts():
+    contents = b"a" * 50_000_000
+    header = report_header(b"video", contents)
+    report_id = hashlib.sha256(header).hexdigest()[:16]
+    fragments = [fragment(header, 0, b"r", b"b" + contents[2:]), fragment(header, 0, b"r", contents)]
+    fragments += [fragment(header, at, b"r", b"c") for at in range(10_000)]
+    patrol("disputed", "init", "asha")
+    patrol("disputed", "receive", "-", given=b"".join(fragments), exit_code=3)
+    assert patrol("disputed", "review", report_id).count(b"the incoming bytes match") == 1
+    patrol("disputed", "settle", report_id, "1", "--keep", "stored", exit_code=1)
+    settled = patrol("disputed", "settle", report_id, "1", "--keep", "incoming")
+    assert settled.endswith(b"the stored bytes match the report's checksum\n")
+
+
 def many_reports():
     reports = [b"sighting %d" % number for number in range(1000)]
     transfer = b"".join(fragment(report_header(b"log", text), 0, b"r", text) for text in reports)
     patrol("many", "init", "asha")
     patrol("many", "receive", "-", given=transfer)
     assert relay("many", 30_000) == sorted(reports)
+
+    at_expiry = envelope(b"T", varint(EXPIRY)) + envelope(b"S", b"")
+    assert patrol("many", "send", "-", "-a", "30000", "-o", "-", given=at_expiry) == b""
 
 
 one_large_report_with_the_longest_names()
@@ -141,4 +160,5 @@ for routes in (2, 1):
     for overlap in (0, 1, 1500):
         fragments_in_each_order(count=20_000, step=1000, overlap=overlap, routes=routes)
 large_overlapping_fragments_in_descending_order()
+a_large_right_copy_among_many_conflicts()
 many_reports()
