@@ -1,18 +1,10 @@
 # Notes
 
 ## Open questions
-- Does "hold the report back" also stop a handset from passing the report on? Taken as yes, so that
-  doubtful bytes don't spread. The cost is that one bad fragment stops a report on that handset until
-  someone reviews it, even if the report was already complete.
-- Does the allowance also have to cover the peer's receipt summary? Taken as no: it limits the
-  transfer alone.
-- What does expiry mean for a report that has already arrived? Taken as: it stops traveling, but can
-  still be output.
-- Can camps be trusted not to forge ids? Taken as yes. Two reports with one id take under a minute
-  to make on purpose, and a handset that has one is then never sent the other. Matching someone
-  else's report is far harder. A 128-bit id would stop it, for 8 more bytes a report in a summary.
-- Will a report ever be in several hundred thousand pieces or conflicts? Taken as no. At 400,000,
-  README.md's slow shapes take from 13 s to over 40 s. Mending that means replacing the stored lists.
+- Does a right copy that arrives in several fragments count as a whole copy, in rule 10? Taken as no:
+  a conflict's incoming side is one fragment. So if the stored side is partial, `review` gives no
+  hint, and `settle --keep stored` can still drop the right bytes. That's likeliest for a report
+  that's too large for one contact.
 
 ## Rules that must always hold
 1. A transfer never exceeds its allowance, headers included.
@@ -30,6 +22,10 @@
     time, and leaves out no other byte that it would send with those reports gone.
 
 ## Other rules
+- A held report isn't passed on, so that doubtful bytes don't spread. One bad fragment stops it on
+  that handset until someone reviews it, even if it was already complete.
+- The allowance limits the transfer alone, and not the peer's summary.
+- An expired report stops traveling, but can still be delivered if it has arrived.
 - Fragments are of one report only if origin, name, size, expiry and checksum all match. So adding a
   file again with another expiry makes a second report.
 - An empty report is refused, and so is an expiry that has passed. Expiries are rounded down to a

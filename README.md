@@ -75,7 +75,9 @@ The exit code is 0 for success, 1 for a failure and 2 for a wrong command line. 
 `receive` or `deliver` did what it could, but met a held report, a damaged transfer or a file that
 it couldn't write.
 
-The checksums catch accidents. Nothing is encrypted or signed.
+The checksums catch accidents. Nothing is encrypted or signed, and camps are trusted not to forge
+ids. Two reports with one id take under a minute to make on purpose, and a handset that has one is
+then never sent the other. Matching someone else's report is far harder.
 
 ## What's proved and what's tested
 
@@ -88,8 +90,8 @@ Proved, of sending:
   remains of the allowance.
 - A summary confirms just the merged bytes of each live report, and never a byte that the handset
   lacks.
-- A summary gives its writer's time, so no handset is sent a report that had expired by its own clock
-  when it wrote the summary.
+- `summary` writes the handset's time, so the answer to it has no report that had expired by that
+  handset's clock at that moment.
 - Transfers and summaries that arrive undamaged read back as they were written.
 
 Of receiving and delivering:
@@ -141,7 +143,8 @@ Only tested:
 Each command holds the whole store in memory. With 100,000 fragments, `receive` usually takes about
 0.1 s. Three shapes take time that grows with the square of their number, which is 1 to 4 s at that
 size: fragments that fill gaps between stored ones, a descending chain of overlaps that came by
-different routes, and conflicts.
+different routes, and conflicts. So several hundred thousand pieces may be slow: at 400,000, those
+shapes take from 13 s to over 40 s.
 
 ## Formats
 
@@ -164,6 +167,6 @@ A report's **id** is the first 8 bytes of the SHA-256 of the first three rows.
 
 A **summary** is two envelopes, in this order:
 - `T` holds one number: the writer's time in whole seconds since 1970, or 0 if its clock is earlier.
-  A summary without it, as older handsets write, is still read.
+  A summary without it, as older handsets write, is still read. They refuse one that has it.
 - `S` has, for each report, the id, the number of ranges, and each range in ascending order, as two
   numbers: its first offset, and the one after its last.
