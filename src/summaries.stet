@@ -64,9 +64,7 @@ spec fn span_layout(span: Span) -> List<u8> {
 pub fn encode(summary: Summary) -> List<u8> {
   claim result == summary_layout(summary)
 
-  var body = List<u8>()
-  for id, coverage in summary.receipts { put_receipt(edit body, id, coverage) }
-  time_bytes(summary.time) + envelopes.seal(:summary, body)
+  time_bytes(summary.time) + receipts_bytes(summary.receipts)
 }
 
 fn time_bytes(time: u64?) -> List<u8> {
@@ -76,6 +74,14 @@ fn time_bytes(time: u64?) -> List<u8> {
   var body = List<u8>()
   leb128.put(edit body, seconds)
   envelopes.seal(:time, body)
+}
+
+fn receipts_bytes(receipts: Map<ReportId, Coverage>) -> List<u8> {
+  claim result == sealed_receipts_layout(receipts)
+
+  var body = List<u8>()
+  for id, coverage in receipts { put_receipt(edit body, id, coverage) }
+  envelopes.seal(:summary, body)
 }
 
 fn put_receipt(edit out: List<u8>, id: ReportId, coverage: Coverage) {
