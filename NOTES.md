@@ -1,14 +1,11 @@
 # Notes
 
 ## Open questions
-- Does a right copy that arrives in several fragments count as a whole copy, in rule 10? Taken as no:
-  a conflict's incoming side is one fragment. So if the stored side is partial, `review` gives no
-  hint, and `settle --keep stored` can still drop the right bytes. That's likeliest for a report
-  that's too large for one contact.
+None.
 
 ## Rules that must always hold
-1. A transfer never exceeds its allowance, headers included.
-2. A transfer never repeats a byte that the peer has confirmed.
+1. A transfer never exceeds its allowance, headers and acknowledgments included.
+2. A transfer never repeats a byte that the peer has confirmed, or an acknowledgment that it lists.
 3. Offsets always refer to the original report, however often it's divided.
 4. Merging never loses or changes a byte that has arrived.
 5. Overlaps that conflict hold the report back until someone has reviewed it.
@@ -18,29 +15,46 @@
 9. A change to one report never changes another, and settling a conflict replaces no byte outside
    the piece that's kept.
 10. Settling never throws away a whole copy that matches the checksum in favor of bytes that don't.
+    A copy in several fragments doesn't count as whole.
 11. A transfer has nothing of a report that has expired by the sender's clock or by the summary's
     time, and leaves out no other byte that it would send with those reports gone.
+12. An acknowledgment starts only at the addressee, and only once the report is complete there.
+13. An acknowledgment never removes or changes a byte, or lifts a hold.
+14. An acknowledged report is still offered to an addressee that lacks it.
 
 ## Other rules
 - A held report isn't passed on, so that doubtful bytes don't spread. One bad fragment stops it on
-  that handset until someone reviews it, even if it was already complete.
+  that handset until someone reviews it, even if it was already complete. That goes for rule 14 too.
 - The allowance limits the transfer alone, and not the peer's summary.
 - An expired report stops traveling, but can still be delivered if it has arrived.
-- Fragments are of one report only if origin, name, size, expiry and checksum all match. So adding a
-  file again with another expiry makes a second report.
+- Fragments are of one report only if addressee, origin, name, size, expiry and checksum all match.
+  So adding a file again with another expiry or addressee makes a second report.
 - An empty report is refused, and so is an expiry that has passed. Expiries are rounded down to a
   second, and a report has expired from that very second. Only `send` looks at a peer's clock too.
 - A summary's time is believed however far ahead it is. The reports that `send` counts as expired by
-  the peer's clock include those that are held, and those that the peer already has.
+  the peer's clock include those that it wouldn't send anyway, such as those that are held, that the
+  peer already has, or of which there's only an acknowledgment.
 - A handset's or a report's name is 1 to 100 bytes, with no slash, backslash or control character,
   since it goes into a file's name.
-- Reports have no addressee. Every handset passes on all that it has, and any may deliver.
+- Any handset may deliver a report that has no addressee. Such a report is never acknowledged, and
+  is sent even to a peer that lists its id as acknowledged.
+- An addressee is matched by its exact name, and nothing checks that such a handset exists.
+- `deliver` doesn't warn of a held report that's addressed to another handset.
+- The addressee judges a report as `receive` ends, so a whole copy that comes in one transfer with a
+  conflict isn't acknowledged until that's settled.
+- `receive` prints one line for each report, where its first fragment or acknowledgment came. An
+  acknowledgment of a held report gets the usual warning and exit code 3.
+- A handset learns of an acknowledgment only from a transfer, and never from a peer's summary. An id
+  that a summary lists as acknowledged twice counts once.
+- Adding an acknowledged report again leaves it acknowledged.
 - Only the peer's summary counts as confirmation. `send` changes nothing in the store, and doesn't
   skip a peer because it's on a fragment's route.
-- A transfer that's cut between two fragments, or cut to nothing, passes for a shorter one, with no
+- A transfer that's cut between two envelopes, or cut to nothing, passes for a shorter one, with no
   warning. The next summary asks for the rest.
-- The bytes that `send` says are left don't include those of held or expired reports.
-- Reports with the same expiry are sent in the order that they arrived, each from its lowest offset.
+- The bytes that `send` says are left are only of reports that it may send to that peer. The bytes
+  that it says it has used include acknowledgments.
+- Within each of `send`'s groups, reports with the same expiry go in the order that they or their
+  acknowledgments first arrived, each from its lowest offset.
 - A byte that arrives twice keeps the route that it first came by.
 - Conflicts are numbered in the order that they arrived, but those of one transfer go by offset,
   unless overlapping fragments link them.
