@@ -12,13 +12,14 @@ pub fn status(handset: Handset, now: Moment) -> Text {
   title = "{handset.name} has {handset.assemblies.size.with_noun("report", "reports")}\n"
   if handset.assemblies.is_empty() { return title }
 
-  var rows: List<List<Text>> = [["ID", "FROM", "NAME", "BYTES", "EXPIRES", "STATE"]]
+  var rows: List<List<Text>> = [["ID", "FROM", "TO", "NAME", "BYTES", "EXPIRES", "STATE"]]
   for report, assembly in handset.assemblies {
     expiry = time.format(Moment.from_seconds(report.expiry)).replace(".000Z", "Z")
     progress = assembly.progress()
     rows.push([
       "{wire.id_of(report)}",
       report.origin,
+      report.addressee else "-",
       report.name,
       "{progress.received}/{report.size}",
       if report.is_expired(now) { "expired" } else { expiry },
@@ -105,4 +106,7 @@ fn excerpt(piece: Piece, at: Size) -> Text {
   "\"{codec.escape_bytes(piece.bytes[at - piece.offset..].first_items(excerpt_bytes))}\""
 }
 
-fn label(report: Report) -> Text { "{wire.id_of(report)} {report.name} from {report.origin}" }
+fn label(report: Report) -> Text {
+  text = "{wire.id_of(report)} {report.name} from {report.origin}"
+  if report.addressee is some(addressee) { "{text} to {addressee}" } else { text }
+}

@@ -19,8 +19,16 @@ pub type UnixTime = Int where 0 <= it <= 253_402_300_799
 
 // What every fragment says about its report. Fragments belong together only if all of it matches,
 // so a camp that uses a name twice can't have the two reports spliced.
-pub data Report { origin: Name, name: Name, size: Size, expiry: UnixTime, checksum: u64 }
-  where size > 0
+pub data Report {
+  origin: Name,
+  name: Name,
+  size: Size,
+  expiry: UnixTime,
+  checksum: u64,
+  addressee: Name? = none,
+} where size > 0
+
+pub fn Report.is_addressed_to(self, handset: Name) -> Bool { @addressee == handset }
 
 pub fn Report.is_expired(self, now: Moment) -> Bool { now >= Moment.from_seconds(@expiry) }
 

@@ -47,13 +47,28 @@ spec fn Handset.is_after_adding(self, earlier: Handset, report: Report, piece: P
 }
 
 // Starts a report on its way from this handset.
-pub fn Handset.originate(edit self, name: Name, contents: [u8], expiry: UnixTime) -> Report {
+pub fn Handset.originate(
+  edit self,
+  name: Name,
+  contents: [u8],
+  expiry: UnixTime,
+  addressee: Name? = none,
+) -> Report {
   require contents.size > 0
-  claim result
-    == Report { origin: @name, name, size: contents.size, expiry, checksum: checksum(contents) }
+  require addressee != @name
+  claim result == Report {
+    origin: @name,
+    name,
+    size: contents.size,
+    expiry,
+    checksum: checksum(contents),
+    addressee,
+  }
+
   claim @is_after_adding(old self, result, Piece { offset: 0, bytes: contents, carriers: [] })
 
-  report = Report { origin: @name, name, size: contents.size, expiry, checksum: checksum(contents) }
+  size = contents.size
+  report = Report { origin: @name, name, size, expiry, checksum: checksum(contents), addressee }
   @store(report, Piece { offset: 0, bytes: contents, carriers: [] })
   report
 }

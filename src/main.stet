@@ -37,6 +37,7 @@ type ConflictNumber = Size where it >= 1
 data AddOptions {
   name: Name?,       // what to call the report, if not by its file's name
   expires: Moment?,  // when it stops traveling, if not in 7 days
+  to: Name?,         // the one handset that may deliver it
 }
 
 data SummaryOptions {
@@ -53,7 +54,11 @@ data SettleOptions {
 }
 
 Options is cli.Cli { store as "STORE", command as "COMMAND" }
-AddOptions is cli.Cli { name as "--name NAME", expires as "--expires TIME" }
+
+AddOptions is cli.Cli {
+  name as "--name NAME", expires as "--expires TIME", to as "--to HANDSET"
+}
+
 SummaryOptions is cli.Cli { out as "-o --out FILE" }
 SendOptions is cli.Cli { allowance as "-a --allowance BYTES", out as "-o --out FILE" }
 SettleOptions is cli.Cli { keep as "--keep" }
@@ -120,7 +125,11 @@ fn add(store: Path, file: cli.File, options: AddOptions) {
   expiry = UnixTime.of(seconds) else fail error.other("the expiry isn't between 1970 and 9999")
 
   progress = storage.change(store, (edit handset) => {
-    report = handset.originate(name, contents, expiry)
+    if options.to == handset.name {
+      fail error.other("a handset can't address a report to itself")
+    }
+
+    report = handset.originate(name, contents, expiry, options.to)
     handset.assemblies[report].progress()
   })
 
@@ -225,10 +234,17 @@ fn deliver(store: Path, folder: Path) {
     last Assembly.contents returned some(whole) and written == whole
   }
 
+  claim before deliver_one(_, _) {
+    last storage.load returned loaded
+      and last Assembly.contents(assembly) returned _
+      and (assembly.report.addressee is none or assembly.report.addressee == loaded.name)
+  }
+
   handset = storage.load(store)
   io.make_folders(folder)
   var warnings = List<Text>()
   for report, assembly in handset.assemblies {
+    if report.addressee is some(addressee) and addressee != handset.name { continue }
     contents = assembly.contents() else {
       if assembly.state().is_held { warnings.push(display.held(report)) }
       continue

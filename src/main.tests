@@ -5,7 +5,7 @@ import server/scenarios {
 }
 import tasks
 import ./fragments { Fragment }
-import ./samples { fragment, piece, report_of, sighting }
+import ./samples { fragment, piece, report_of, report_to, sighting }
 
 const expiry = "2096-10-02T07:06:40Z"
 const add_log = "add log --expires 2096-10-02T07:06:40Z"
@@ -38,8 +38,8 @@ test "a report that's added twice is listed once" with scenarios {
     _ = patrol("camp {add_log}")
     expect patrol("camp status").lines() == [
       "camp has 1 report",
-      "ID                FROM  NAME  BYTES  EXPIRES               STATE",
-      "{log_id()}  camp  log   56/56  {expiry}  complete",
+      "ID                FROM  TO  NAME  BYTES  EXPIRES               STATE",
+      "{log_id()}  camp  -   log   56/56  {expiry}  complete",
     ]
   })
 }
@@ -435,6 +435,55 @@ test "pruning keeps reports that are live or held" with scenarios {
     expect patrol("camp prune") == "removed 1 expired report\n"
     status = patrol("camp status")
     expect status.starts_with("camp has 2 reports\n") and not status.contains("weekly")
+  })
+}
+
+fn id_to(addressee: Name) -> Text { "{wire.id_of(report_to(addressee))}" }
+
+test "each addressee makes another report, and a handset can't address itself" with scenarios {
+  with_handsets(() => {
+    expect run_command("camp {add_log} --to camp")
+      == refusal("a handset can't address a report to itself")
+    expect run_command("camp {add_log} --to a/b").exit_code == 2
+    expect patrol("camp {add_log} --to base") == "{id_to("base")}\n"
+    expect patrol("camp {add_log} --to asha") == "{id_to("asha")}\n"
+    expect patrol("camp status").lines() == [
+      "camp has 3 reports",
+      "ID                FROM  TO    NAME  BYTES  EXPIRES               STATE",
+      "{log_id()}  camp  -     log   56/56  {expiry}  complete",
+      "{id_to("base")}  camp  base  log   56/56  {expiry}  complete",
+      "{id_to("asha")}  camp  asha  log   56/56  {expiry}  complete",
+    ]
+  })
+}
+
+// Replaces the camp's report with one that's addressed to the base.
+fn with_addressed_log(scene: fn()) {
+  with_handsets(() => {
+    _ = patrol("camp discard {log_id()}")
+    _ = patrol("camp {add_log} --to base")
+    scene()
+  })
+}
+
+fn addressed_label() -> Text { "{id_to("base")} log from camp to base" }
+
+fn faulty_addressed_transfer() -> List<u8> {
+  wire.encode(Fragment { report: report_to("base"), piece: piece(18, "ten cubs", ["bala"]) })
+}
+
+test "only the addressee delivers a report, or warns that it can't" with scenarios {
+  with_addressed_log(() => {
+    expect meet("camp", "asha", 500) == "{addressed_label()}: 56/56 bytes, complete\n"
+    _ = meet("asha", "base", 500)
+    expect run_command("{each("camp", "asha")} deliver inbox") == CommandResult {}
+    expect patrol("base deliver inbox") == "{id_to("base")}-camp-log\n"
+
+    _ = run_command("asha receive -", input: faulty_addressed_transfer())
+    _ = run_command("base receive -", input: faulty_addressed_transfer())
+    expect run_command("asha deliver inbox") == CommandResult {}
+    expect run_command("base deliver inbox")
+      == CommandResult { exit_code: 3, stderr: "patrol: {addressed_label()} is held for review\n" }
   })
 }
 

@@ -12,6 +12,11 @@ pub fn report_of(contents: [u8], name: Name = "log", expiry: UnixTime = 4_000_00
   Report { origin: "camp", name, size: contents.size, expiry, checksum }
 }
 
+// Returns the report of `sighting`, addressed to a handset.
+pub fn report_to(addressee: Name, name: Name = "log", expiry: UnixTime = 4_000_000_000) -> Report {
+  Report { ..report_of(sighting, name, expiry), addressee }
+}
+
 pub fn piece(offset: Size, bytes: [u8], carriers: [Name] = []) -> Piece {
   Piece { offset, bytes, carriers }
 }

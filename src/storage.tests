@@ -1,3 +1,4 @@
+import codec
 import ./fragments { Fragment, Report }
 import ./samples { piece, report_of }
 
@@ -33,4 +34,20 @@ test "a store with a piece past its report's end is refused, even under a good C
   expect decode(envelopes.seal(:store, body)) != handset
   body[at + 2] = 7
   expect decode(envelopes.seal(:store, body)) fails error.Error { .. }
+}
+
+test "a store from before reports had addressees still opens" {
+  saved = codec.from_hex(
+    "48810182df3089f144626173656285df30304387ab7bf1fcfa436c6f674463616d701f0ebba486edd8f12a1b"
+      + "00286bee0883502d49a32ef185df30304387ab7bf1fcfa436c6f674463616d701f0ebba486edd8f12a1b0028"
+      + "6bee08a103b5b502c714d2487075676d61726b7300614462617365a103b5b502c714d2416203614462617365"
+      + "4deb05a0"
+  ) else panic("that's hex")
+
+  var handset = Handset("base")
+  for sent in [piece(0, "pugmarks"), piece(3, "b")] {
+    expect handset.receive(Fragment { report: report_of("pugmarks"), piece: sent }, Moment.epoch())
+  }
+
+  expect decode(saved) == handset
 }

@@ -52,11 +52,20 @@ spec fn header_layout(report: Report, offset: Size, carriers: [Name]) -> List<u8
 }
 
 spec fn report_layout(report: Report) -> List<u8> {
-  name_layout(report.origin)
+  address_layout(report.addressee)
+    + name_layout(report.origin)
     + name_layout(report.name)
     + leb128.encoding(report.size)
     + leb128.encoding(report.expiry)
     + big_endian_bytes(Int(report.checksum), 8)
+}
+
+// No name is empty, so a header that begins with its origin never begins with this.
+const address_mark: u8 = 0
+
+spec fn address_layout(addressee: Name?) -> List<u8> {
+  name = addressee else return []
+  [address_mark] + name_layout(name)
 }
 
 spec fn route_layout(carriers: [Name]) -> List<u8> {
@@ -187,6 +196,11 @@ fn report_bytes(report: Report) -> List<u8> {
   claim result == report_layout(report)
 
   var out = List<u8>()
+  if report.addressee is some(addressee) {
+    out.push(address_mark)
+    cursor.put_length_prefixed(edit out, addressee)
+  }
+
   cursor.put_length_prefixed(edit out, report.origin)
   cursor.put_length_prefixed(edit out, report.name)
   leb128.put(edit out, u64(report.size))
@@ -225,12 +239,25 @@ fn read_report(edit input: cursor.Cursor) -> Report {
     }
   }
 
+  addressee = read_address(edit input)
   origin = read_name(edit input)
   name = read_name(edit input)
   size = input.varint_size()
   expiry = UnixTime.of(input.varint_size()) else fail Malformed {}
   if size == 0 { fail Malformed {} }
-  Report { origin, name, size, expiry, checksum: input.be64() }
+  Report { origin, name, size, expiry, checksum: input.be64(), addressee }
+}
+
+fn read_address(edit input: cursor.Cursor) -> Name? {
+  claim every sent: Name?, origin: Name {
+    if (old input.rest).starts_with(address_layout(sent) + name_layout(origin)) {
+      succeeds and result == sent and old input.rest == address_layout(sent) + input.rest
+    }
+  }
+
+  if input.rest.first() != address_mark { return none }
+  _ = input.u8()
+  read_name(edit input)
 }
 
 fn read_route(edit input: cursor.Cursor) -> List<Name> {

@@ -7,6 +7,18 @@ test "the format, worked by hand" {
     == "4616" + "016e0172ac023c0000000000000007" + "c801" + "010161" + "6869" + "60c0d0ae"
 }
 
+test "an addressee comes first in the header, and the id covers it" {
+  report = Report { origin: "n", name: "r", size: 300, expiry: 60, checksum: 7, addressee: "b" }
+  expect codec.hex(report_bytes(report)) == "000162" + "016e0172ac023c0000000000000007"
+  expect id_of(report) != id_of(Report { ..report, addressee: each(none, some("c")) })
+}
+
+test "an addressee that's empty, isn't a name or comes twice is refused" {
+  address = each("\u{0}\u{0}", "\u{0}\u{1}/", "\u{0}\u{1}a\u{0}\u{1}b")
+  body = concat([address, header(samples.report_of("pugmarks"), 0, []), "pug"])
+  expect decode(envelopes.seal(:fragment, body)) == Decoded { fragments: [], damaged_at: 0 }
+}
+
 test "fragments read back as they were written" (report: Report, pieces: List<Piece>) {
   sent = pieces.map(piece => {
     Fragment { report: Report { ..report, size: max(report.size, piece.end()) }, piece }
