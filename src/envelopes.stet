@@ -7,6 +7,7 @@ import leb128
 pub table Kind | tag: u8 {
   fragment     | 'F'
   time         | 'T'
+  writer       | 'K'
   summary      | 'S'
   store        | 'H'
 }

@@ -3,7 +3,7 @@ import bytes { Bytes }
 import ./assemblies { Assembly, Progress, Side }
 import ./fragments { Fragment, Name, Piece, Report, UnixTime, checksum }
 import ./mosaics { any_has, any_says, contradicts, has_all_of }
-import ./summaries { Summary }
+import ./summaries { Summary, Writer }
 import ./wire
 
 pub type Handset { pub readonly name: Name, pub readonly assemblies: Map<Report, Assembly> }
@@ -219,7 +219,8 @@ pub fn Handset.prune(edit self, now: Moment) -> Int {
   before - @assemblies.size
 }
 
-// Gives the time, and confirms the merged bytes of every report that a peer might still send.
+// Gives the time and this handset's name, and confirms the merged bytes of every report that a peer
+// might still send.
 pub fn Handset.summary(self, now: Moment) -> Summary {
   // No peer would ever send a byte that was confirmed by mistake.
   claim every id: wire.ReportId, at: Int {
@@ -239,8 +240,9 @@ pub fn Handset.summary(self, now: Moment) -> Summary {
   }
 
   claim result.time is some(time) and time == max(now.seconds(), 0)
+  claim result.writer is some(writer) and writer.name == @name
 
-  var summary = Summary { time: u64(max(now.seconds(), 0)) }
+  var summary = Summary { time: u64(max(now.seconds(), 0)), writer: Writer { name: @name } }
   for report, assembly in @assemblies {
     if not report.is_expired(now) {
       summary.receipts[wire.id_of(report)] = assembly.merged.coverage()

@@ -19,7 +19,8 @@ test "the summary confirms what has arrived by any route, until it expires" {
   report = report_of(sighting)
   expect handset.summary(start).receipts[wire.id_of(report)].spans
     == [Span { start: 0, end: 9 }, Span { start: 20, end: 30 }]
-  expect handset.summary(Moment.from_seconds(report.expiry)) == Summary { time: 4_000_000_000 }
+  expect handset.summary(Moment.from_seconds(report.expiry))
+    == Summary { time: 4_000_000_000, writer: Writer { name: "bala" } }
 }
 
 test "the summary's time is in whole seconds, and is 0 before 1970" {

@@ -2,12 +2,20 @@
 import cursor
 import leb128
 import ./envelopes { Malformed }
-import ./fragments { Report }
+import ./fragments { Name, Report }
 import ./spans { Coverage, Span, covers }
 import ./wire { ReportId }
 
-// `time` is the writer's clock in seconds since 1970, which older handsets don't send.
-pub data Summary { time: u64? = none, receipts: Map<ReportId, Coverage> = Map() }
+// The handset that wrote a summary, and the live reports that it knows to be acknowledged.
+pub data Writer { name: Name, acknowledged: Set<ReportId> = Set() }
+
+// `time` is the writer's clock in seconds since 1970. Older handsets don't send `writer`, and the
+// oldest don't send `time` either.
+pub data Summary {
+  time: u64? = none,
+  writer: Writer? = none,
+  receipts: Map<ReportId, Coverage> = Map(),
+} where writer is none or time is not none
 
 // Returns true if the report has expired by the summary's time.
 pub fn Summary.has_outlived(self, report: Report) -> Bool {
@@ -29,13 +37,24 @@ pub fn Summary.unconfirmed(self, id: ReportId, whole: Span) -> List<Span> {
 
 // As in wire.stet, the writers and readers each claim to follow these layouts.
 pub spec fn summary_layout(summary: Summary) -> List<u8> {
-  time_layout(summary.time) + sealed_receipts_layout(summary.receipts)
+  time_layout(summary.time)
+    + writer_layout(summary.writer)
+    + sealed_receipts_layout(summary.receipts)
 }
 
 spec fn time_layout(time: u64?) -> List<u8> {
   seconds = time else return []
   envelopes.envelope(:time, leb128.encoding(Int(seconds)))
 }
+
+spec fn writer_layout(writer: Writer?) -> List<u8> {
+  known = writer else return []
+  envelopes.envelope(:writer, wire.name_layout(known.name) + ids_layout(known.acknowledged.keys()))
+}
+
+spec fn ids_layout(ids: [ReportId]) -> List<u8> { ids.flat_map(id_layout) }
+
+spec fn id_layout(id: ReportId) -> List<u8> { big_endian_bytes(Int(id.hash), 8) }
 
 spec fn sealed_receipts_layout(receipts: Map<ReportId, Coverage>) -> List<u8> {
   envelopes.envelope(:summary, receipts_layout(receipts.entry_list()))
@@ -50,7 +69,7 @@ spec fn receipt_layout(id: ReportId, coverage: Coverage) -> List<u8> {
 
   claim result.size > 0
 
-  big_endian_bytes(Int(id.hash), 8) + coverage_layout(coverage)
+  id_layout(id) + coverage_layout(coverage)
 }
 
 spec fn coverage_layout(coverage: Coverage) -> List<u8> {
@@ -64,7 +83,7 @@ spec fn span_layout(span: Span) -> List<u8> {
 pub fn encode(summary: Summary) -> List<u8> {
   claim result == summary_layout(summary)
 
-  time_bytes(summary.time) + receipts_bytes(summary.receipts)
+  time_bytes(summary.time) + writer_bytes(summary.writer) + receipts_bytes(summary.receipts)
 }
 
 fn time_bytes(time: u64?) -> List<u8> {
@@ -74,6 +93,16 @@ fn time_bytes(time: u64?) -> List<u8> {
   var body = List<u8>()
   leb128.put(edit body, seconds)
   envelopes.seal(:time, body)
+}
+
+fn writer_bytes(writer: Writer?) -> List<u8> {
+  claim result == writer_layout(writer)
+
+  known = writer else return []
+  var body = List<u8>()
+  cursor.put_length_prefixed(edit body, known.name)
+  for id in known.acknowledged { body.put_be64(id.hash) }
+  envelopes.seal(:writer, body)
 }
 
 fn receipts_bytes(receipts: Map<ReportId, Coverage>) -> List<u8> {
@@ -106,7 +135,9 @@ pub fn decode(sealed: [u8]) -> Summary {
 
   var input = cursor.new(sealed)
   time = if sealed.first() == envelopes.Kind.time.tag { some(read_time(edit input)) } else { none }
-  Summary { time, receipts: read_receipts(input.rest) }
+  has_writer = time is not none and input.rest.first() == envelopes.Kind.writer.tag
+  writer = if has_writer { some(read_writer(edit input)) } else { none }
+  Summary { time, writer, receipts: read_receipts(input.rest) }
 }
 
 fn read_time(edit input: cursor.Cursor) -> u64 {
@@ -120,6 +151,32 @@ fn read_time(edit input: cursor.Cursor) -> u64 {
   seconds = body.varint() catch _ { fail Malformed {} }
   if not body.is_at_end() { fail Malformed {} }
   seconds
+}
+
+fn read_writer(edit input: cursor.Cursor) -> Writer {
+  claim every sent: Writer {
+    if (old input.rest).starts_with(writer_layout(sent)) {
+      succeeds and result == sent and old input.rest == writer_layout(sent) + input.rest
+    }
+  }
+
+  var body = cursor.new(envelopes.open_next(:writer, edit input))
+  name = wire.read_name(edit body) catch _ { fail Malformed {} }
+  Writer { name, acknowledged: read_ids(body.rest) }
+}
+
+fn read_ids(listed: [u8]) -> Set<ReportId> {
+  claim every sent: Set<ReportId> {
+    if listed == ids_layout(sent.keys()) { succeeds and result == sent }
+  }
+
+  var input = cursor.new(listed), ids = Set<ReportId>()
+  while not input.is_at_end() {
+    hash = input.be64() catch _ { fail Malformed {} }
+    ids.add(ReportId { hash })
+  }
+
+  ids
 }
 
 fn read_receipts(sealed: [u8]) -> Map<ReportId, Coverage> {

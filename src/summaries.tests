@@ -1,7 +1,11 @@
 const report_one: List<u8> = [0, 0, 0, 0, 0, 0, 0, 1]
 
-test "a summary reads back as it was written" (time: u64?, reports: List<(u64, List<Bool>)>) {
-  var summary = Summary { time }
+test "a summary reads back as it was written" (
+  time: u64?,
+  writer: Writer?,
+  reports: List<(u64, List<Bool>)>,
+) {
+  var summary = Summary { time, writer: if time is none { none } else { writer } }
   for (hash, has) in reports {
     var coverage = Coverage()
     for at, is_covered in has {
@@ -39,17 +43,33 @@ test "an empty file isn't an empty summary, and nothing may follow a summary" {
   expect decode(encode(Summary {}) + encode(Summary {})) fails Malformed {}
 }
 
-test "the envelopes are T and then S, or S alone" {
-  tags = each("", "T", "S") + each("", "T", "S") + each("", "T", "S") + each("", "T", "S")
-  sealed = tags.bytes.flat_map(tag => {
-    if tag == 'T' { envelopes.seal(:time, [60]) } else { envelopes.seal(:summary, []) }
+test "the envelopes are T, K and S, or T and S, or S alone" {
+  choices = ["", "T", "K", "S"]
+  tags = each(choices) + each(choices) + each(choices) + each(choices)
+  sealed = tags.bytes.flat_map(tag => match tag {
+    'T' => envelopes.seal(:time, [60])
+    'K' => envelopes.seal(:writer, [1, 'a'])
+    else => envelopes.seal(:summary, [])
   })
 
   match tags {
+    "TKS" => expect decode(sealed) == Summary { time: 60, writer: Writer { name: "a" } }
     "TS" => expect decode(sealed) == Summary { time: 60 }
     "S" => expect decode(sealed) == Summary { time: none }
     else => expect decode(sealed) fails Malformed {}
   }
+}
+
+fn with_writer(body: [u8]) -> List<u8> {
+  envelopes.seal(:time, [60]) + envelopes.seal(:writer, body) + envelopes.seal(:summary, [])
+}
+
+test "a writer is a name and whole ids, of which a repeated one counts once" {
+  expect decode(with_writer(concat(["\u{1}a", report_one, report_one]))).writer
+    == Writer { name: "a", acknowledged: Set.of([ReportId { hash: 1 }]) }
+
+  bodies: List<List<u8>> = [[], [0], [1, '/'], [2, 'a'], concat(["\u{1}a", report_one[1..]])]
+  for body in bodies { expect decode(with_writer(body)) fails Malformed {} }
 }
 
 test "a time that isn't just one number is refused" {
@@ -59,8 +79,12 @@ test "a time that isn't just one number is refused" {
   }
 }
 
-test "a summary that's cut anywhere, or has any bit flipped, is refused" (time: u64) {
-  sealed = encode(Summary { time })
+test "a summary that's cut anywhere, or has any bit flipped, is refused" (
+  time: u64,
+  is_named: Bool,
+) {
+  writer = Writer { name: "asha", acknowledged: Set.of([ReportId { hash: 1 }]) }
+  sealed = encode(Summary { time, writer: if is_named { writer } else { none } })
   for at in 0..sealed.size {
     expect decode(sealed[..at]) fails Malformed {}
     for bit in 0..8 {

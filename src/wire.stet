@@ -72,7 +72,7 @@ spec fn route_layout(carriers: [Name]) -> List<u8> {
   leb128.encoding(carriers.size) + carriers.flat_map(name_layout)
 }
 
-spec fn name_layout(name: Name) -> List<u8> { leb128.encoding(name.size) + name.bytes }
+pub spec fn name_layout(name: Name) -> List<u8> { leb128.encoding(name.size) + name.bytes }
 
 pub fn encode(fragment: Fragment) -> List<u8> {
   claim result == fragment_layout(fragment)
@@ -285,7 +285,7 @@ fn read_route(edit input: cursor.Cursor) -> List<Name> {
   carriers
 }
 
-fn read_name(edit input: cursor.Cursor) -> Name {
+pub fn read_name(edit input: cursor.Cursor) -> Name {
   claim every sent: Name {
     if (old input.rest).starts_with(name_layout(sent)) {
       succeeds and result == sent and old input.rest == name_layout(sent) + input.rest
