@@ -22,6 +22,10 @@ pub fn Summary.has_outlived(self, report: Report) -> Bool {
   @time is some(time) and time >= u64(report.expiry)
 }
 
+pub fn Summary.is_from_addressee_of(self, report: Report) -> Bool {
+  @writer is some(writer) and report.is_addressed_to(writer.name)
+}
+
 pub spec fn Summary.confirms(self, id: ReportId, at: Int) -> Bool {
   @receipts.get(id) is some(coverage) and covers(coverage.spans, at)
 }

@@ -5,7 +5,7 @@ import ./handsets { Handset }
 import ./summaries { Summary }
 import ./wire
 
-// `unsent` counts the bytes of live reports that the peer lacks, and that didn't fit.
+// `unsent` counts the bytes that the peer lacks and could have been sent, but that didn't fit.
 pub type Transfer {
   pub readonly fragments: List<Fragment> = [],
   pub readonly bytes: List<u8> = [],
@@ -19,33 +19,38 @@ spec fn is_live(report: Report, peer: Summary, now: Moment) -> Bool {
     and not (peer.time is some(time) and time >= report.expiry)
 }
 
-// The fragment repeats no confirmed byte, and is cut from a report that's live and isn't held.
+// The peer should be sent whatever it lacks of this report.
+spec fn is_on_offer(assembly: Assembly, peer: Summary, now: Moment) -> Bool {
+  is_live(assembly.report, peer, now)
+    and not assembly.needs_review()
+    and (assembly.report.addressee is none or peer.writer is not none)
+}
+
+// The fragment repeats no confirmed byte, and is cut from a report that's on offer.
 pub spec fn is_sendable(fragment: Fragment, handset: Handset, peer: Summary, now: Moment) -> Bool {
   assembly = handset.assemblies.get(fragment.report) else return false
   is_cut_from(fragment, assembly)
-    and is_live(fragment.report, peer, now)
-    and not assembly.needs_review()
+    and is_on_offer(assembly, peer, now)
     and every at in fragment.piece.offset..fragment.piece.end() {
       not peer.confirms(wire.id_of(fragment.report), at)
     }
 }
 
-// Fills the allowance with bytes that the peer lacks, starting with the reports that expire first.
+// Fills the allowance with bytes that the peer lacks: first of the reports that are addressed to
+// it, and then of the others. Each group starts with the reports that expire first.
 pub fn plan(handset: Handset, peer: Summary, allowance: Size, now: Moment) -> Transfer {
   claim result.bytes.size <= allowance
   claim every fragment in result.fragments { is_sendable(fragment, handset, peer, now) }
-  claim every report, assembly in handset.assemblies {
-    not is_live(report, peer, now)
-      or assembly.needs_review()
-      or result.serves(assembly, peer, allowance)
+  claim every _, assembly in handset.assemblies {
+    if is_on_offer(assembly, peer, now) { result.serves(assembly, peer, allowance) }
   }
 
   var transfer = Transfer {}
-  reports = handset.assemblies.keys().sorted_by(report => report.expiry)
+  reports = handset.assemblies.keys()
+    .sorted_by(report => (not peer.is_from_addressee_of(report), report.expiry))
   for i, report in reports {
     invariant every done in reports[..i] {
-      not is_live(done, peer, now)
-        or handset.assemblies[done].needs_review()
+      not is_on_offer(handset.assemblies[done], peer, now)
         or transfer.serves(handset.assemblies[done], peer, allowance)
     }
 
@@ -109,7 +114,10 @@ spec fn Transfer.extends(self, earlier: Transfer) -> Bool {
 }
 
 fn may_send(assembly: Assembly, peer: Summary, now: Moment) -> Bool {
-  claim result == (is_live(assembly.report, peer, now) and not assembly.needs_review())
+  claim result == is_on_offer(assembly, peer, now)
+
+  // A handset that doesn't give its name can't read an addressed report's header.
+  if assembly.report.addressee is not none and peer.writer is none { return false }
 
   not assembly.report.is_expired(now)
     and not peer.has_outlived(assembly.report)

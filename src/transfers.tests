@@ -53,6 +53,33 @@ test "a report with a conflict or a bad checksum isn't passed on" {
   expect plan(handset, Summary {}, 1000, start) == Transfer {}
 }
 
+fn names_sent(sender: Handset, peer: Summary) -> List<Name> {
+  plan(sender, peer, 1000, start).fragments.map(sent => sent.report.name)
+}
+
+fn camp_with_addressed_reports() -> Handset {
+  var handset = Handset("camp")
+  _ = handset.originate("open", "x", 70)
+  _ = handset.originate("base-late", "x", 90, "base")
+  _ = handset.originate("asha", "x", 60, "asha")
+  _ = handset.originate("base-early", "x", 80, "base")
+  handset
+}
+
+test "reports that are addressed to the peer go first" {
+  sender = camp_with_addressed_reports()
+  expect names_sent(sender, Handset("base").summary(start))
+    == ["base-early", "base-late", "asha", "open"]
+  expect names_sent(sender, Handset("bala").summary(start))
+    == ["asha", "open", "base-early", "base-late"]
+}
+
+test "an older handset is sent no addressed report, and none is said to be left" {
+  older = each(Summary {}, Summary { time: 0 })
+  expect names_sent(camp_with_addressed_reports(), older) == ["open"]
+  expect plan(camp_with_addressed_reports(), older, 0, start).unsent == 1
+}
+
 type Expiry = Int where 0 <= it <= 4
 type HalfSeconds = Int where -2 <= it <= 8
 type Allowance = Int where 0 <= it <= 300
