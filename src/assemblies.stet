@@ -8,10 +8,13 @@ pub type Assembly {
   pub readonly merged: Mosaic,
   // Pieces that contradict the merged bytes. They're kept whole, for the reviewer.
   pub readonly disputed: List<Piece>,
+  // The report is known to have been complete at its addressee, whatever is here now.
+  pub readonly is_acknowledged: Bool = false,
 }
   // No piece runs past the report's end. A store that breaks this is refused as it's loaded.
   claim every piece in @merged.pieces { piece.end() <= @report.size }
   claim every piece in @disputed { piece.end() <= @report.size }
+  claim if @is_acknowledged { @report.addressee is not none }
 
 pub Assembly is Bytes
 
@@ -45,9 +48,20 @@ pub fn Assembly.add(edit self, piece: Piece) {
   if not @merged.merge(piece) { @disputed.push_unique(piece) }
 }
 
+pub fn Assembly.acknowledge(edit self) {
+  require @report.addressee is not none
+  claim identical(self, Assembly { ..old self, is_acknowledged: true })
+
+  @is_acknowledged = true
+}
+
 // The report has a conflict, or all its bytes have arrived and fail its checksum.
 pub spec fn Assembly.needs_review(self) -> Bool {
   @disputed.size > 0 or (@merged.is_whole(@report.size) and not @report.matches(@merged.joined()))
+}
+
+pub spec fn Assembly.is_complete(self) -> Bool {
+  @merged.is_whole(@report.size) and @report.matches(@merged.joined()) and @disputed.size == 0
 }
 
 pub fn Assembly.state(self) -> State {
@@ -80,7 +94,7 @@ pub type SettleError = no_such_conflict | other_side_is_right | fails_checksum
 
 // Decides the conflict over `disputed[index]`. Other conflicts that this resolves go too.
 pub fn Assembly.settle(edit self, index: Size, keep: Side) {
-  claim @report == old @report
+  claim @report == old @report and @is_acknowledged == old @is_acknowledged
   claim if fails { identical(self, old self) }
   claim if succeeds { @is_after_settling(old self, index, keep) }
   claim if succeeds {
@@ -227,12 +241,13 @@ pub fn Assembly.checksum_favors(self, incoming: Piece) -> Bool {
 }
 
 // How far a report has got. `received` counts its merged bytes.
-pub data Progress { report: Report, received: Int, state: State }
+pub data Progress { report: Report, received: Int, state: State, is_acknowledged: Bool = false }
 
 pub fn Assembly.progress(self) -> Progress {
   Progress {
     report: @report,
     received: @merged.pieces.sum(piece => piece.bytes.size),
     state: @state(),
+    is_acknowledged: @is_acknowledged,
   }
 }

@@ -23,7 +23,7 @@ pub fn status(handset: Handset, now: Moment) -> Text {
       report.name,
       "{progress.received}/{report.size}",
       if report.is_expired(now) { "expired" } else { expiry },
-      progress.state.label,
+      state_label(progress),
     ])
   }
 
@@ -40,7 +40,13 @@ pub fn expired_for_peer(count: Int) -> Text {
 }
 
 pub fn arrival(progress: Progress) -> Text {
-  "{label(progress.report)}: {progress.received}/{progress.report.size} bytes, {progress.state.label}"
+  "{label(progress.report)}: {progress.received}/{progress.report.size} bytes, {state_label(progress)}"
+}
+
+fn state_label(progress: Progress) -> Text {
+  state = progress.state
+  if not progress.is_acknowledged { return state.label }
+  if state.is_held { "{state.label}, acknowledged" } else { "acknowledged" }
 }
 
 pub fn held(report: Report) -> Text { "{label(report)} is held for review" }

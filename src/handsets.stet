@@ -23,6 +23,15 @@ pub spec fn Handset.disputed(self, report: Report) -> [Piece] {
   if @assemblies.get(report) is some(assembly) { assembly.disputed } else { [] }
 }
 
+pub spec fn Handset.knows_acknowledged(self, report: Report) -> Bool {
+  @assemblies.get(report) is some(assembly) and assembly.is_acknowledged
+}
+
+// The report is addressed to this handset, and is whole, matches its checksum and isn't held.
+spec fn Handset.has_arrived(self, report: Report) -> Bool {
+  report.addressee == @name and @assemblies.get(report) is some(assembly) and assembly.is_complete()
+}
+
 // The two handsets have just the same of this report, down to its routes, or both lack it.
 spec fn Handset.has_same(self, other: Handset, report: Report) -> Bool {
   identical(@assemblies.get(report), other.assemblies.get(report))
@@ -36,6 +45,7 @@ spec fn Handset.differs_only_in(self, other: Handset, changed: Report) -> Bool {
 spec fn Handset.is_after_adding(self, earlier: Handset, report: Report, piece: Piece) -> Bool {
   agrees = not contradicts(piece, earlier.merged(report))
   @differs_only_in(earlier, report)
+    and @knows_acknowledged(report) == earlier.knows_acknowledged(report)
     and every at: Int, byte: u8 {
       any_says(@merged(report), at, byte)
         == (any_says(earlier.merged(report), at, byte) or (agrees and piece.says(at, byte)))
@@ -98,6 +108,13 @@ pub fn Handset.receive_all(edit self, incoming: [Fragment], now: Moment) -> Inta
   claim @has_gained_only(old self, incoming, now)
   claim @name == old @name
 
+  // An acknowledgment starts just when the transfer leaves its report complete at the addressee.
+  claim every report: Report {
+    is_named = not report.is_expired(now) and any fragment in incoming { fragment.report == report }
+    @knows_acknowledged(report)
+      == ((old self).knows_acknowledged(report) or (is_named and @has_arrived(report)))
+  }
+
   var reports = Set<Report>(), expired = 0
   order = merge_order(incoming)
   for done, index in order {
@@ -112,6 +129,9 @@ pub fn Handset.receive_all(edit self, incoming: [Fragment], now: Moment) -> Inta
     fragment = incoming[index]
     if @receive(fragment, now) { reports.add(fragment.report) } else { expired += 1 }
   }
+
+  // This waits for the end, since a later fragment may have put the report on hold.
+  for report in reports { @acknowledge_arrival(report) }
 
   Intake { reports: reports.map(report => @assemblies[report].progress()), expired }
 }
@@ -179,6 +199,19 @@ fn Handset.store(edit self, report: Report, piece: Piece) {
   @assemblies.get_or_insert(report, Assembly(report)).add(piece)
 }
 
+// Every acknowledgment starts here.
+fn Handset.acknowledge_arrival(edit self, report: Report) {
+  require @assemblies.has(report)
+  claim @differs_only_in(old self, report) and @assemblies.has(report)
+  claim @merged(report) == (old self).merged(report)
+    and @disputed(report) == (old self).disputed(report)
+  claim @knows_acknowledged(report)
+    == ((old self).knows_acknowledged(report) or @has_arrived(report))
+
+  edit assembly = @assemblies[report]
+  if report.is_addressed_to(@name) and assembly.state() == :complete { assembly.acknowledge() }
+}
+
 pub fn Handset.find(self, id: wire.ReportId) -> Report? {
   @assemblies.keys().first_where(report => wire.id_of(report) == id)
 }
@@ -192,8 +225,11 @@ pub fn Handset.settle(edit self, report: Report, index: Size, keep: Side) {
   }
 
   claim @differs_only_in(old self, report)
+  claim @knows_acknowledged(report)
+    == ((old self).knows_acknowledged(report) or (succeeds and @has_arrived(report)))
 
   @assemblies[report].settle(index, keep)
+  @acknowledge_arrival(report)
 }
 
 // Forgets a report, so that peers will send it afresh.

@@ -82,6 +82,7 @@ claim never uses write_output except [summarize, send]
 claim never uses deliver_one except [deliver]
 claim never uses Mosaic.overwrite except [Assembly.settle]
 claim never uses Assembly.settle except [settle]
+claim never uses Assembly.acknowledge except [Handset.receive_all, Handset.settle]
 claim never uses Handset.discard except [discard]
 claim never uses Handset.prune except [prune]
 

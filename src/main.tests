@@ -487,6 +487,51 @@ test "only the addressee delivers a report, or warns that it can't" with scenari
   })
 }
 
+fn addressed_transfer(start: Size = 0, end: Size = sighting.size) -> List<u8> {
+  wire.encode(Fragment { ..fragment(start, end), report: report_to("base") })
+}
+
+// Returns what a handset prints as it receives a transfer.
+fn received(handset: Str, transfer: [u8]) -> Text {
+  run_command("{handset} receive -", input: transfer).stdout
+}
+
+test "the addressee acknowledges a complete report, and a later conflict doesn't undo that"
+    with scenarios {
+  with_handsets(() => {
+    expect received("base", addressed_transfer(0, 55))
+      == "{addressed_label()}: 55/56 bytes, partial\n"
+    expect received("base", addressed_transfer(55))
+      == "{addressed_label()}: 56/56 bytes, acknowledged\n"
+    expect received("base", faulty_addressed_transfer())
+      == "{addressed_label()}: 56/56 bytes, held (conflict), acknowledged\n"
+    _ = patrol("base settle {id_to("base")} 1 --keep stored")
+    expect patrol("base status").ends_with("56/56  {expiry}  acknowledged\n")
+
+    _ = patrol("base discard {id_to("base")}")
+    expect received("base", addressed_transfer(55)).ends_with("1/56 bytes, partial\n")
+  })
+}
+
+test "a report that's held as receive ends is acknowledged only once it's settled" with scenarios {
+  (handset, state) = each(("base", "acknowledged"), ("asha", "complete"))
+  with_handsets(() => {
+    other_fault = wire.encode(Fragment { report: report_to("base"), piece: piece(0, "Lion") })
+    expect received(handset, addressed_transfer() + faulty_addressed_transfer() + other_fault)
+      == "{addressed_label()}: 56/56 bytes, held (conflict)\n"
+    settle_first = "{handset} settle {id_to("base")} 1 --keep stored"
+    expect patrol(settle_first).starts_with("{addressed_label()}: 56/56 bytes, held (conflict)\n")
+    expect patrol(settle_first).starts_with("{addressed_label()}: 56/56 bytes, {state}\n")
+  })
+}
+
+test "a whole report that fails its checksum isn't acknowledged" with scenarios {
+  with_handsets(() => {
+    transfer = addressed_transfer(0, 18) + faulty_addressed_transfer() + addressed_transfer(26)
+    expect received("base", transfer) == "{addressed_label()}: 56/56 bytes, held (checksum)\n"
+  })
+}
+
 // The commands that change a store.
 fn changes() -> List<Text> {
   [
