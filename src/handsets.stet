@@ -255,8 +255,8 @@ pub fn Handset.prune(edit self, now: Moment) -> Int {
   before - @assemblies.size
 }
 
-// Gives the time and this handset's name, and confirms the merged bytes of every report that a peer
-// might still send.
+// Gives the time and this handset's name. Of every report that a peer might still send, it confirms
+// the merged bytes and any acknowledgment.
 pub fn Handset.summary(self, now: Moment) -> Summary {
   // No peer would ever send a byte that was confirmed by mistake.
   claim every id: wire.ReportId, at: Int {
@@ -277,8 +277,13 @@ pub fn Handset.summary(self, now: Moment) -> Summary {
 
   claim result.time is some(time) and time == max(now.seconds(), 0)
   claim result.writer is some(writer) and writer.name == @name
+  claim every id: wire.ReportId {
+    result.lists_acknowledged(id) == any report, assembly in @assemblies {
+      wire.id_of(report) == id and assembly.is_acknowledged and not report.is_expired(now)
+    }
+  }
 
-  var summary = Summary { time: u64(max(now.seconds(), 0)), writer: Writer { name: @name } }
+  var summary = Summary { time: u64(max(now.seconds(), 0)), writer: @writer(now) }
   for report, assembly in @assemblies {
     if not report.is_expired(now) {
       summary.receipts[wire.id_of(report)] = assembly.merged.coverage()
@@ -286,6 +291,17 @@ pub fn Handset.summary(self, now: Moment) -> Summary {
   }
 
   summary
+}
+
+fn Handset.writer(self, now: Moment) -> Writer {
+  var writer = Writer { name: @name }
+  for report, assembly in @assemblies {
+    if assembly.is_acknowledged and not report.is_expired(now) {
+      writer.acknowledged.add(wire.id_of(report))
+    }
+  }
+
+  writer
 }
 
 // An id is a 64-bit hash, so two reports could share one.

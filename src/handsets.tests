@@ -1,4 +1,4 @@
-import ./samples { fragment, piece, report_of, sighting }
+import ./samples { fragment, piece, report_of, report_to, sighting, whole }
 import ./spans { Span }
 
 const start = Moment.epoch()
@@ -33,6 +33,19 @@ test "the summary confirms no part of a conflicting fragment" {
   report = report_of(sighting)
   _ = handset.receive_all([fragment(0, 5), Fragment { report, piece: piece(3, "er cub") }], start)
   expect handset.summary(start).receipts[wire.id_of(report)].spans == [Span { start: 0, end: 5 }]
+}
+
+test "the summary lists the live reports that are acknowledged, in the order of their arrival" {
+  reports = [
+    report_to("base", "b", 90),
+    report_to("base", "expired", 60),
+    report_to("asha"),
+    report_to("base", "a", 61),
+  ]
+  var handset = Handset("base")
+  _ = handset.receive_all(reports.map(whole), start)
+  expect handset.summary(Moment.from_seconds(60)).writer?.acknowledged.keys()
+    == [wire.id_of(reports[0]), wire.id_of(reports[3])]
 }
 
 test "two reports with one name and one size stay apart" {

@@ -21,8 +21,10 @@ pub fn piece(offset: Size, bytes: [u8], carriers: [Name] = []) -> Piece {
   Piece { offset, bytes, carriers }
 }
 
+pub fn whole(report: Report) -> Fragment { Fragment { report, piece: piece(0, sighting) } }
+
 // Returns a fragment of `sighting`.
 pub fn fragment(start: Size, end: Size, carriers: [Name] = []) -> Fragment {
-  whole = piece(0, sighting, carriers)
-  Fragment { report: report_of(sighting), piece: whole.cut(Span { start, end }) }
+  uncut = piece(0, sighting, carriers)
+  Fragment { report: report_of(sighting), piece: uncut.cut(Span { start, end }) }
 }

@@ -26,6 +26,10 @@ pub fn Summary.is_from_addressee_of(self, report: Report) -> Bool {
   @writer is some(writer) and report.is_addressed_to(writer.name)
 }
 
+pub fn Summary.lists_acknowledged(self, id: ReportId) -> Bool {
+  @writer is some(writer) and writer.acknowledged.has(id)
+}
+
 pub spec fn Summary.confirms(self, id: ReportId, at: Int) -> Bool {
   @receipts.get(id) is some(coverage) and covers(coverage.spans, at)
 }

@@ -21,9 +21,11 @@ spec fn is_live(report: Report, peer: Summary, now: Moment) -> Bool {
 
 // The peer should be sent whatever it lacks of this report.
 spec fn is_on_offer(assembly: Assembly, peer: Summary, now: Moment) -> Bool {
-  is_live(assembly.report, peer, now)
-    and not assembly.needs_review()
-    and (assembly.report.addressee is none or peer.writer is not none)
+  if not is_live(assembly.report, peer, now) or assembly.needs_review() { return false }
+  addressee = assembly.report.addressee else return true
+  writer = peer.writer else return false
+  addressee == writer.name
+    or not (assembly.is_acknowledged or writer.acknowledged.has(wire.id_of(assembly.report)))
 }
 
 // The fragment repeats no confirmed byte, and is cut from a report that's on offer.
@@ -116,12 +118,19 @@ spec fn Transfer.extends(self, earlier: Transfer) -> Bool {
 fn may_send(assembly: Assembly, peer: Summary, now: Moment) -> Bool {
   claim result == is_on_offer(assembly, peer, now)
 
-  // A handset that doesn't give its name can't read an addressed report's header.
-  if assembly.report.addressee is not none and peer.writer is none { return false }
-
   not assembly.report.is_expired(now)
     and not peer.has_outlived(assembly.report)
+    and has_use_for(peer, assembly)
     and not assembly.state().is_held
+}
+
+fn has_use_for(peer: Summary, assembly: Assembly) -> Bool {
+  report = assembly.report
+  if report.addressee is none or peer.is_from_addressee_of(report) { return true }
+
+  // A handset that doesn't give its name can't read an addressed report's header.
+  if peer.writer is none { return false }
+  not assembly.is_acknowledged and not peer.lists_acknowledged(wire.id_of(report))
 }
 
 // Counts the stored reports that have expired by the summary's time, but not by the sender's clock.

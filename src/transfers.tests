@@ -1,4 +1,4 @@
-import ./samples { fragment, piece, report_of, sighting }
+import ./samples { fragment, piece, report_of, report_to, sighting, whole }
 
 const start = Moment.epoch()
 
@@ -78,6 +78,24 @@ test "an older handset is sent no addressed report, and none is said to be left"
   older = each(Summary {}, Summary { time: 0 })
   expect names_sent(camp_with_addressed_reports(), older) == ["open"]
   expect plan(camp_with_addressed_reports(), older, 0, start).unsent == 1
+}
+
+fn summary_listing(name: Name, report: Report) -> Summary {
+  Summary { time: 0, writer: summaries.Writer { name, acknowledged: Set.of([wire.id_of(report)]) } }
+}
+
+test "a report that either handset knows to be acknowledged goes only to its addressee" {
+  report = report_to("base")
+  var carrier = Handset("asha"), base = Handset("base")
+  _ = carrier.receive_all([whole(report)], start)
+  _ = base.receive_all([whole(report)], start)
+  expect plan(carrier, summary_listing("bala", report), 1000, start) == Transfer {}
+  expect names_sent(base, Handset("bala").summary(start)).is_empty()
+  expect names_sent(carrier, summary_listing("base", report)) == ["log"]
+}
+
+test "a report with no addressee is sent even if the peer lists it as acknowledged" {
+  expect names_sent(camp(), summary_listing("asha", report_of(sighting))) == ["log"]
 }
 
 type Expiry = Int where 0 <= it <= 4
