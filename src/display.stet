@@ -31,7 +31,7 @@ pub fn status(handset: Handset, now: Moment) -> Text {
 }
 
 pub fn sent(transfer: Transfer, allowance: Size) -> Text {
-  count = transfer.fragments.size.with_noun("fragment", "fragments")
+  count = transfer.items.count(item => item is :fragment(_)).with_noun("fragment", "fragments")
   "{count} in {transfer.bytes.size} of {allowance} bytes, with {transfer.unsent} left to send"
 }
 

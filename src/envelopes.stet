@@ -4,12 +4,13 @@ import crc
 import cursor
 import leb128
 
-pub table Kind | tag: u8 {
-  fragment     | 'F'
-  time         | 'T'
-  writer       | 'K'
-  summary      | 'S'
-  store        | 'H'
+pub table Kind   | tag: u8 {
+  fragment       | 'F'
+  acknowledgment | 'R'
+  time           | 'T'
+  writer         | 'K'
+  summary        | 'S'
+  store          | 'H'
 }
 
 // The bytes are cut short or damaged, or are something else altogether.

@@ -111,5 +111,19 @@ pub spec fn Piece.agrees_with(self, other: Piece) -> Bool {
   }
 }
 
-// What travels between handsets.
 pub data Fragment { report: Report, piece: Piece } where piece.end() <= report.size
+
+pub type AddressedReport = Report where it.addressee is not none
+
+// What travels between handsets. An acknowledgment says that a report has reached its addressee.
+pub type Item = fragment(Fragment) | acknowledgment(AddressedReport)
+
+pub spec fn has_fragment_of(items: [Item], report: Report) -> Bool {
+  any item in items { item is :fragment(fragment) and fragment.report == report }
+}
+
+pub spec fn has_acknowledgment_of(items: [Item], report: Report) -> Bool {
+  any item in items {
+    item is :acknowledgment(acknowledged) and acknowledged == report
+  }
+}

@@ -1,7 +1,10 @@
 // All that one handset carries.
 import bytes { Bytes }
 import ./assemblies { Assembly, Progress, Side }
-import ./fragments { Fragment, Name, Piece, Report, UnixTime, checksum }
+import ./fragments {
+  AddressedReport, Fragment, Item, Name, Piece, Report, UnixTime, checksum, has_acknowledgment_of,
+  has_fragment_of,
+}
 import ./mosaics { any_has, any_says, contradicts, has_all_of }
 import ./summaries { Summary, Writer }
 import ./wire
@@ -39,6 +42,11 @@ spec fn Handset.has_same(self, other: Handset, report: Report) -> Bool {
 
 spec fn Handset.differs_only_in(self, other: Handset, changed: Report) -> Bool {
   @name == other.name and every report: Report { report == changed or @has_same(other, report) }
+}
+
+// Whatever they know of its acknowledgment, they have the same pieces and conflicts of this report.
+spec fn Handset.has_same_pieces(self, other: Handset, report: Report) -> Bool {
+  @merged(report) == other.merged(report) and @disputed(report) == other.disputed(report)
 }
 
 // This is `earlier` with a piece added to one report: merged if it agrees, and otherwise disputed.
@@ -97,37 +105,70 @@ pub fn Handset.receive(edit self, fragment: Fragment, now: Moment) -> Bool {
   true
 }
 
-// The reports that a transfer had fragments of, and how many fragments came too late.
+// Stores an acknowledgment. Returns false if it has expired, or is of a report that's addressed to
+// this handset, which goes only by the bytes that it has.
+fn Handset.receive_acknowledgment(edit self, report: AddressedReport, now: Moment) -> Bool {
+  claim result == (now < Moment.from_seconds(report.expiry) and report.addressee != @name)
+  claim if result { @knows_acknowledged(report) } else { identical(self, old self) }
+  claim @differs_only_in(old self, report) and @has_same_pieces(old self, report)
+
+  if report.is_expired(now) or report.is_addressed_to(@name) { return false }
+
+  @assemblies.get_or_insert(report, Assembly(report)).acknowledge()
+  true
+}
+
+// The reports that a transfer brought anything of, and how many fragments came too late.
 pub data Intake { reports: List<Progress>, expired: Int }
 
-pub fn Handset.receive_all(edit self, incoming: [Fragment], now: Moment) -> Intake {
+pub fn Handset.receive_all(edit self, incoming: [Item], now: Moment) -> Intake {
   // Each live fragment is merged in full, or else holds its report back.
-  claim every fragment in incoming { fragment.report.is_expired(now) or @has_kept(fragment) }
+  claim every item in incoming {
+    if item is :fragment(fragment) { fragment.report.is_expired(now) or @has_kept(fragment) }
+  }
 
   claim @has_lost_nothing_of(old self)
   claim @has_gained_only(old self, incoming, now)
   claim @name == old @name
 
-  // An acknowledgment starts just when the transfer leaves its report complete at the addressee.
+  // The addressee acknowledges what the transfer leaves complete, and the others go by what's said.
   claim every report: Report {
-    is_named = not report.is_expired(now) and any fragment in incoming { fragment.report == report }
+    is_news = if report.addressee == @name {
+      has_fragment_of(incoming, report) and @has_arrived(report)
+    } else {
+      has_acknowledgment_of(incoming, report)
+    }
+
     @knows_acknowledged(report)
-      == ((old self).knows_acknowledged(report) or (is_named and @has_arrived(report)))
+      == ((old self).knows_acknowledged(report) or (is_news and not report.is_expired(now)))
+  }
+
+  // An acknowledgment can't cost a byte or lift a hold.
+  claim every report: Report {
+    has_fragment_of(incoming, report) or @has_same_pieces(old self, report)
   }
 
   var reports = Set<Report>(), expired = 0
   order = merge_order(incoming)
   for done, index in order {
     invariant every earlier in order[..done] {
-      incoming[earlier].report.is_expired(now) or @has_kept(incoming[earlier])
+      if incoming[earlier] is :fragment(fragment) {
+        fragment.report.is_expired(now) or @has_kept(fragment)
+      }
     }
 
     invariant @has_lost_nothing_of(old self)
     invariant @has_gained_only(old self, incoming, now)
     invariant @name == old @name
 
-    fragment = incoming[index]
-    if @receive(fragment, now) { reports.add(fragment.report) } else { expired += 1 }
+    match incoming[index] {
+      :fragment(fragment) => if @receive(fragment, now) {
+        reports.add(fragment.report)
+      } else {
+        expired += 1
+      }
+      :acknowledgment(report) => if @receive_acknowledgment(report, now) { reports.add(report) }
+    }
   }
 
   // This waits for the end, since a later fragment may have put the report on hold.
@@ -152,16 +193,21 @@ spec fn Handset.has_lost_nothing_of(self, earlier: Handset) -> Bool {
     }
 }
 
-// Only reports with a live fragment have changed, each new byte is from a fragment of its report,
+// Only reports with a live item have changed, each new byte is from a fragment of its report,
 // and each new conflict is a real one.
-spec fn Handset.has_gained_only(self, earlier: Handset, incoming: [Fragment], now: Moment) -> Bool {
+spec fn Handset.has_gained_only(self, earlier: Handset, incoming: [Item], now: Moment) -> Bool {
   every report: Report {
     @has_same(earlier, report)
-      or (not report.is_expired(now) and any fragment in incoming { fragment.report == report })
+      or (not report.is_expired(now)
+        and (has_fragment_of(incoming, report) or has_acknowledgment_of(incoming, report)))
   }
     and every report: Report, at: Int, byte: u8 {
       if any_says(@merged(report), at, byte) and not any_says(earlier.merged(report), at, byte) {
-        any fragment in incoming { fragment.report == report and fragment.piece.says(at, byte) }
+        any item in incoming {
+          item is :fragment(fragment)
+            and fragment.report == report
+            and fragment.piece.says(at, byte)
+        }
       }
     }
     and every report: Report, piece: Piece {
@@ -171,15 +217,19 @@ spec fn Handset.has_gained_only(self, earlier: Handset, incoming: [Fragment], no
     }
 }
 
-// Returns the fragments' indexes by report and then by offset, since a piece that's merged in front
-// of others has to move them all. Reports stay in the order that they arrived, and so does each
-// chain of overlapping fragments, where it's the first to arrive that counts.
-fn merge_order(incoming: [Fragment]) -> List<Int> {
+// Returns the items' indexes by report and then by offset, since a piece that's merged in front of
+// others has to move them all. Reports stay in the order that they arrived, and so does each chain
+// of overlapping fragments, where it's the first to arrive that counts.
+fn merge_order(incoming: [Item]) -> List<Int> {
   claim is_permutation(result, range_list(0, incoming.size))
 
   var ranks = Map<Report, Int>(), starts = List<(Int, Int)>()
-  for index, fragment in incoming {
-    starts.push((ranks.get_or_insert(fragment.report, index), fragment.piece.offset))
+  for index, item in incoming {
+    starts.push(match item {
+      :fragment(fragment) => (ranks.get_or_insert(fragment.report, index), fragment.piece.offset)
+      // It may be ignored, so it mustn't bring its report's fragments forward.
+      :acknowledgment(_) => (index, 0)
+    })
   }
 
   indexes = List.filled_by(incoming.size, index => Int(index))
@@ -187,7 +237,9 @@ fn merge_order(incoming: [Fragment]) -> List<Int> {
   for index in indexes.sorted_by(index => starts[index]) {
     if starts[index] >= chain_end { chain += 1 }
     chains[index] = chain
-    chain_end = max(chain_end, (starts[index].0, incoming[index].piece.end()))
+    if incoming[index] is :fragment(fragment) {
+      chain_end = max(chain_end, (starts[index].0, fragment.piece.end()))
+    }
   }
 
   indexes.sorted_by(index => chains[index])
@@ -203,8 +255,7 @@ fn Handset.store(edit self, report: Report, piece: Piece) {
 fn Handset.acknowledge_arrival(edit self, report: Report) {
   require @assemblies.has(report)
   claim @differs_only_in(old self, report) and @assemblies.has(report)
-  claim @merged(report) == (old self).merged(report)
-    and @disputed(report) == (old self).disputed(report)
+  claim @has_same_pieces(old self, report)
   claim @knows_acknowledged(report)
     == ((old self).knows_acknowledged(report) or @has_arrived(report))
 
@@ -285,7 +336,7 @@ pub fn Handset.summary(self, now: Moment) -> Summary {
 
   var summary = Summary { time: u64(max(now.seconds(), 0)), writer: @writer(now) }
   for report, assembly in @assemblies {
-    if not report.is_expired(now) {
+    if not report.is_expired(now) and not assembly.merged.pieces.is_empty() {
       summary.receipts[wire.id_of(report)] = assembly.merged.coverage()
     }
   }

@@ -1,4 +1,4 @@
-import ./samples { fragment, piece, report_of, report_to, sighting, whole }
+import ./samples { fragment, items, piece, report_of, report_to, sighting, whole }
 import ./spans { Span }
 
 const start = Moment.epoch()
@@ -31,7 +31,10 @@ test "the summary's time is in whole seconds, and is 0 before 1970" {
 test "the summary confirms no part of a conflicting fragment" {
   var handset = Handset("bala")
   report = report_of(sighting)
-  _ = handset.receive_all([fragment(0, 5), Fragment { report, piece: piece(3, "er cub") }], start)
+  _ = handset.receive_all(
+    items([fragment(0, 5), Fragment { report, piece: piece(3, "er cub") }]),
+    start,
+  )
   expect handset.summary(start).receipts[wire.id_of(report)].spans == [Span { start: 0, end: 5 }]
 }
 
@@ -43,7 +46,7 @@ test "the summary lists the live reports that are acknowledged, in the order of 
     report_to("base", "a", 61),
   ]
   var handset = Handset("base")
-  _ = handset.receive_all(reports.map(whole), start)
+  _ = handset.receive_all(items(reports.map(whole)), start)
   expect handset.summary(Moment.from_seconds(60)).writer?.acknowledged.keys()
     == [wire.id_of(reports[0]), wire.id_of(reports[3])]
 }
@@ -59,8 +62,9 @@ test "two reports with one name and one size stay apart" {
 test "fragments are merged by offset, unless they overlap" {
   other = Fragment { report: report_of("pugmarks"), piece: piece(0, "pug") }
   expect merge_order([]).is_empty()
-  expect merge_order([fragment(20, 30), other, fragment(10, 20), fragment(0, 10)]) == [3, 2, 0, 1]
-  expect merge_order([fragment(30, 40), fragment(20, 25), fragment(5, 9), fragment(0, 30)])
+  expect merge_order(items([fragment(20, 30), other, fragment(10, 20), fragment(0, 10)]))
+    == [3, 2, 0, 1]
+  expect merge_order(items([fragment(30, 40), fragment(20, 25), fragment(5, 9), fragment(0, 30)]))
     == [1, 2, 3, 0]
 }
 
@@ -80,7 +84,7 @@ fn Arrival.fragment(self) -> Fragment {
 test "a transfer is merged as if its fragments came one at a time" (arrivals: List<Arrival>) {
   incoming = arrivals.map(arrival => arrival.fragment())
   var together = Handset("base"), singly = Handset("base")
-  intake = together.receive_all(incoming, start)
+  intake = together.receive_all(items(incoming), start)
   for next in incoming { expect singly.receive(next, start) }
 
   expect intake.reports == singly.assemblies.map((_, assembly) => assembly.progress())
@@ -89,4 +93,36 @@ test "a transfer is merged as if its fragments came one at a time" (arrivals: Li
     expect together.assemblies[report].merged == expected.merged
     expect Set.of(together.assemblies[report].disputed) == Set.of(expected.disputed)
   }
+}
+
+test "reports keep the transfer's order, in which an ignored acknowledgment has no place" {
+  (mine, expired) = (report_to("base"), report_to("asha", "expired", 0))
+  (first, second, third) = (report_to("asha", "1"), report_to("asha", "2"), report_to("asha", "3"))
+  var handset = Handset("base")
+  intake = handset.receive_all(
+    [
+      :acknowledgment(mine),
+      :acknowledgment(expired),
+      :acknowledgment(first),
+      :fragment(whole(second)),
+      :acknowledgment(third),
+      :fragment(Fragment { report: mine, piece: piece(0, "Tigress") }),
+      :acknowledgment(second),
+      :fragment(whole(first)),
+    ],
+    start,
+  )
+
+  expect handset.assemblies.keys() == [first, second, third, mine] and intake.expired == 0
+  expect intake.reports.map(progress => (progress.report, progress.is_acknowledged))
+    == [(first, true), (second, true), (third, true), (mine, false)]
+}
+
+test "a report that's known only by its acknowledgment has no receipt, and is pruned" {
+  report = report_to("base")
+  var handset = Handset("asha")
+  _ = handset.receive_all([:acknowledgment(report)], start)
+  summary = handset.summary(start)
+  expect summary.lists_acknowledged(wire.id_of(report)) and summary.receipts.is_empty()
+  expect handset.prune(Moment.from_seconds(report.expiry)) == 1 and handset == Handset("asha")
 }

@@ -175,14 +175,12 @@ fn send(store: Path, summary: Path?, allowance: Size, out: Path?) {
     last transfers.plan returned transfer and written == transfer.bytes
   }
 
-  // The rules hold of the fragments as the peer will read them.
+  // The rules hold of the items as the peer will read them.
   claim before write_output(_, _, written) {
     if wire.decode(written) returns arriving {
       last transfers.plan(handset, peer, _, now) returned _
         and arriving.damaged_at is none
-        and every fragment in arriving.fragments {
-          transfers.is_sendable(fragment, handset, peer, now)
-        }
+        and every item in arriving.items { transfers.is_sendable(item, handset, peer, now) }
     }
   }
 
@@ -202,14 +200,14 @@ fn send(store: Path, summary: Path?, allowance: Size, out: Path?) {
 
 fn receive(store: Path, transfer: Path?) {
   claim before Handset.receive_all(_, incoming, _) {
-    last wire.decode returned arrived and incoming == arrived.fragments
+    last wire.decode returned arrived and incoming == arrived.items
   }
 
   claim if succeeds { Handset.receive_all returned _ }
 
   decoded = wire.decode(read_input(transfer))
   now = Clock.now()
-  intake = storage.change(store, (edit handset) => handset.receive_all(decoded.fragments, now))
+  intake = storage.change(store, (edit handset) => handset.receive_all(decoded.items, now))
 
   var warnings = List<Text>()
   if decoded.damaged_at is some(position) {

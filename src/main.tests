@@ -532,6 +532,46 @@ test "a whole report that fails its checksum isn't acknowledged" with scenarios 
   })
 }
 
+fn acknowledgment() -> List<u8> { wire.encode_acknowledgment(report_to("base")) }
+
+test "an acknowledgment is stored with no byte of its report, and fragments still merge"
+    with scenarios {
+  with_handsets(() => {
+    expect run_command("asha receive -", input: acknowledgment())
+      == CommandResult { stdout: "{addressed_label()}: 0/56 bytes, acknowledged\n" }
+    expect patrol("asha review {id_to("base")}")
+      == "{addressed_label()}: 0/56 bytes, acknowledged\n"
+    expect received("asha", addressed_transfer(0, 30)).ends_with("30/56 bytes, acknowledged\n")
+    expect received("asha", faulty_addressed_transfer())
+      .ends_with("30/56 bytes, held (conflict), acknowledged\n")
+
+    _ = patrol("asha discard {id_to("base")}")
+    expect received("asha", addressed_transfer()).ends_with("56/56 bytes, complete\n")
+  })
+}
+
+test "an acknowledgment doesn't lift a hold" with scenarios {
+  (end, hold) = each((19, "checksum"), (26, "conflict"))
+  with_handsets(() => {
+    _ = received(
+      "asha",
+      faulty_addressed_transfer() + addressed_transfer(0, end) + addressed_transfer(26),
+    )
+    outcome = run_command("asha receive -", input: acknowledgment())
+    expect outcome.exit_code == 3 and outcome.stdout.ends_with("held ({hold}), acknowledged\n")
+    expect outcome.stderr == "patrol: {addressed_label()} is held for review\n"
+  })
+}
+
+test "an acknowledgment is silently ignored at its addressee, or once it has expired"
+    with scenarios {
+  with_handsets(() => {
+    expired = wire.encode_acknowledgment(report_to("asha", expiry: Clock.now().seconds()))
+    expect run_command("base receive -", input: acknowledgment() + expired) == CommandResult {}
+    expect patrol("base status") == "base has 0 reports\n"
+  })
+}
+
 // The commands that change a store.
 fn changes() -> List<Text> {
   [
@@ -573,6 +613,14 @@ test "whatever fails, a new store is whole or absent" with scenarios {
 
 test "of two commands that create one store at once, just one does" with scenarios {
   with_handsets(() => check_concurrent("gate init east", "gate init west", reads: ["gate status"]))
+}
+
+test "an acknowledgment and a fragment that come at once are both kept" with scenarios {
+  with_handsets(() => {
+    write_file("word", acknowledgment())
+    write_file("part", addressed_transfer(0, 30))
+    check_concurrent("asha receive word", "asha receive part", reads: ["asha status"])
+  })
 }
 
 test "two transfers at once that contradict each other hold the report" with scenarios {

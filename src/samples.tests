@@ -1,5 +1,5 @@
 // Values that the tests of several modules share.
-import ./fragments { Fragment, Name, Piece, Report, UnixTime }
+import ./fragments { Fragment, Item, Name, Piece, Report, UnixTime }
 import ./spans { Span }
 
 pub const sighting = "Tigress T-17 with two cubs at the east waterhole, 06:40."
@@ -27,4 +27,10 @@ pub fn whole(report: Report) -> Fragment { Fragment { report, piece: piece(0, si
 pub fn fragment(start: Size, end: Size, carriers: [Name] = []) -> Fragment {
   uncut = piece(0, sighting, carriers)
   Fragment { report: report_of(sighting), piece: uncut.cut(Span { start, end }) }
+}
+
+pub fn items(sent: [Fragment]) -> List<Item> { sent.map(fragment => Item.fragment(fragment)) }
+
+pub fn fragments_in(sent: [Item]) -> List<Fragment> {
+  sent.filter_map(item => if item is :fragment(fragment) { some(fragment) } else { none })
 }

@@ -1,17 +1,17 @@
 // Chooses what to send in one contact.
 import ./assemblies { Assembly }
-import ./fragments { Fragment, Name, Report }
+import ./fragments { Fragment, Item, Name, Report }
 import ./handsets { Handset }
 import ./summaries { Summary }
 import ./wire
 
 // `unsent` counts the bytes that the peer lacks and could have been sent, but that didn't fit.
 pub type Transfer {
-  pub readonly fragments: List<Fragment> = [],
+  pub readonly items: List<Item> = [],
   pub readonly bytes: List<u8> = [],
   pub readonly unsent: Int = 0,
 }
-  claim @bytes == wire.transfer_layout(@fragments)
+  claim @bytes == wire.transfer_layout(@items)
 
 // The report has expired by neither the sender's clock nor the summary's time.
 spec fn is_live(report: Report, peer: Summary, now: Moment) -> Bool {
@@ -29,7 +29,8 @@ spec fn is_on_offer(assembly: Assembly, peer: Summary, now: Moment) -> Bool {
 }
 
 // The fragment repeats no confirmed byte, and is cut from a report that's on offer.
-pub spec fn is_sendable(fragment: Fragment, handset: Handset, peer: Summary, now: Moment) -> Bool {
+pub spec fn is_sendable(item: Item, handset: Handset, peer: Summary, now: Moment) -> Bool {
+  :fragment(fragment) = item else return false
   assembly = handset.assemblies.get(fragment.report) else return false
   is_cut_from(fragment, assembly)
     and is_on_offer(assembly, peer, now)
@@ -42,7 +43,7 @@ pub spec fn is_sendable(fragment: Fragment, handset: Handset, peer: Summary, now
 // it, and then of the others. Each group starts with the reports that expire first.
 pub fn plan(handset: Handset, peer: Summary, allowance: Size, now: Moment) -> Transfer {
   claim result.bytes.size <= allowance
-  claim every fragment in result.fragments { is_sendable(fragment, handset, peer, now) }
+  claim every item in result.items { is_sendable(item, handset, peer, now) }
   claim every _, assembly in handset.assemblies {
     if is_on_offer(assembly, peer, now) { result.serves(assembly, peer, allowance) }
   }
@@ -84,8 +85,8 @@ pub proof fn peer_ignores_nothing(
   peer_now: Moment,
   allowance: Size,
 ) {
-  claim every fragment in plan(sender, peer.summary(peer_now), allowance, now).fragments {
-    not fragment.report.is_expired(peer_now)
+  claim every item in plan(sender, peer.summary(peer_now), allowance, now).items {
+    item is :fragment(fragment) and not fragment.report.is_expired(peer_now)
   }
 }
 
@@ -107,12 +108,13 @@ spec fn Transfer.has_or_cannot_fit(
   carriers: [Name],
   allowance: Size,
 ) -> Bool {
-  any sent in @fragments { sent.report == report and sent.piece.has(at) }
-    or @bytes.size + wire.least_size(report, at, carriers) > allowance
+  any item in @items {
+    item is :fragment(sent) and sent.report == report and sent.piece.has(at)
+  } or @bytes.size + wire.least_size(report, at, carriers) > allowance
 }
 
 spec fn Transfer.extends(self, earlier: Transfer) -> Bool {
-  @bytes.size >= earlier.bytes.size and every sent in earlier.fragments { @fragments.has(sent) }
+  @bytes.size >= earlier.bytes.size and every sent in earlier.items { @items.has(sent) }
 }
 
 fn may_send(assembly: Assembly, peer: Summary, now: Moment) -> Bool {
@@ -174,9 +176,11 @@ fn unconfirmed_fragments(assembly: Assembly, peer: Summary) -> List<Fragment> {
 fn Transfer.add(edit self, fragment: Fragment, allowance: Size) {
   require @bytes.size <= allowance
   claim @bytes.size <= allowance
-  claim every added in @fragments {
-    (old @fragments).has(added)
-      or (added.report == fragment.report and added.piece.is_part_of(fragment.piece))
+  claim every item in @items {
+    (old @items).has(item)
+      or (item is :fragment(added)
+        and added.report == fragment.report
+        and added.piece.is_part_of(fragment.piece))
   }
 
   claim @extends(old self)
@@ -188,5 +192,5 @@ fn Transfer.add(edit self, fragment: Fragment, allowance: Size) {
   part = wire.fit(fragment, allowance - @bytes.size) else return
   @unsent -= part.piece.bytes.size
   @bytes += wire.encode(part)
-  @fragments.push(part)
+  @items.push(:fragment(part))
 }

@@ -1,9 +1,11 @@
-import ./samples { fragment, piece, report_of, report_to, sighting, whole }
+import ./samples { fragment, fragments_in, items, piece, report_of, report_to, sighting, whole }
 
 const start = Moment.epoch()
 
 // The header and envelope of a sample fragment that has no carriers yet.
 const overhead = 31
+
+fn Transfer.fragments(self) -> List<Fragment> { fragments_in(@items) }
 
 fn camp() -> Handset {
   var handset = Handset("camp")
@@ -18,7 +20,7 @@ test "every allowance is used to its last byte, once a header and a byte fit" {
     expect transfer.unsent == sighting.size - count
     expect transfer.bytes.size == if count == 0 { 0 } else { overhead + count }
     if count > 0 {
-      expect wire.decode(transfer.bytes).fragments == [fragment(0, count)]
+      expect wire.decode(transfer.bytes).items == [:fragment(fragment(0, count))]
     }
   }
 }
@@ -26,7 +28,7 @@ test "every allowance is used to its last byte, once a header and a byte fit" {
 test "a fragment is divided around what the peer has confirmed" {
   var peer = Handset("asha")
   expect peer.receive(fragment(10, 20), start)
-  expect plan(camp(), peer.summary(start), 1000, start).fragments
+  expect plan(camp(), peer.summary(start), 1000, start).fragments()
     == [fragment(0, 10), fragment(20, sighting.size)]
 }
 
@@ -37,13 +39,13 @@ test "the earliest expiry goes first, ties go in order of arrival, and expired r
   _ = handset.originate("tie-a", "x", 90)
   _ = handset.originate("expired", "x", 60)
   transfer = plan(handset, Summary {}, 1000, Moment.from_seconds(60))
-  expect transfer.fragments.map(sent => sent.report.name) == ["tie-b", "tie-a", "late"]
+  expect transfer.fragments().map(sent => sent.report.name) == ["tie-b", "tie-a", "late"]
 }
 
 test "a header that doesn't fit doesn't block a shorter one" {
   var handset = camp()
   _ = handset.originate("x".repeat(100), "x", 60)
-  expect plan(handset, Summary {}, overhead + 5, start).fragments == [fragment(0, 5)]
+  expect plan(handset, Summary {}, overhead + 5, start).fragments() == [fragment(0, 5)]
 }
 
 test "a report with a conflict or a bad checksum isn't passed on" {
@@ -54,7 +56,7 @@ test "a report with a conflict or a bad checksum isn't passed on" {
 }
 
 fn names_sent(sender: Handset, peer: Summary) -> List<Name> {
-  plan(sender, peer, 1000, start).fragments.map(sent => sent.report.name)
+  plan(sender, peer, 1000, start).fragments().map(sent => sent.report.name)
 }
 
 fn camp_with_addressed_reports() -> Handset {
@@ -87,8 +89,8 @@ fn summary_listing(name: Name, report: Report) -> Summary {
 test "a report that either handset knows to be acknowledged goes only to its addressee" {
   report = report_to("base")
   var carrier = Handset("asha"), base = Handset("base")
-  _ = carrier.receive_all([whole(report)], start)
-  _ = base.receive_all([whole(report)], start)
+  _ = carrier.receive_all(items([whole(report)]), start)
+  _ = base.receive_all(items([whole(report)]), start)
   expect plan(carrier, summary_listing("bala", report), 1000, start) == Transfer {}
   expect names_sent(base, Handset("bala").summary(start)).is_empty()
   expect names_sent(carrier, summary_listing("base", report)) == ["log"]
@@ -148,10 +150,9 @@ test "relaying keeps every rule, and ends with the original report" (contacts: L
     var wanted = has[contact.sender].difference(confirmed)
     transfer = plan(rangers[contact.sender], summary, overhead + contact.spare, start)
     expect transfer.bytes.size <= overhead + contact.spare
-    expect wire.decode(transfer.bytes)
-      == wire.Decoded { fragments: transfer.fragments, damaged_at: none }
+    expect wire.decode(transfer.bytes) == wire.Decoded { items: transfer.items, damaged_at: none }
 
-    for sent in transfer.fragments {
+    for sent in transfer.fragments() {
       expect sent.piece.bytes == sighting.bytes[sent.piece.offset..sent.piece.end()]
       expect rangers[to].receive(sent, start)
       for at in sent.piece.offset..sent.piece.end() {
@@ -164,7 +165,7 @@ test "relaying keeps every rule, and ends with the original report" (contacts: L
   }
 
   for edit ranger in rangers {
-    for sent in plan(camp(), ranger.summary(start), 10_000, start).fragments {
+    for sent in plan(camp(), ranger.summary(start), 10_000, start).fragments() {
       expect ranger.receive(sent, start)
     }
 

@@ -1,5 +1,5 @@
-// How fragments are written for the radio. Every byte of a header comes out of a contact's
-// allowance, so this is a compact format of its own. README.md has the layout.
+// How fragments and acknowledgments are written for the radio. Every byte of a header comes out of
+// a contact's allowance, so this is a compact format of its own. README.md has the layout.
 //
 // Each part has a spec function that gives its layout. Its writer claims to produce those bytes,
 // and its reader claims that if they come next, it returns the same value and moves past them.
@@ -8,7 +8,7 @@ import cursor
 import leb128
 import sha256
 import ./envelopes { Malformed }
-import ./fragments { Fragment, Name, Piece, Report, UnixTime }
+import ./fragments { AddressedReport, Fragment, Item, Name, Piece, Report, UnixTime }
 import ./spans { Span }
 
 // A short name for a report, which every handset works out from the report's header.
@@ -32,7 +32,22 @@ pub fn id_of(report: Report) -> ReportId {
   ReportId { hash: fragments.checksum(report_bytes(report)) }
 }
 
-pub spec fn transfer_layout(sent: [Fragment]) -> List<u8> { sent.flat_map(fragment_layout) }
+pub spec fn transfer_layout(sent: [Item]) -> List<u8> { sent.flat_map(item_layout) }
+
+spec fn item_layout(item: Item) -> List<u8> {
+  match item {
+    :fragment(fragment) => fragment_layout(fragment)
+    :acknowledgment(report) => acknowledgment_layout(report)
+  }
+}
+
+pub spec fn acknowledgment_layout(report: Report) -> List<u8> {
+  opaque
+
+  claim result.size > 0
+
+  envelopes.envelope(:acknowledgment, report_layout(report))
+}
 
 pub spec fn fragment_layout(fragment: Fragment) -> List<u8> {
   opaque
@@ -79,6 +94,12 @@ pub fn encode(fragment: Fragment) -> List<u8> {
 
   piece = fragment.piece
   envelopes.seal(:fragment, header(fragment.report, piece.offset, piece.carriers) + piece.bytes)
+}
+
+pub fn encode_acknowledgment(report: AddressedReport) -> List<u8> {
+  claim result == acknowledgment_layout(report)
+
+  envelopes.seal(:acknowledgment, report_bytes(report))
 }
 
 // What it takes to send the byte at `at` alone.
@@ -136,40 +157,38 @@ pub fn fit(fragment: Fragment, room: Size) -> Fragment? {
   Fragment { ..fragment, piece: piece.cut(Span { start: piece.offset, end: piece.offset + count }) }
 }
 
-// The fragments of a transfer, as far as the position of the first one that's damaged.
-pub data Decoded { fragments: List<Fragment>, damaged_at: Size? }
+// The items of a transfer, as far as the position of the first one that's damaged.
+pub data Decoded { items: List<Item>, damaged_at: Size? }
 
 pub fn decode(transfer: [u8]) -> Decoded {
-  claim every sent: List<Fragment> {
-    if transfer == transfer_layout(sent) { result.fragments == sent and result.damaged_at is none }
+  claim every sent: List<Item> {
+    if transfer == transfer_layout(sent) { result.items == sent and result.damaged_at is none }
   }
 
-  var input = cursor.new(transfer), intact = List<Fragment>()
+  var input = cursor.new(transfer), intact = List<Item>()
   while not input.is_at_end() {
-    invariant every sent: List<Fragment> {
+    invariant every sent: List<Item> {
       if transfer == transfer_layout(sent) {
         intact.is_prefix_of(sent) and input.rest == transfer_layout(sent[intact.size..])
       }
     }
 
-    prove every sent: List<Fragment> {
+    prove every sent: List<Item> {
       if transfer == transfer_layout(sent) {
         intact.size < sent.size
           and input.rest
-            == fragment_layout(sent[intact.size]) + transfer_layout(sent[intact.size + 1..])
-          and input.rest.starts_with(fragment_layout(sent[intact.size]))
+            == item_layout(sent[intact.size]) + transfer_layout(sent[intact.size + 1..])
+          and input.rest.starts_with(item_layout(sent[intact.size]))
       }
     }
 
     position = input.position()
-    fragment = read_fragment(edit input) catch _ {
-      return Decoded { fragments: intact, damaged_at: position }
-    }
+    item = read_item(edit input) catch _ { return Decoded { items: intact, damaged_at: position } }
 
-    intact.push(fragment)
+    intact.push(item)
   }
 
-  Decoded { fragments: intact, damaged_at: none }
+  Decoded { items: intact, damaged_at: none }
 }
 
 fn header(report: Report, offset: Size, carriers: [Name]) -> List<u8> {
@@ -209,14 +228,29 @@ fn report_bytes(report: Report) -> List<u8> {
   out
 }
 
-fn read_fragment(edit input: cursor.Cursor) -> Fragment {
-  claim every sent: Fragment {
-    if (old input.rest).starts_with(fragment_layout(sent)) {
-      succeeds and result == sent and old input.rest == fragment_layout(sent) + input.rest
+fn read_item(edit input: cursor.Cursor) -> Item {
+  claim every sent: Item {
+    if (old input.rest).starts_with(item_layout(sent)) {
+      succeeds and result == sent and old input.rest == item_layout(sent) + input.rest
     }
   }
 
-  read_body(envelopes.open_next(:fragment, edit input))
+  if input.rest.first() == envelopes.Kind.acknowledgment.tag {
+    :acknowledgment(read_acknowledgment(envelopes.open_next(:acknowledgment, edit input)))
+  } else {
+    :fragment(read_body(envelopes.open_next(:fragment, edit input)))
+  }
+}
+
+fn read_acknowledgment(body: [u8]) -> AddressedReport {
+  claim every sent: AddressedReport {
+    if body == report_layout(sent) { succeeds and result == sent }
+  }
+
+  var input = cursor.new(body)
+  report = read_report(edit input)
+  if report.addressee is none or not input.is_at_end() { fail Malformed {} }
+  report
 }
 
 fn read_body(body: [u8]) -> Fragment {

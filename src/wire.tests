@@ -16,7 +16,7 @@ test "an addressee comes first in the header, and the id covers it" {
 test "an addressee that's empty, isn't a name or comes twice is refused" {
   address = each("\u{0}\u{0}", "\u{0}\u{1}/", "\u{0}\u{1}a\u{0}\u{1}b")
   body = concat([address, header(samples.report_of("pugmarks"), 0, []), "pug"])
-  expect decode(envelopes.seal(:fragment, body)) == Decoded { fragments: [], damaged_at: 0 }
+  expect decode(envelopes.seal(:fragment, body)) == Decoded { items: [], damaged_at: 0 }
 }
 
 test "fragments read back as they were written" (report: Report, pieces: List<Piece>) {
@@ -24,13 +24,13 @@ test "fragments read back as they were written" (report: Report, pieces: List<Pi
     Fragment { report: Report { ..report, size: max(report.size, piece.end()) }, piece }
   })
 
-  expect decode(sent.flat_map(encode)) == Decoded { fragments: sent, damaged_at: none }
+  expect decode(sent.flat_map(encode)) == Decoded { items: samples.items(sent), damaged_at: none }
 }
 
 test "a cut or a flipped bit loses the damaged fragment, and keeps those before it" {
   first = samples.fragment(0, 9)
   second = encode(samples.fragment(9, 20, ["asha"]))
-  expected = Decoded { fragments: [first], damaged_at: encode(first).size }
+  expected = Decoded { items: [:fragment(first)], damaged_at: encode(first).size }
   for at in 0..second.size {
     if at > 0 { expect decode(encode(first) + second[..at]) == expected }
     for bit in 0..8 {
@@ -44,12 +44,36 @@ test "a cut or a flipped bit loses the damaged fragment, and keeps those before 
 test "a fragment that's empty, or runs past its report's end, is refused" {
   (offset, size) = each((0, 0), (7, 2), (9, 1), (1 << 56, 1))
   body = header(samples.report_of("pugmarks"), offset, []) + List.filled(size, u8(0))
-  expect decode(envelopes.seal(:fragment, body)) == Decoded { fragments: [], damaged_at: 0 }
+  expect decode(envelopes.seal(:fragment, body)) == Decoded { items: [], damaged_at: 0 }
 }
 
 test "nonsense under a good CRC doesn't crash the reader" (position: u8, noise: List<u8>) {
   valid = header(samples.report_of("pugmarks"), 0, ["asha"])
   at = Int(position) % valid.size
   decoded = decode(envelopes.seal(:fragment, concat([valid[..at], noise, valid[at + 1..], "p"])))
-  expect decoded.fragments.size == if decoded.damaged_at is none { 1 } else { 0 }
+  expect decoded.items.size == if decoded.damaged_at is none { 1 } else { 0 }
+}
+
+test "an acknowledgment reads back, among fragments too" (report: Report, addressee: Name) {
+  addressed = Report { ..report, addressee }
+  sample = samples.fragment(0, 9)
+  sealed = encode_acknowledgment(addressed)
+  expect sealed == envelopes.seal(:acknowledgment, report_bytes(addressed))
+  expect decode(sealed + encode(sample) + sealed) == Decoded {
+    items: [:acknowledgment(addressed), :fragment(sample), :acknowledgment(addressed)],
+    damaged_at: none,
+  }
+}
+
+test "an acknowledgment with no addressee, or with more or fewer bytes, is damage" {
+  addressed = report_bytes(samples.report_to("base"))
+  bodies: List<List<u8>> = [
+    report_bytes(samples.report_of("pugmarks")),
+    addressed + [0],
+    addressed[..addressed.size - 1],
+  ]
+
+  for body in bodies {
+    expect decode(envelopes.seal(:acknowledgment, body)) == Decoded { items: [], damaged_at: 0 }
+  }
 }
