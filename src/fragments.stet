@@ -118,6 +118,13 @@ pub type AddressedReport = Report where it.addressee is not none
 // What travels between handsets. An acknowledgment says that a report has reached its addressee.
 pub type Item = fragment(Fragment) | acknowledgment(AddressedReport)
 
+pub spec fn Item.report(self) -> Report {
+  match self {
+    :fragment(fragment) => fragment.report
+    :acknowledgment(report) => report
+  }
+}
+
 pub spec fn has_fragment_of(items: [Item], report: Report) -> Bool {
   any item in items { item is :fragment(fragment) and fragment.report == report }
 }

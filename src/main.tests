@@ -572,6 +572,26 @@ test "an acknowledgment is silently ignored at its addressee, or once it has exp
   })
 }
 
+test "word of a report's arrival reaches the camp, and stops the report from spreading"
+    with scenarios {
+  with_addressed_log(() => {
+    _ = meet("camp", "asha", 500)
+    _ = meet("asha", "base", 500)
+    _ = patrol("bala summary -o receipts")
+    expect run_command("base send receipts -a 500 -o transfer")
+      == CommandResult { stderr: "0 fragments in 35 of 500 bytes, with 0 left to send\n" }
+    expect patrol("bala receive transfer") == "{addressed_label()}: 0/56 bytes, acknowledged\n"
+    expect meet("camp", "bala", 500) == ""
+    expect meet("bala", "camp", 500) == "{addressed_label()}: 56/56 bytes, acknowledged\n"
+    expect meet("bala", "camp", 500) == ""
+
+    // An addressee that has discarded the report gets it again.
+    _ = patrol("base discard {id_to("base")}")
+    expect meet("bala", "base", 500) == ""
+    expect meet("camp", "base", 500) == "{addressed_label()}: 56/56 bytes, acknowledged\n"
+  })
+}
+
 // The commands that change a store.
 fn changes() -> List<Text> {
   [

@@ -22,6 +22,11 @@ pub fn Summary.has_outlived(self, report: Report) -> Bool {
   @time is some(time) and time >= u64(report.expiry)
 }
 
+// A handset that doesn't give its name can't read an addressed report's header.
+pub fn Summary.can_read(self, report: Report) -> Bool {
+  report.addressee is none or @writer is not none
+}
+
 pub fn Summary.is_from_addressee_of(self, report: Report) -> Bool {
   @writer is some(writer) and report.is_addressed_to(writer.name)
 }

@@ -1,6 +1,6 @@
 // Chooses what to send in one contact.
 import ./assemblies { Assembly }
-import ./fragments { Fragment, Item, Name, Report }
+import ./fragments { AddressedReport, Fragment, Item, Name, Report, has_acknowledgment_of }
 import ./handsets { Handset }
 import ./summaries { Summary }
 import ./wire
@@ -28,10 +28,20 @@ spec fn is_on_offer(assembly: Assembly, peer: Summary, now: Moment) -> Bool {
     or not (assembly.is_acknowledged or writer.acknowledged.has(wire.id_of(assembly.report)))
 }
 
-// The fragment repeats no confirmed byte, and is cut from a report that's on offer.
+// The peer should be told that this report is acknowledged.
+spec fn is_news(assembly: Assembly, peer: Summary, now: Moment) -> Bool {
+  writer = peer.writer else return false
+  assembly.is_acknowledged
+    and is_live(assembly.report, peer, now)
+    and assembly.report.addressee != writer.name
+    and not writer.acknowledged.has(wire.id_of(assembly.report))
+}
+
+// A fragment repeats no confirmed byte, and is cut from a report that's on offer. An acknowledgment
+// is one that the sender has, and is news to the peer.
 pub spec fn is_sendable(item: Item, handset: Handset, peer: Summary, now: Moment) -> Bool {
-  :fragment(fragment) = item else return false
-  assembly = handset.assemblies.get(fragment.report) else return false
+  assembly = handset.assemblies.get(item.report()) else return false
+  :fragment(fragment) = item else return is_news(assembly, peer, now)
   is_cut_from(fragment, assembly)
     and is_on_offer(assembly, peer, now)
     and every at in fragment.piece.offset..fragment.piece.end() {
@@ -39,16 +49,20 @@ pub spec fn is_sendable(item: Item, handset: Handset, peer: Summary, now: Moment
     }
 }
 
-// Fills the allowance with bytes that the peer lacks: first of the reports that are addressed to
-// it, and then of the others. Each group starts with the reports that expire first.
+// Fills the allowance with what the peer lacks: acknowledgments, then the reports that are
+// addressed to it, and then the others. Each group starts with the reports that expire first.
 pub fn plan(handset: Handset, peer: Summary, allowance: Size, now: Moment) -> Transfer {
   claim result.bytes.size <= allowance
   claim every item in result.items { is_sendable(item, handset, peer, now) }
+  claim every report, assembly in handset.assemblies {
+    if is_news(assembly, peer, now) { result.acknowledges_or_cannot_fit(report, allowance) }
+  }
+
   claim every _, assembly in handset.assemblies {
     if is_on_offer(assembly, peer, now) { result.serves(assembly, peer, allowance) }
   }
 
-  var transfer = Transfer {}
+  var transfer = acknowledgments(handset, peer, allowance, now)
   reports = handset.assemblies.keys()
     .sorted_by(report => (not peer.is_from_addressee_of(report), report.expiry))
   for i, report in reports {
@@ -76,6 +90,24 @@ pub fn plan(handset: Handset, peer: Summary, allowance: Size, now: Moment) -> Tr
   transfer
 }
 
+// Starts a transfer with the acknowledgments that are news to the peer.
+fn acknowledgments(handset: Handset, peer: Summary, allowance: Size, now: Moment) -> Transfer {
+  claim result.bytes.size <= allowance
+  claim every item in result.items { is_sendable(item, handset, peer, now) }
+  claim every report, assembly in handset.assemblies {
+    if is_news(assembly, peer, now) { result.acknowledges_or_cannot_fit(report, allowance) }
+  }
+
+  var transfer = Transfer {}
+  for report in handset.assemblies.keys().sorted_by(report => report.expiry) {
+    if may_acknowledge(handset.assemblies[report], peer, now) {
+      transfer.add_acknowledgment(report, allowance)
+    }
+  }
+
+  transfer
+}
+
 // However the clocks differ, nothing is sent that the peer would already ignore as it wrote its
 // summary.
 pub proof fn peer_ignores_nothing(
@@ -86,7 +118,7 @@ pub proof fn peer_ignores_nothing(
   allowance: Size,
 ) {
   claim every item in plan(sender, peer.summary(peer_now), allowance, now).items {
-    item is :fragment(fragment) and not fragment.report.is_expired(peer_now)
+    not item.report().is_expired(peer_now)
   }
 }
 
@@ -113,8 +145,25 @@ spec fn Transfer.has_or_cannot_fit(
   } or @bytes.size + wire.least_size(report, at, carriers) > allowance
 }
 
+spec fn Transfer.acknowledges_or_cannot_fit(self, report: Report, allowance: Size) -> Bool {
+  has_acknowledgment_of(@items, report)
+    or @bytes.size + wire.acknowledgment_layout(report).size > allowance
+}
+
 spec fn Transfer.extends(self, earlier: Transfer) -> Bool {
   @bytes.size >= earlier.bytes.size and every sent in earlier.items { @items.has(sent) }
+}
+
+fn may_acknowledge(assembly: Assembly, peer: Summary, now: Moment) -> Bool {
+  claim result == is_news(assembly, peer, now)
+
+  report = assembly.report
+  assembly.is_acknowledged
+    and not report.is_expired(now)
+    and not peer.has_outlived(report)
+    and peer.can_read(report)
+    and not peer.is_from_addressee_of(report)
+    and not peer.lists_acknowledged(wire.id_of(report))
 }
 
 fn may_send(assembly: Assembly, peer: Summary, now: Moment) -> Bool {
@@ -129,10 +178,9 @@ fn may_send(assembly: Assembly, peer: Summary, now: Moment) -> Bool {
 fn has_use_for(peer: Summary, assembly: Assembly) -> Bool {
   report = assembly.report
   if report.addressee is none or peer.is_from_addressee_of(report) { return true }
-
-  // A handset that doesn't give its name can't read an addressed report's header.
-  if peer.writer is none { return false }
-  not assembly.is_acknowledged and not peer.lists_acknowledged(wire.id_of(report))
+  peer.can_read(report)
+    and not assembly.is_acknowledged
+    and not peer.lists_acknowledged(wire.id_of(report))
 }
 
 // Counts the stored reports that have expired by the summary's time, but not by the sender's clock.
@@ -170,6 +218,20 @@ fn unconfirmed_fragments(assembly: Assembly, peer: Summary) -> List<Fragment> {
   }
 
   wanted
+}
+
+// Adds the acknowledgment, unless the allowance has no room for all of it.
+fn Transfer.add_acknowledgment(edit self, report: AddressedReport, allowance: Size) {
+  require @bytes.size <= allowance
+  claim @bytes.size <= allowance
+  claim every item in @items { (old @items).has(item) or item == :acknowledgment(report) }
+  claim @extends(old self)
+  claim @acknowledges_or_cannot_fit(report, allowance)
+
+  sealed = wire.encode_acknowledgment(report)
+  if sealed.size > allowance - @bytes.size { return }
+  @bytes += sealed
+  @items.push(:acknowledgment(report))
 }
 
 // Adds as much of the fragment as the allowance has room for.

@@ -100,6 +100,65 @@ test "a report with no addressee is sent even if the peer lists it as acknowledg
   expect names_sent(camp(), summary_listing("asha", report_of(sighting))) == ["log"]
 }
 
+// Returns a handset that has just the acknowledgments of these reports.
+fn told_of(reports: [Report]) -> Handset {
+  var handset = Handset("asha")
+  _ = handset.receive_all(reports.map(report => Item.acknowledgment(report)), start)
+  handset
+}
+
+test "acknowledgments go first, by expiry, and one that doesn't fit whole is skipped" {
+  (late, long, early) = (
+    report_to("base", "late", 90),
+    report_to("base", "x".repeat(100), 70),
+    report_to("base", "early", 80),
+  )
+  var sender = told_of([late, long, early])
+  urgent = sender.originate("urgent", sighting, 60, "bala")
+  peer = Handset("bala").summary(start)
+  expect plan(sender, peer, 1000, start).items == [
+    :acknowledgment(long),
+    :acknowledgment(early),
+    :acknowledgment(late),
+    :fragment(whole(urgent)),
+  ]
+
+  both = wire.encode_acknowledgment(early) + wire.encode_acknowledgment(late)
+  transfer = plan(sender, peer, both.size, start)
+  expect transfer.bytes == both and transfer.unsent == sighting.size
+  expect plan(sender, peer, both.size - 1, start).items == [:acknowledgment(early)]
+}
+
+test "an acknowledgment isn't sent to the addressee, an older handset or one that lists it" {
+  report = report_to("base")
+  peer = each(
+    Handset("base").summary(start),
+    Summary {},
+    Summary { time: 0 },
+    summary_listing("bala", report),
+  )
+  expect plan(told_of([report]), peer, 1000, start) == Transfer {}
+}
+
+test "an acknowledgment stops at its report's expiry, by either clock" {
+  (ours, theirs, count) = each((59, 59, 1), (60, 59, 0), (59, 60, 0))
+  peer = Handset("bala").summary(Moment.from_seconds(theirs))
+  sender = told_of([report_to("base", expiry: 60)])
+  expect plan(sender, peer, 1000, Moment.from_seconds(ours)).items.size == count
+}
+
+test "a held report's acknowledgment is sent, but its bytes aren't, even to the addressee" {
+  report = report_to("base")
+  var sender = told_of([report])
+  _ = sender.receive_all(
+    items([whole(report), Fragment { report, piece: piece(0, "Lion") }]),
+    start,
+  )
+  expect plan(sender, Handset("bala").summary(start), 1000, start).items
+    == [:acknowledgment(report)]
+  expect plan(sender, Handset("base").summary(start), 1000, start) == Transfer {}
+}
+
 type Expiry = Int where 0 <= it <= 4
 type HalfSeconds = Int where -2 <= it <= 8
 type Allowance = Int where 0 <= it <= 300
