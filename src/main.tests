@@ -592,6 +592,53 @@ test "word of a report's arrival reaches the camp, and stops the report from spr
   })
 }
 
+test "acknowledgments and addressed reports, byte for byte" with scenarios {
+  from_mukki = "R!\u{0}\u{5}sarhi\u{5}mukki\u{5}photox\u{208}\u{87}\u{f};~\u{13}\u{c}+\u{7ed}\\\"s"
+    + "\u{f}}FB\u{5}mukki\u{3}log(\u{208}\u{85}\u{f}aJ\"zWAW9\u{0}\u{0}patrol 308069: all q"
+    + "uiet along the river\u{1f}q\u{14}\u{12}"
+  base_summary = "T\u{5}\u{540}\u{42a}\u{6}ZluiK\u{a}\u{9}base-camp-sh}S\u{0}\u{0}\u{0}\u{0}\u{0}"
+  from_camp = "R!\u{0}\u{5}sarhi\u{5}mukki\u{5}photox\u{208}\u{87}\u{f};~\u{13}\u{c}+\u{7ed}\\\"s"
+    + "\u{f}}F@\u{0}\u{9}base-camp\u{4}camp\u{5}alert\u{1a}\u{208}\u{86}\u{f}\u{2}^\u{b}um"
+    + "\u{a}\u{1b}D\u{0}\u{0}tiger at gate 4, ref 13874Z'0\\F3\u{5}mukki\u{3}log(\u{208}"
+    + "\u{85}\u{f}aJ\"zWAW9\u{0}\u{1}\u{4}camppatrol 308069: all q\u{37b}V~"
+  farid_summary =
+    "T\u{5}\u{540}\u{42a}\u{6}ZluiK\u{e}\u{5}farid]\u{5}U\u{6}\u{b}o\u{7}P=rO\u{15}S\u{0}"
+      + "\u{0}\u{0}\u{0}\u{0}"
+  to_farid = "R$\u{0}\u{9}base-camp\u{4}camp\u{5}alert\u{1a}\u{208}\u{86}\u{f}\u{2}^\u{b}um\u{a}"
+    + "\u{1b}D\u{171}?VF=\u{5}mukki\u{3}log(\u{208}\u{85}\u{f}aJ\"zWAW9\u{0}\u{2}\u{4}camp"
+    + "\u{9}base-camppatrol 308069: all qr&\u{290}"
+
+  scenarios.run(main, autostart: false, files: [("alert", "tiger at gate 4, ref 13874")], () => {
+    expect patrol("camp init camp") == "" and patrol("base init base-camp") == ""
+    expect patrol("camp add alert --to base-camp --expires 2098-01-10T12:59:52Z")
+      == "2f9e0d7b56224429\n"
+    write_file("from-mukki", from_mukki)
+    expect patrol("camp receive from-mukki").lines() == [
+      "5d0555060b6f0750 photo from mukki to sarhi: 0/120 bytes, acknowledged",
+      "d58a6be88ad331ac log from mukki: 40/40 bytes, complete",
+    ]
+
+    write_file("receipts", base_summary)
+    expect patrol("camp send receipts -a 166 -o -") == from_camp
+    write_file("from-camp", from_camp)
+    expect patrol("base receive from-camp").lines() == [
+      "5d0555060b6f0750 photo from mukki to sarhi: 0/120 bytes, acknowledged",
+      "2f9e0d7b56224429 alert from camp to base-camp: 26/26 bytes, acknowledged",
+      "d58a6be88ad331ac log from mukki: 20/40 bytes, partial",
+    ]
+
+    write_file("receipts", farid_summary)
+    expect patrol("base send receipts -a 500 -o -") == to_farid
+    expect patrol("base status").lines() == [
+      "base-camp has 3 reports",
+      "ID                FROM   TO         NAME   BYTES  EXPIRES               STATE",
+      "5d0555060b6f0750  mukki  sarhi      photo  0/120  2098-02-03T19:32:24Z  acknowledged",
+      "2f9e0d7b56224429  camp   base-camp  alert  26/26  2098-01-10T12:59:52Z  acknowledged",
+      "d58a6be88ad331ac  mukki  -          log    20/40  2097-12-17T06:27:20Z  partial",
+    ]
+  })
+}
+
 // The commands that change a store.
 fn changes() -> List<Text> {
   [

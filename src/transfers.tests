@@ -231,3 +231,104 @@ test "relaying keeps every rule, and ends with the original report" (contacts: L
     expect ranger.assemblies[report].contents() == sighting.bytes
   }
 }
+
+const ranger_names: List<Name> = ["camp", "asha", "bala", "base"]
+
+type Event =
+  | add(at: Ranger, to: Ranger, expiry: Expiry)  // It has no addressee if the two are the same.
+  | meet(sender: Ranger, receiver: Ranger, allowance: Allowance, is_older: Bool)
+  | corrupt(at: Ranger, nth: Ranger)
+  | discard(at: Ranger, nth: Ranger)
+
+// What README.md says a transfer has, in order, if there's room for all of it. Each entry is a
+// report and an offset, or none for its acknowledgment.
+fn wishes(sender: Handset, peer: Handset, is_older: Bool) -> List<(Report, Int?)> {
+  var words = List<(Report, Int?)>(), own = List<(Report, Int?)>(), others = List<(Report, Int?)>()
+  for report in sender.assemblies.keys().sorted_by(report => report.expiry) {
+    if report.expiry == 0 or (is_older and report.addressee is not none) { continue }
+    ours = sender.assemblies[report]
+    theirs = peer.assemblies.get(report) else Assembly(report)
+    is_own = report.addressee == peer.name
+    if ours.is_acknowledged and not theirs.is_acknowledged and not is_own {
+      words.push((report, none))
+    }
+
+    if ours.state().is_held { continue }
+
+    for at in offsets(ours).difference(offsets(theirs)) {
+      if is_own {
+        own.push((report, at))
+      } else if not ours.is_acknowledged and not theirs.is_acknowledged {
+        others.push((report, at))
+      }
+    }
+  }
+
+  words + own + others
+}
+
+fn offsets(assembly: Assembly) -> Set<Int> {
+  var found = Set<Int>()
+  for stored in assembly.merged.pieces {
+    for at in stored.offset..stored.end() { found.add(at) }
+  }
+
+  found
+}
+
+fn entries(sent: [Item]) -> List<(Report, Int?)> {
+  var found = List<(Report, Int?)>()
+  for item in sent {
+    match item {
+      :acknowledgment(report) => found.push((report, none))
+      :fragment(part) => for at in part.piece.offset..part.piece.end() {
+        found.push((part.report, at))
+      }
+    }
+  }
+
+  found
+}
+
+test "a reserve follows the order of sending, and hears only of real arrivals" (
+  events: List<Event>,
+) {
+  var rangers = ranger_names.map(name => Handset(name)), arrived = Set<Report>()
+  for event in events {
+    match event {
+      :add(at, to, expiry) => {
+        addressee = if to == at { none } else { some(ranger_names[to]) }
+        _ = rangers[at].originate("log", "pugmarks", expiry, addressee)
+      }
+      :meet(sender, receiver, allowance, is_older) => {
+        var summary = rangers[receiver].summary(start)
+        if is_older { summary.writer = none }
+        wished = wishes(rangers[sender], rangers[receiver], is_older)
+        expect entries(plan(rangers[sender], summary, 1 << 30, start).items) == wished
+
+        transfer = plan(rangers[sender], summary, allowance, start)
+        sent = entries(transfer.items)
+        expect sent == wished.filter(entry => sent.has(entry))
+        expect transfer.unsent == wished.count(entry => entry.1 is not none and not sent.has(entry))
+        _ = rangers[receiver].receive_all(wire.decode(transfer.bytes).items, start)
+      }
+      :corrupt(at, nth) => if rangers[at].assemblies.keys().get(nth) is some(report) {
+        _ = rangers[at].receive_all(items([Fragment { report, piece: piece(3, "b") }]), start)
+      }
+      :discard(at, nth) => if rangers[at].assemblies.keys().get(nth) is some(report) {
+        rangers[at].discard(report)
+      }
+    }
+
+    for ranger in rangers {
+      for report, assembly in ranger.assemblies {
+        if report.addressee == ranger.name and assembly.contents() == "pugmarks".bytes {
+          expect assembly.is_acknowledged
+          arrived.add(report)
+        }
+
+        if assembly.is_acknowledged { expect arrived.has(report) }
+      }
+    }
+  }
+}
