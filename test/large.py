@@ -28,9 +28,10 @@ def sized(data):
     return varint(len(data)) + data
 
 
-def report_header(name, contents):
+def report_header(name, contents, to=None):
+    address = b"\0" + sized(to) if to else b""
     checksum = hashlib.sha256(contents).digest()[:8]
-    return sized(b"camp") + sized(name) + varint(len(contents)) + varint(EXPIRY) + checksum
+    return address + sized(b"camp") + sized(name) + varint(len(contents)) + varint(EXPIRY) + checksum
 
 
 def envelope(tag, body):
@@ -153,6 +154,37 @@ def many_reports():
     assert patrol("many", "send", "-", "-a", "30000", "-o", "-", given=at_expiry) == b""
 
 
+def a_large_addressed_report():
+    contents = rng.randbytes(50_000_000)
+    Path("film").write_bytes(contents)
+    patrol("addressed", "init", "camp")
+    patrol("addressed", "add", "film", "--to", "peer")
+    assert relay("addressed", 20_000_000) == [contents]
+
+    summary = patrol("addressed", "summary", "-o", "-")
+    word = patrol("addressed-peer", "send", "-", "-a", "100", "-o", "-", given=summary)
+    assert patrol("addressed", "receive", "-", given=word).endswith(b"bytes, acknowledged\n")
+
+
+def many_acknowledgments():
+    headers = [report_header(b"log", b"%d" % number, b"b" * 100) for number in range(100_000)]
+    words = [envelope(b"R", header) for header in headers]
+    ids = [hashlib.sha256(header).digest()[:8] for header in headers]
+    patrol("told", "init", "asha")
+    start = processor_seconds()
+    assert patrol("told", "receive", "-", given=b"".join(words)).count(b"\n") == len(words)
+    assert patrol("told", "status").count(b"acknowledged") == len(words)
+    assert patrol("told", "summary", "-o", "-").endswith(
+        envelope(b"K", sized(b"asha") + b"".join(ids)) + envelope(b"S", b"")
+    )
+
+    listing_half = envelope(b"K", sized(b"bala") + b"".join(ids[::2]))
+    summary = envelope(b"T", varint(0)) + listing_half + envelope(b"S", b"")
+    transfer = patrol("told", "send", "-", "-a", "50000000", "-o", "-", given=summary)
+    assert transfer == b"".join(words[1::2])
+    assert processor_seconds() - start < 20
+
+
 one_large_report_with_the_longest_names()
 many_overlapping_fragments_in_any_order()
 for routes in (2, 1):
@@ -162,3 +194,5 @@ for routes in (2, 1):
 large_overlapping_fragments_in_descending_order()
 a_large_right_copy_among_many_conflicts()
 many_reports()
+a_large_addressed_report()
+many_acknowledgments()
