@@ -6,6 +6,7 @@ import ./fragments {
   has_fragment_of,
 }
 import ./mosaics { any_has, any_says, contradicts, has_all_of }
+import ./spans { Coverage }
 import ./summaries { Summary, Writer }
 import ./wire
 
@@ -148,18 +149,78 @@ pub fn Handset.receive_all(edit self, incoming: [Item], now: Moment) -> Intake {
     has_fragment_of(incoming, report) or @has_same_pieces(old self, report)
   }
 
+  (reports, expired) = @merge_all(incoming, now)
+
+  // This waits for the end, since a later fragment may have put the report on hold.
+  spec merged = self
+  for report in reports {
+    invariant @name == merged.name
+    invariant every other: Report {
+      @has_same_pieces(merged, other)
+        and @has_arrived(other) == merged.has_arrived(other)
+        and (reports.has(other) or @has_same(merged, other))
+    }
+
+    invariant every other: Report {
+      is_done = reports.has(other) and not _rest.has(other)
+      @knows_acknowledged(other)
+        == (merged.knows_acknowledged(other) or (is_done and merged.has_arrived(other)))
+    }
+
+    @acknowledge_arrival(report)
+  }
+
+  Intake { reports: reports.map(report => @assemblies[report].progress()), expired }
+}
+
+// Stores each item. Returns the reports that any was taken for, and how many fragments had expired.
+fn Handset.merge_all(edit self, incoming: [Item], now: Moment) -> (Set<Report>, Int) {
+  claim every item in incoming {
+    if item is :fragment(fragment) { fragment.report.is_expired(now) or @has_kept(fragment) }
+  }
+
+  claim @has_lost_nothing_of(old self)
+  claim @has_gained_only(old self, incoming, now)
+  claim @name == old @name
+  claim every report: Report {
+    has_fragment_of(incoming, report) or @has_same_pieces(old self, report)
+  }
+
+  claim every report: Report {
+    is_told = report.addressee != @name and has_acknowledgment_of(incoming, report)
+    is_live = not report.is_expired(now)
+    @knows_acknowledged(report) == ((old self).knows_acknowledged(report) or (is_live and is_told))
+      and result.0.has(report) == (is_live and (is_told or has_fragment_of(incoming, report)))
+  }
+
   var reports = Set<Report>(), expired = 0
   order = merge_order(incoming)
   for done, index in order {
     invariant every earlier in order[..done] {
-      if incoming[earlier] is :fragment(fragment) {
-        fragment.report.is_expired(now) or @has_kept(fragment)
+      match incoming[earlier] {
+        :fragment(fragment) =>
+          fragment.report.is_expired(now) or (@has_kept(fragment) and reports.has(fragment.report))
+        :acknowledgment(report) => report.is_expired(now)
+          or report.addressee == @name
+          or (@knows_acknowledged(report) and reports.has(report))
       }
     }
 
     invariant @has_lost_nothing_of(old self)
     invariant @has_gained_only(old self, incoming, now)
     invariant @name == old @name
+    invariant every report: Report {
+      has_fragment_of(incoming, report) or @has_same_pieces(old self, report)
+    }
+
+    invariant every report: Report {
+      is_told = report.addressee != @name and has_acknowledgment_of(incoming, report)
+      is_live = not report.is_expired(now)
+      (@knows_acknowledged(report) == (old self).knows_acknowledged(report)
+          or (is_live and is_told and @knows_acknowledged(report)))
+        and (not reports.has(report)
+          or (is_live and (is_told or has_fragment_of(incoming, report))))
+    }
 
     match incoming[index] {
       :fragment(fragment) => if @receive(fragment, now) {
@@ -171,10 +232,7 @@ pub fn Handset.receive_all(edit self, incoming: [Item], now: Moment) -> Intake {
     }
   }
 
-  // This waits for the end, since a later fragment may have put the report on hold.
-  for report in reports { @acknowledge_arrival(report) }
-
-  Intake { reports: reports.map(report => @assemblies[report].progress()), expired }
+  (reports, expired)
 }
 
 spec fn Handset.has_kept(self, fragment: Fragment) -> Bool {
@@ -256,6 +314,7 @@ fn Handset.acknowledge_arrival(edit self, report: Report) {
   require @assemblies.has(report)
   claim @differs_only_in(old self, report) and @assemblies.has(report)
   claim @has_same_pieces(old self, report)
+    and @has_arrived(report) == (old self).has_arrived(report)
   claim @knows_acknowledged(report)
     == ((old self).knows_acknowledged(report) or @has_arrived(report))
 
@@ -334,17 +393,30 @@ pub fn Handset.summary(self, now: Moment) -> Summary {
     }
   }
 
-  var summary = Summary { time: u64(max(now.seconds(), 0)), writer: @writer(now) }
+  var receipts = Map<wire.ReportId, Coverage>()
   for report, assembly in @assemblies {
     if not report.is_expired(now) and not assembly.merged.pieces.is_empty() {
-      summary.receipts[wire.id_of(report)] = assembly.merged.coverage()
+      receipts[wire.id_of(report)] = assembly.merged.coverage()
     }
   }
 
-  summary
+  Summary { time: u64(max(now.seconds(), 0)), writer: @writer(now), receipts }
 }
 
 fn Handset.writer(self, now: Moment) -> Writer {
+  claim result.name == @name
+  claim every report, assembly in @assemblies {
+    if assembly.is_acknowledged and not report.is_expired(now) {
+      result.acknowledged.has(wire.id_of(report))
+    }
+  }
+
+  claim every id in result.acknowledged {
+    any report, assembly in @assemblies {
+      wire.id_of(report) == id and assembly.is_acknowledged and not report.is_expired(now)
+    }
+  }
+
   var writer = Writer { name: @name }
   for report, assembly in @assemblies {
     if assembly.is_acknowledged and not report.is_expired(now) {

@@ -114,7 +114,13 @@ fn writer_bytes(writer: Writer?) -> List<u8> {
   known = writer else return []
   var body = List<u8>()
   cursor.put_length_prefixed(edit body, known.name)
-  for id in known.acknowledged { body.put_be64(id.hash) }
+  ids = known.acknowledged.keys()
+  for i, id in ids {
+    invariant body == wire.name_layout(known.name) + ids_layout(ids[..i])
+
+    body.put_be64(id.hash)
+  }
+
   envelopes.seal(:writer, body)
 }
 
@@ -147,9 +153,16 @@ pub fn decode(sealed: [u8]) -> Summary {
   }
 
   var input = cursor.new(sealed)
-  time = if sealed.first() == envelopes.Kind.time.tag { some(read_time(edit input)) } else { none }
-  has_writer = time is not none and input.rest.first() == envelopes.Kind.writer.tag
-  writer = if has_writer { some(read_writer(edit input)) } else { none }
+  if sealed.first() != envelopes.Kind.time.tag {
+    return Summary { receipts: read_receipts(sealed) }
+  }
+
+  time = read_time(edit input)
+  if input.rest.first() != envelopes.Kind.writer.tag {
+    return Summary { time, receipts: read_receipts(input.rest) }
+  }
+
+  writer = read_writer(edit input)
   Summary { time, writer, receipts: read_receipts(input.rest) }
 }
 
@@ -185,6 +198,21 @@ fn read_ids(listed: [u8]) -> Set<ReportId> {
 
   var input = cursor.new(listed), ids = Set<ReportId>()
   while not input.is_at_end() {
+    invariant every sent: Set<ReportId> {
+      if listed == ids_layout(sent.keys()) {
+        ids.keys().is_prefix_of(sent.keys()) and input.rest == ids_layout(sent.keys()[ids.size..])
+      }
+    }
+
+    prove every sent: Set<ReportId> {
+      if listed == ids_layout(sent.keys()) {
+        left = sent.keys()[ids.size..]
+        left.size > 0
+          and input.rest == id_layout(left[0]) + ids_layout(left[1..])
+          and not ids.has(left[0])
+      }
+    }
+
     hash = input.be64() catch _ { fail Malformed {} }
     ids.add(ReportId { hash })
   }

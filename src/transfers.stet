@@ -99,7 +99,13 @@ fn acknowledgments(handset: Handset, peer: Summary, allowance: Size, now: Moment
   }
 
   var transfer = Transfer {}
-  for report in handset.assemblies.keys().sorted_by(report => report.expiry) {
+  reports = handset.assemblies.keys().sorted_by(report => report.expiry)
+  for i, report in reports {
+    invariant every done in reports[..i] {
+      not is_news(handset.assemblies[done], peer, now)
+        or transfer.acknowledges_or_cannot_fit(done, allowance)
+    }
+
     if may_acknowledge(handset.assemblies[report], peer, now) {
       transfer.add_acknowledgment(report, allowance)
     }
