@@ -128,6 +128,44 @@ pub proof fn peer_ignores_nothing(
   }
 }
 
+// No airtime goes on an acknowledgment that the peer already has, or would ignore as its own.
+pub proof fn no_acknowledgment_is_wasted(
+  sender: Handset,
+  now: Moment,
+  peer: Handset,
+  peer_now: Moment,
+  allowance: Size,
+) {
+  claim every item in plan(sender, peer.summary(peer_now), allowance, now).items {
+    if item is :acknowledgment(report) {
+      not peer.knows_acknowledged(report) and report.addressee != peer.name
+    }
+  }
+}
+
+// Whatever either handset knows of acknowledgments, an addressee that has lost a report is sent
+// each byte of it that there's room for.
+pub proof fn addressee_is_never_starved(
+  sender: Handset,
+  now: Moment,
+  peer: Handset,
+  peer_now: Moment,
+  allowance: Size,
+  report: Report,
+) {
+  require report.addressee == peer.name and report.expiry > 0
+  require not report.is_expired(now) and not report.is_expired(peer_now)
+  require sender.assemblies.get(report) is some(assembly) and not assembly.needs_review()
+  require every other, _ in peer.assemblies { wire.id_of(other) != wire.id_of(report) }
+  claim if plan(sender, peer.summary(peer_now), allowance, now) returns transfer {
+    every stored in sender.merged(report) {
+      every at in stored.offset..stored.end() {
+        transfer.has_or_cannot_fit(report, at, stored.carriers, allowance)
+      }
+    }
+  }
+}
+
 // Each of the report's bytes that the peer lacks is in the transfer, or wouldn't fit in what's
 // left.
 spec fn Transfer.serves(self, assembly: Assembly, peer: Summary, allowance: Size) -> Bool {
