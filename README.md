@@ -40,6 +40,42 @@ cmp census.txt inbox/$id-camp-census.txt
       bytes 0-75 by camp > asha > base
       bytes 76-291 by camp > bala > base
 
+## Word of its arrival
+
+A report can be addressed to one handset, which alone delivers it. Once the report is complete
+there, that handset *acknowledges* it, and the acknowledgment travels back like any report.
+
+```sh
+echo "tiger at gate 4" > alert
+id=$(patrol camp.store add alert --to base)
+
+meet camp asha 900
+meet asha base 900  # ID alert from camp to base: 16/16 bytes, acknowledged
+meet base bala 900  # ID alert from camp to base: 0/16 bytes, acknowledged
+meet bala camp 900  # ID alert from camp to base: 16/16 bytes, acknowledged
+patrol camp.store status
+```
+
+Bala never had a byte of the alert, but brought the news. `send` fills the allowance in this order,
+each group by earliest expiry:
+1. Acknowledgments that the peer doesn't list, even of held reports, but none of a report that's
+   addressed to the peer. One that doesn't fit whole is skipped.
+2. Reports that are addressed to the peer, so an addressee that has discarded one gets it again.
+3. Other reports, except those that either handset knows to be acknowledged.
+
+Its counts of fragments and of bytes left cover groups 2 and 3.
+
+- **Handsets need distinct names.** Any handset with the addressee's name acknowledges the report,
+  and then it stops spreading.
+- **Acknowledgments aren't signed.** Anyone who has seen a report's header could make one up.
+- **They stop at the report's expiry,** by either clock. So a camp may never hear of a report that
+  arrived late. Choose an expiry that leaves time for the way back.
+- `acknowledged` means that the report has been complete in the addressee's store, and not that
+  anyone has run `deliver` or read it. A later conflict doesn't undo it, and shows as
+  `held (conflict), acknowledged`.
+- Older handsets are sent only unaddressed reports, and can't read an updated handset's summary. An
+  older store still opens, but once this version has changed it, an older version may refuse it.
+
 ## Commands
 
 Each begins with `patrol STORE`.
@@ -47,16 +83,16 @@ Each begins with `patrol STORE`.
 | Command | What it does |
 |-|-|
 | `init HANDSET` | Creates the store. |
-| `add FILE [--name NAME] [--expires TIME]` | Starts a report, and prints its id. It expires in 7 days, or at a time such as `2030-06-04T08:00:00Z`. |
+| `add FILE [--name NAME] [--expires TIME] [--to HANDSET]` | Starts a report, and prints its id. It expires in 7 days, or at a time such as `2030-06-04T08:00:00Z`. `--to` addresses it to another handset. |
 | `summary -o FILE` | Writes this handset's receipt summary. |
-| `send SUMMARY -a BYTES -o FILE` | Writes a transfer of what the peer lacks, earliest expiry first. It's empty if nothing is needed or nothing fits. |
-| `receive TRANSFER` | Merges a transfer. If it's damaged or cut short, the fragments before the damage are kept. |
-| `deliver FOLDER` | Writes each complete report to `FOLDER/ID-ORIGIN-NAME`, and prints the new names. |
+| `send SUMMARY -a BYTES -o FILE` | Writes a transfer of what the peer lacks, in the order above. It's empty if nothing is needed or nothing fits. |
+| `receive TRANSFER` | Merges a transfer. If it's damaged or cut short, what came before the damage is kept. Acknowledgments are silently ignored if they've expired, or their report is addressed to this handset. |
+| `deliver FOLDER` | Writes each complete report to `FOLDER/ID-ORIGIN-NAME`, and prints the new names. It skips those that are addressed to other handsets. |
 | `status` | Lists the reports. |
 | `review ID` | Shows a report's pieces and routes, and both sides of each conflict. |
 | `settle ID N --keep stored\|incoming` | Decides conflict N, and lists those that are left, numbered afresh. |
-| `discard ID` | Forgets a report, so that peers send it again. |
-| `prune` | Forgets expired reports that aren't held. Run `deliver` first if you want them. |
+| `discard ID` | Forgets a report and its acknowledgment, so that peers send it again. |
+| `prune` | Forgets expired reports that aren't held, and their acknowledgments. Run `deliver` first if you want them. |
 
 A report is *held* if two of its fragments disagree where they overlap, or if all its bytes have
 arrived and fail its checksum. It's then neither delivered nor passed on. Settle its conflicts, or
@@ -65,7 +101,9 @@ elsewhere too, so settle its other conflicts first, or discard it.
 
 If a conflict's incoming side is the whole report and matches the checksum, and the stored bytes
 don't, `review` says so, and `settle` refuses to keep the stored side. The report is still held
-until someone settles it.
+until someone settles it. A right copy that arrives in several fragments doesn't count as whole,
+which is likeliest for a report that's too large for one contact. If the stored side is partial,
+`review` then gives no hint, and `settle --keep stored` can drop the right bytes.
 
 Handsets' clocks needn't agree. A summary carries its writer's time, and `send` leaves out any report
 that has expired by that time or by its own clock. It says on standard error how many have expired
@@ -82,14 +120,22 @@ then never sent the other. Matching someone else's report is far harder.
 ## What's proved and what's tested
 
 Proved, of sending:
-- What `send` writes is never larger than the allowance, headers included.
-- Read as `receive` reads it, it has no byte that the peer's summary confirms, and nothing of a
-  report that's held, or has expired by the sender's clock or the summary's time. Each of its
-  fragments is a part of a stored one, with the same bytes at the same offsets, and the same route.
+- What `send` writes is never larger than the allowance, headers and acknowledgments included.
+- Read as `receive` reads it, it has no byte that the peer's summary confirms, no byte of a
+  report that's held, and nothing of one that has expired by the sender's clock or the summary's
+  time. Each of its fragments is a part of a stored one, with the same bytes at the same offsets,
+  and the same route.
+- It has nothing of an addressed report if the peer is an older handset. It has no byte of one that
+  either handset knows to be acknowledged, unless the peer is its addressee.
 - Any other byte that the sender has merged is left out only if it and a header wouldn't fit in what
-  remains of the allowance.
+  remains of the allowance. So an acknowledged report that's live and isn't held is still offered
+  to an addressee that lacks it.
+- Each acknowledgment in it is one that the sender has, that the peer doesn't list, and whose report
+  isn't addressed to the peer. Any such live one is left out only if it wouldn't fit in what
+  remains, or the peer is an older handset.
 - A summary confirms just the merged bytes of each live report, and never a byte that the handset
-  lacks.
+  lacks. It has the handset's name, and lists as acknowledged just the live reports that it knows to
+  be so.
 - `summary` writes the handset's time, so the answer to it has no report that had expired by that
   handset's clock at that moment.
 - Transfers and summaries that arrive undamaged read back as they were written.
@@ -100,7 +146,15 @@ Of receiving and delivering:
 - Receiving never loses, moves, changes or invents a byte, stores each byte once, and leaves the
   other reports as they were.
 - A report is held just when it has a conflict, or is whole and fails its checksum. It's delivered
-  only if it's whole and isn't held.
+  only if it's whole, isn't held, and isn't addressed to another handset.
+
+Of acknowledging:
+- A report becomes acknowledged at its addressee just when a transfer with a live fragment of it, or
+  a settling of it, ends with it whole, matching its checksum and not held.
+- At any other handset, it becomes acknowledged just when a live acknowledgment of it is received.
+  Adding, receiving and settling never undo an acknowledgment.
+- Storing an acknowledgment leaves the report's bytes, routes and conflicts as they were, so it
+  lifts no hold.
 
 Of removing:
 - Settling keeps every stored byte, except that keeping the incoming side puts that piece's bytes in
@@ -115,30 +169,34 @@ Of removing:
 
 Where the proofs stop:
 - A summary names a report by its 64-bit id. If two reports share an id, which can be arranged on
-  purpose, the bytes of one are confirmed for both. Likewise, only a 64-bit checksum says that a
-  delivered report is what the camp wrote.
+  purpose, the bytes or the acknowledgment of one are listed for both. Likewise, only a 64-bit
+  checksum says that a delivered report is what the camp wrote.
+- They're about one handset or one contact. An acknowledgment that arrives is taken on trust.
 - They begin with what was read, and end with what's handed over to be written or saved. They assume
   the claims of Stet's libraries, and don't rule out a panic or running out of memory.
 
-Checked at run time: each envelope's CRC, and that no fragment or stored piece runs past its
-report's end.
+Checked at run time: each envelope's CRC, that no fragment or stored piece runs past its report's
+end, and that an acknowledgment's report has an addressee.
 
 Only tested:
 - The commands' own work: reading the command line, finding a report by its id, passing the right
   store and time to the proved code, files and pipes, and all that's printed, including `review`.
-- A store reads back as it was written, and damage to a store, a transfer or a summary is noticed,
-  unless a transfer is cut exactly between fragments.
+- A store reads back as it was written, and one from before addressing still opens. Damage to a
+  store, a transfer or a summary is noticed, unless a transfer is cut exactly between envelopes.
 - `-o` never replaces a store. It's proved to check first, but recognizing one is only tested.
 - Merging and settling keep each byte's route, and where a transfer's fragments overlap, the first
   one counts.
-- A transfer goes by earliest expiry and has no byte twice, and a report that's relayed at random
-  does arrive and is delivered.
+- A transfer goes by its three groups and by earliest expiry, and has no byte or acknowledgment
+  twice. A report that's relayed at random does arrive and is delivered.
+- Among handsets that meet at random, none hears of an arrival that didn't happen.
+- The order of a summary's ids, and that it has no receipt for a report with no byte.
 - A transfer, and the count of bytes left, are just what they'd be with the expired reports gone.
 - `settle` refuses a choice only if it would lose a copy that matches the checksum, or leave a whole
   report that doesn't.
 - The store survives a kill, a power loss, a failing disk and two commands at once.
-- A 50 MB report, 1,000 reports, a report in 50,000 shuffled fragments that overlap, and one in
-  100,000 that don't, or 20,000 that do, in ascending, descending and shuffled order.
+- A 50 MB report, 1,000 reports, 100,000 acknowledgments, a report in 50,000 shuffled fragments that
+  overlap, and one in 100,000 that don't, or 20,000 that do, in ascending, descending and shuffled
+  order.
 
 Each command holds the whole store in memory. With 100,000 fragments, `receive` usually takes about
 0.1 s. Three shapes take time that grows with the square of their number, which is 1 to 4 s at that
@@ -152,10 +210,11 @@ A *number* is an unsigned LEB128 varint of up to 64 bits, and a *name* is its si
 then its UTF-8. An *envelope* is a tag byte, the body's size as a number, the body, and the body's
 CRC-32 in four big-endian bytes.
 
-A **transfer** is any number of envelopes with the tag `F`, each holding one fragment:
+A **transfer** is any number of envelopes with the tags `F` and `R`. An `F` holds one fragment:
 
 | Field | Form |
 |-|-|
+| The addressee, only if there is one | a zero byte and a name |
 | The handset that the report started from, and the report's name | two names |
 | The report's size, and its expiry in seconds since 1970 | two numbers |
 | The report's checksum | the first 8 bytes of the SHA-256 of its contents |
@@ -163,10 +222,15 @@ A **transfer** is any number of envelopes with the tag `F`, each holding one fra
 | The route so far: each handset after the origin, up to the sender | a number, and that many names |
 | The report's bytes from that offset | the rest, at least one byte |
 
-A report's **id** is the first 8 bytes of the SHA-256 of the first three rows.
+The rows through the checksum are the report's *header*, and its **id** is the first 8 bytes of
+their SHA-256. An `R` is an **acknowledgment**, and holds just the header of an addressed report.
 
-A **summary** is two envelopes, in this order:
+A **summary** is three envelopes, in this order:
 - `T` holds one number: the writer's time in whole seconds since 1970, or 0 if its clock is earlier.
-  A summary without it, as older handsets write, is still read. They refuse one that has it.
-- `S` has, for each report, the id, the number of ranges, and each range in ascending order, as two
-  numbers: its first offset, and the one after its last.
+- `K` holds the writer's name, and then the id of each live report that it knows to be acknowledged,
+  in `status`'s order.
+- `S` has, for each live report of which it has a byte, the id, the number of ranges, and each range
+  in ascending order, as two numbers: its first offset, and the one after its last.
+
+Older handsets write `T` and `S`, or `S` alone, and both forms are still read. Any other arrangement
+is damage.
