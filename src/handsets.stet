@@ -6,7 +6,7 @@ import ./fragments {
   has_fragment_of,
 }
 import ./mosaics { any_has, any_says, contradicts, has_all_of }
-import ./spans { Coverage }
+import ./spans { Coverage, covers }
 import ./summaries { Summary, Writer }
 import ./wire
 
@@ -395,6 +395,18 @@ pub fn Handset.summary(self, now: Moment) -> Summary {
 
   var receipts = Map<wire.ReportId, Coverage>()
   for report, assembly in @assemblies {
+    // Without this, the proof takes a long search.
+    invariant every done, stored in @assemblies {
+      if not _rest.has(done)
+          and not done.is_expired(now)
+          and @is_alone_with_its_id(done)
+          and stored.merged.pieces.size > 0 {
+        receipts.get(wire.id_of(done)) is some(coverage) and every at: Int {
+          covers(coverage.spans, at) == any_has(stored.merged.pieces, at)
+        }
+      }
+    }
+
     if not report.is_expired(now) and not assembly.merged.pieces.is_empty() {
       receipts[wire.id_of(report)] = assembly.merged.coverage()
     }
