@@ -21,6 +21,10 @@ None.
 12. An acknowledgment starts only at the addressee, and only once the report is complete there.
 13. An acknowledgment never removes or changes a byte, or lifts a hold.
 14. An acknowledged report is still offered to an addressee that lacks it.
+15. No fragment carries more bytes of its report than `--fragment-size`, if that's given.
+16. Wherever such a transfer breaks off, the receiver loses at most that many of the report bytes
+    that had arrived.
+17. Without `--fragment-size`, a transfer is byte for byte what it was before there was that option.
 
 ## Other rules
 - A held report isn't passed on, so that doubtful bytes don't spread. One bad fragment stops it on
@@ -53,6 +57,9 @@ None.
   warning. The next summary asks for the rest.
 - The bytes that `send` says are left are only of reports that it may send to that peer. The bytes
   that it says it has used include acknowledgments.
+- The extra headers of `--fragment-size` come out of the allowance (rule 1). The fragment that meets
+  its end is shortened to fit, and any room that's too small for that goes to a shorter header.
+- A fragment size has to fit in a signed 64-bit number.
 - Within each of `send`'s groups, reports with the same expiry go in the order that they or their
   acknowledgments first arrived, each from its lowest offset.
 - A byte that arrives twice keeps the route that it first came by.
