@@ -2,6 +2,7 @@
 import ./assemblies { Assembly }
 import ./fragments { AddressedReport, Fragment, Item, Name, Report, has_acknowledgment_of }
 import ./handsets { Handset }
+import ./spans { Span }
 import ./summaries { Summary }
 import ./wire
 
@@ -12,6 +13,9 @@ pub type Transfer {
   pub readonly unsent: Int = 0,
 }
   claim @bytes == wire.transfer_layout(@items)
+
+// The most bytes of a report that one fragment may carry, not counting its header or envelope.
+pub type FragmentSize = Int where it >= 1
 
 // The report has expired by neither the sender's clock nor the summary's time.
 spec fn is_live(report: Report, peer: Summary, now: Moment) -> Bool {
@@ -51,7 +55,13 @@ pub spec fn is_sendable(item: Item, handset: Handset, peer: Summary, now: Moment
 
 // Fills the allowance with what the peer lacks: acknowledgments, then the reports that are
 // addressed to it, and then the others. Each group starts with the reports that expire first.
-pub fn plan(handset: Handset, peer: Summary, allowance: Size, now: Moment) -> Transfer {
+pub fn plan(
+  handset: Handset,
+  peer: Summary,
+  allowance: Size,
+  now: Moment,
+  fragment_size: FragmentSize? = none,
+) -> Transfer {
   claim result.bytes.size <= allowance
   claim every item in result.items { is_sendable(item, handset, peer, now) }
   claim every report, assembly in handset.assemblies {
@@ -83,7 +93,11 @@ pub fn plan(handset: Handset, peer: Summary, allowance: Size, now: Moment) -> Tr
         }
       }
 
-      transfer.add(fragment, allowance)
+      if fragment_size is some(size) {
+        transfer.add_in_parts(fragment, size, allowance)
+      } else {
+        _ = transfer.add(fragment, allowance)
+      }
     }
   }
 
@@ -278,8 +292,27 @@ fn Transfer.add_acknowledgment(edit self, report: AddressedReport, allowance: Si
   @items.push(:acknowledgment(report))
 }
 
-// Adds as much of the fragment as the allowance has room for.
-fn Transfer.add(edit self, fragment: Fragment, allowance: Size) {
+// Adds the fragment as consecutive ones of `size` bytes, for as long as the allowance has room.
+fn Transfer.add_in_parts(edit self, fragment: Fragment, size: FragmentSize, allowance: Size) {
+  require @bytes.size <= allowance
+
+  piece = fragment.piece
+  var start = piece.offset
+  while start < piece.end() {
+    end = start + min(size, piece.end() - start)
+    part = Fragment { report: fragment.report, piece: piece.cut(Span { start, end }) }
+    if not @add(part, allowance) {
+      // No later part would fit either, since a higher offset never has a shorter header.
+      @unsent += piece.end() - end
+      return
+    }
+
+    start = end
+  }
+}
+
+// Adds as much of the fragment as the allowance has room for, and returns true if that's all of it.
+fn Transfer.add(edit self, fragment: Fragment, allowance: Size) -> Bool {
   require @bytes.size <= allowance
   claim @bytes.size <= allowance
   claim every item in @items {
@@ -295,8 +328,9 @@ fn Transfer.add(edit self, fragment: Fragment, allowance: Size) {
   }
 
   @unsent += fragment.piece.bytes.size
-  part = wire.fit(fragment, allowance - @bytes.size) else return
+  part = wire.fit(fragment, allowance - @bytes.size) else return false
   @unsent -= part.piece.bytes.size
   @bytes += wire.encode(part)
   @items.push(:fragment(part))
+  part.piece.bytes.size == fragment.piece.bytes.size
 }

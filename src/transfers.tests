@@ -48,6 +48,41 @@ test "a header that doesn't fit doesn't block a shorter one" {
   expect plan(handset, Summary {}, overhead + 5, start).fragments() == [fragment(0, 5)]
 }
 
+test "a fragment size counts from the first byte of each fragment that it divides" {
+  var peer = Handset("asha")
+  expect peer.receive(fragment(10, 20), start) and peer.receive(fragment(40, 41), start)
+  expect plan(camp(), peer.summary(start), 1000, start, fragment_size: 16).fragments()
+    == [fragment(0, 10), fragment(20, 36), fragment(36, 40), fragment(41, sighting.size)]
+}
+
+test "a fragment that's within the size stays as it is" {
+  size: FragmentSize = each(sighting.size, sighting.size + 1, Int.max_value())
+  var peer = Handset("asha")
+  if each(false, true) { expect peer.receive(fragment(0, 9), start) }
+  for allowance in 0..120 {
+    expect plan(camp(), peer.summary(start), allowance, start, size)
+      == plan(camp(), peer.summary(start), allowance, start)
+  }
+}
+
+test "each part's header comes out of the allowance, and the last part is shortened to fit" {
+  two_headers = 2 * overhead + 16
+  just_one = plan(camp(), Summary {}, two_headers, start, fragment_size: 16)
+  expect just_one.fragments() == [fragment(0, 16)] and just_one.unsent == 40
+
+  shortened = plan(camp(), Summary {}, two_headers + 1, start, fragment_size: 16)
+  expect shortened.fragments() == [fragment(0, 16), fragment(16, 17)] and shortened.unsent == 39
+}
+
+test "a part that doesn't fit doesn't block a shorter header" {
+  var handset = camp()
+  long = handset.originate("x".repeat(100), "pugmarks", 60)
+  first = Fragment { report: long, piece: piece(0, "pug") }
+  allowance = wire.encode(first).size + overhead + 2
+  expect plan(handset, Summary {}, allowance, start, fragment_size: 3).fragments()
+    == [first, fragment(0, 2)]
+}
+
 test "a report with a conflict or a bad checksum isn't passed on" {
   var handset = each(camp(), Handset("asha"))
   wrong = piece(0, sighting.replace("two", "ten"))
