@@ -10,7 +10,7 @@ import ./handsets { Handset }
 import ./mosaics { Mosaic }
 import ./storage
 import ./summaries
-import ./transfers
+import ./transfers { FragmentSize }
 import ./wire { ReportId }
 
 // Carries field reports between handsets, in fragments that fit brief radio contacts.
@@ -45,8 +45,9 @@ data SummaryOptions {
 }
 
 data SendOptions {
-  allowance: Size,      // the most bytes that the contact can carry, headers included
-  out: cli.FileOrDash,  // where to write it, or - for standard output
+  allowance: Size,               // the most bytes that the contact can carry, headers included
+  fragment_size: FragmentSize?,  // the most bytes of a report that one fragment may carry
+  out: cli.FileOrDash,           // where to write it, or - for standard output
 }
 
 data SettleOptions {
@@ -60,7 +61,13 @@ AddOptions is cli.Cli {
 }
 
 SummaryOptions is cli.Cli { out as "-o --out FILE" }
-SendOptions is cli.Cli { allowance as "-a --allowance BYTES", out as "-o --out FILE" }
+
+SendOptions is cli.Cli {
+  allowance as "-a --allowance BYTES",
+  fragment_size as "--fragment-size BYTES",
+  out as "-o --out FILE"
+}
+
 SettleOptions is cli.Cli { keep as "--keep" }
 
 const default_lifetime = 168h
@@ -102,7 +109,7 @@ fn run(store: Path, command: Command) {
     :init(name) => storage.create(store, name)
     :add(file, options) => add(store, file, options)
     :summary(options) => summarize(store, options.out.path())
-    :send(summary, options) => send(store, summary.path(), options.allowance, options.out.path())
+    :send(summary, options) => send(store, summary.path(), options)
     :receive(transfer) => receive(store, transfer.path())
     :deliver(folder) => deliver(store, folder.path())
     :status => io.write_stdout(display.status(storage.load(store), Clock.now()))
@@ -153,22 +160,23 @@ fn summarize(store: Path, out: Path?) {
   write_output(store, out, summaries.encode(storage.load(store).summary(Clock.now())))
 }
 
-fn send(store: Path, summary: Path?, allowance: Size, out: Path?) {
-  claim before write_output(_, _, written) { written.size <= allowance }
+fn send(store: Path, summary: Path?, options: SendOptions) {
+  claim before write_output(_, _, written) { written.size <= options.allowance }
   claim write_output.calls.size <= 1
   claim if succeeds { write_output returned _ }
   claim never uses Stdout except [write_output]
   claim never uses files except [files.read, write_output]
 
-  // What's written is the plan for this store, this summary and this moment.
-  claim before transfers.plan(handset, peer, limit, now) {
+  // What's written is the plan for this store, this summary, this moment and these options.
+  claim before transfers.plan(handset, peer, allowance, now, fragment_size) {
     last storage.load returned loaded
       and identical(handset, loaded)
       and last summaries.decode returned decoded
       and identical(peer, decoded)
       and last Clock.now returned time
       and now == time
-      and limit == allowance
+      and allowance == options.allowance
+      and fragment_size == options.fragment_size
   }
 
   claim before write_output(_, _, written) {
@@ -178,7 +186,7 @@ fn send(store: Path, summary: Path?, allowance: Size, out: Path?) {
   // The rules hold of the items as the peer will read them.
   claim before write_output(_, _, written) {
     if wire.decode(written) returns arriving {
-      last transfers.plan(handset, peer, _, now) returned _
+      last transfers.plan(handset, peer, _, now, _) returned _
         and arriving.damaged_at is none
         and every item in arriving.items { transfers.is_sendable(item, handset, peer, now) }
     }
@@ -190,9 +198,9 @@ fn send(store: Path, summary: Path?, allowance: Size, out: Path?) {
 
   handset = storage.load(store)
   now = Clock.now()
-  transfer = transfers.plan(handset, peer, allowance, now)
-  write_output(store, out, transfer.bytes)
-  io.print_error(display.sent(transfer, allowance))
+  transfer = transfers.plan(handset, peer, options.allowance, now, options.fragment_size)
+  write_output(store, options.out.path(), transfer.bytes)
+  io.print_error(display.sent(transfer, options.allowance))
 
   expired = transfers.expired_only_for_peer(handset, peer, now)
   if expired > 0 { io.print_error(display.expired_for_peer(expired)) }

@@ -152,6 +152,28 @@ test "a contact that breaks off keeps its whole fragments" with scenarios {
   })
 }
 
+test "a fragment size that isn't a whole number of at least 1 writes nothing" with scenarios {
+  size = each("0", "-1", "1.5", "16k", "")
+  with_handsets(() => {
+    _ = patrol("asha summary -o receipts")
+    outcome = run_command("camp send receipts -a 500 -o {each("out", "-")} --fragment-size={size}")
+    expect outcome.exit_code == 2 and outcome.stderr.contains("fragment-size")
+    expect outcome.stdout == "" and read_file_bytes("out") is none
+  })
+}
+
+test "a fragment size is for one contact, and isn't stored or passed on" with scenarios {
+  with_handsets(() => {
+    saved = read_file_bytes("camp")
+    _ = patrol("asha summary -o receipts")
+    _ = patrol("camp send receipts -a 500 --fragment-size 16 -o transfer")
+    _ = patrol("asha receive transfer")
+    expect read_file_bytes("camp") == saved
+    expect read_file_bytes(prepare("asha", "base", 500))
+      == wire.encode(fragment(0, sighting.size, ["asha"]))
+  })
+}
+
 test "a conflict is reported, and stops the report from traveling" with scenarios {
   with_handsets(() => {
     _ = meet("camp", "asha", 500)
@@ -635,6 +657,65 @@ test "acknowledgments and addressed reports, byte for byte" with scenarios {
       "5d0555060b6f0750  mukki  sarhi      photo  0/120  2098-02-03T19:32:24Z  acknowledged",
       "2f9e0d7b56224429  camp   base-camp  alert  26/26  2098-01-10T12:59:52Z  acknowledged",
       "d58a6be88ad331ac  mukki  -          log    20/40  2097-12-17T06:27:20Z  partial",
+    ]
+  })
+}
+
+test "fragments of a given size, byte for byte" with scenarios {
+  to_asha = "R!\u{0}\u{5}sarhi\u{5}mukki\u{5}photox\u{208}\u{87}\u{f};~\u{13}\u{c}+\u{7ed}\\"
+    + "\"s\u{f}}FB\u{5}mukki\u{3}logd\u{208}\u{85}\u{f}10003098\u{0}\u{0}patrol 1002830, pugmar"
+    + "ks 100211 km 20127\u{2}K\u{7f}YF)\u{5}mukki\u{3}logd\u{208}\u{85}\u{f}10003098(\u{1}"
+    + "\u{4}bala ref 10129GSO@FB\u{0}\u{9}base-camp\u{4}camp\u{5}alert\u{1c}\u{208}\u{86}\u{f}V"
+    + "\u{11}#5\u{14}Z\u{1d8}\u{0}\u{0}tiger at gate 4, ref 1050870:\u{15}?r"
+  base_summary = "T\u{5}\u{540}\u{42a}\u{6}ZluiK\u{a}\u{9}base-camp-sh}S\u{0}\u{0}\u{0}\u{0}\u{0}"
+  to_base = "R!\u{0}\u{5}sarhi\u{5}mukki\u{5}photox\u{208}\u{87}\u{f};~\u{13}\u{c}+\u{7ed}\\"
+    + "\"s\u{f}}F;\u{0}\u{9}base-camp\u{4}camp\u{5}alert\u{1c}\u{208}\u{86}\u{f}V\u{11}#5\u{14}"
+    + "Z\u{1d8}\u{0}\u{1}\u{4}ashatiger at gate 4,ui(\u{9}F7\u{0}\u{9}base-camp\u{4}camp\u{5}al"
+    + "ert\u{1c}\u{208}\u{86}\u{f}V\u{11}#5\u{14}Z\u{1d8}\u{10}\u{1}\u{4}asha ref 1050870Rq~|F/"
+    + "\u{5}mukki\u{3}logd\u{208}\u{85}\u{f}10003098\u{0}\u{1}\u{4}ashapatrol 1002830, \u{6}=Lo"
+    + "F/\u{5}mukki\u{3}logd\u{208}\u{85}\u{f}10003098\u{10}\u{1}\u{4}ashapugmarks 100211 \""
+    + "\u{1c}\u{0}IF'\u{5}mukki\u{3}logd\u{208}\u{85}\u{f}10003098 \u{1}\u{4}ashakm 20127P\u{9}"
+    + ">qF.\u{5}mukki\u{3}logd\u{208}\u{85}\u{f}10003098(\u{2}\u{4}bala\u{4}asha ref 10129"
+    + "\u{451a}^"
+  has_20 = "S\u{b}In\u{ca}\u{8}\u{21e}/\u{1}\u{0}\u{14}\u{9}6N7"
+  after_20 = "F/\u{5}mukki\u{3}logd\u{208}\u{85}\u{f}10003098\u{14}\u{1}\u{4}ashaarks 100211 k"
+    + "m 21|KQF#\u{5}mukki\u{3}logd\u{208}\u{85}\u{f}10003098$\u{1}\u{4}asha0127\u{672}%GF."
+    + "\u{5}mukki\u{3}logd\u{208}\u{85}\u{f}10003098(\u{2}\u{4}bala\u{4}asha ref 10129\u{451a}^"
+  has_none = "S\u{0}\u{0}\u{0}\u{0}\u{0}"
+  undivided = "FG\u{5}mukki\u{3}logd\u{208}\u{85}\u{f}10003098\u{0}\u{1}\u{4}ashapatrol 1002830"
+    + ", pugmarks 100211 km 20127\u{4fbc}@F.\u{5}mukki\u{3}logd\u{208}\u{85}\u{f}10003098(\u{2}"
+    + "\u{4}bala\u{4}asha ref 10129\u{451a}^"
+
+  scenarios.run(main, autostart: false, files: [("transfer", to_asha)], () => {
+    expect patrol("asha init asha") == "" and patrol("base init base-camp") == ""
+    expect patrol("asha receive transfer").lines() == [
+      "5d0555060b6f0750 photo from mukki to sarhi: 0/120 bytes, acknowledged",
+      "496ec38a08c89e2f log from mukki: 50/100 bytes, partial",
+      "6c46b061e1984826 alert from camp to base-camp: 28/28 bytes, complete",
+    ]
+
+    send_by_size = "asha send - -a 2000 -o - --fragment-size"
+    expect run_command("{send_by_size} 16", input: base_summary) == CommandResult {
+      stdout: to_base,
+      stderr: "6 fragments in 368 of 2000 bytes, with 0 left to send\n",
+    }
+
+    expect run_command("{send_by_size} 16", input: has_20) == CommandResult {
+      stdout: after_20,
+      stderr: "3 fragments in 146 of 2000 bytes, with 0 left to send\n",
+    }
+
+    expect run_command("{send_by_size} 40", input: has_none) == CommandResult {
+      stdout: undivided,
+      stderr: "2 fragments in 129 of 2000 bytes, with 0 left to send\n",
+    }
+
+    broken_off = run_command("base receive -", input: to_base.bytes[..301])
+    expect broken_off.exit_code == 3 and broken_off.stderr.contains("cut short")
+    expect broken_off.stdout.lines() == [
+      "5d0555060b6f0750 photo from mukki to sarhi: 0/120 bytes, acknowledged",
+      "6c46b061e1984826 alert from camp to base-camp: 28/28 bytes, acknowledged",
+      "496ec38a08c89e2f log from mukki: 32/100 bytes, partial",
     ]
   })
 }
