@@ -197,6 +197,7 @@ test "a held report's acknowledgment is sent, but its bytes aren't, even to the 
 type Expiry = Int where 0 <= it <= 4
 type HalfSeconds = Int where -2 <= it <= 8
 type Allowance = Int where 0 <= it <= 300
+type SmallSize = Int where 1 <= it <= 20
 data Carried { expiry: Expiry, is_partly_confirmed: Bool }
 
 test "reports that have expired by either clock might as well be gone" (
@@ -204,6 +205,7 @@ test "reports that have expired by either clock might as well be gone" (
   ours: HalfSeconds,
   theirs: HalfSeconds,
   allowance: Allowance,
+  size: SmallSize?,
 ) {
   var sender = Handset("camp"), only_live = Handset("camp"), peer = Handset("asha")
   for i, carried in reports {
@@ -219,8 +221,64 @@ test "reports that have expired by either clock might as well be gone" (
   }
 
   written = summaries.encode(peer.summary(Moment.from_ms(500 * theirs)))
-  transfer = plan(sender, summaries.decode(written), allowance, Moment.from_ms(500 * ours))
-  expect transfer == plan(only_live, peer.summary(start), allowance, start)
+  transfer = plan(sender, summaries.decode(written), allowance, Moment.from_ms(500 * ours), size)
+  expect transfer == plan(only_live, peer.summary(start), allowance, start, size)
+}
+
+// Divides a fragment a byte at a time, and stops at the first byte that would pass the allowance.
+fn divided(uncut: Fragment, size: Int, allowance: Int) -> List<Fragment> {
+  var parts = List<Fragment>()
+  for i, byte in uncut.piece.bytes {
+    var longer = copy parts
+    if i % size == 0 {
+      next = piece(uncut.piece.offset + i, [byte], uncut.piece.carriers)
+      longer.push(Fragment { ..uncut, piece: next })
+    } else {
+      longer[i / size].piece.bytes.push(byte)
+    }
+
+    if longer.flat_map(wire.encode).size > allowance { break }
+    parts = longer
+  }
+
+  parts
+}
+
+test "parts match a plain model, even where an offset or a length takes another byte" {
+  size: FragmentSize = each(1, 8, 90, 100)
+  contents = sighting.repeat(6)
+  stored = Fragment { report: report_of(contents), piece: piece(120, contents[120..], ["bala"]) }
+  var sender = Handset("asha")
+  expect sender.receive(stored, start)
+  uncut = Fragment { ..stored, piece: stored.piece.carried_by("asha") }
+  for allowance in 0..400 {
+    transfer = plan(sender, Summary {}, allowance, start, size)
+    expected = divided(uncut, size, allowance)
+    expect transfer.bytes == expected.flat_map(wire.encode)
+    expect transfer.unsent == uncut.piece.bytes.size - expected.sum(part => part.piece.bytes.size)
+  }
+}
+
+test "wherever a transfer breaks off, at most a fragment size of what arrived is lost" {
+  size: FragmentSize = each(1, 16, sighting.size - 1)
+  var sender = told_of([report_to("base")])
+  report = sender.originate("log", sighting, 60)
+  transfer = plan(sender, Handset("bala").summary(start), 10_000, start, size)
+
+  // These are the positions of the report's bytes. A fragment's come just before its CRC.
+  var positions = List<Int>(), end = wire.encode_acknowledgment(report_to("base")).size
+  for sent in transfer.fragments() {
+    end += wire.encode(sent).size
+    for at in end - 4 - sent.piece.bytes.size..end - 4 { positions.push(at) }
+  }
+
+  expect positions.map(at => transfer.bytes[at]) == sighting.bytes
+  for cut in 0..=transfer.bytes.size {
+    var peer = Handset("bala")
+    _ = peer.receive_all(wire.decode(transfer.bytes[..cut]).items, start)
+    kept = (peer.assemblies.get(report) else Assembly(report)).progress().received
+    expect 0 <= positions.count(at => at < cut) - kept <= size
+  }
 }
 
 type Ranger = Int where 0 <= it <= 3
@@ -228,7 +286,7 @@ type Spare = Int where 0 <= it <= 90
 
 // A stale contact uses the summary that the receiver had before its previous one, so that
 // overlaps arrive.
-data Contact { sender: Ranger, receiver: Ranger, spare: Spare, is_stale: Bool }
+data Contact { sender: Ranger, receiver: Ranger, spare: Spare, size: SmallSize?, is_stale: Bool }
 
 test "relaying keeps every rule, and ends with the original report" (contacts: List<Contact>) {
   report = report_of(sighting)
@@ -242,7 +300,7 @@ test "relaying keeps every rule, and ends with the original report" (contacts: L
     if not contact.is_stale { announced[to] = (rangers[to].summary(start), has[to]) }
     (summary, confirmed) = announced[to]
     var wanted = has[contact.sender].difference(confirmed)
-    transfer = plan(rangers[contact.sender], summary, overhead + contact.spare, start)
+    transfer = plan(rangers[contact.sender], summary, overhead + contact.spare, start, contact.size)
     expect transfer.bytes.size <= overhead + contact.spare
     expect wire.decode(transfer.bytes) == wire.Decoded { items: transfer.items, damaged_at: none }
 
@@ -271,7 +329,7 @@ const ranger_names: List<Name> = ["camp", "asha", "bala", "base"]
 
 type Event =
   | add(at: Ranger, to: Ranger, expiry: Expiry)  // It has no addressee if the two are the same.
-  | meet(sender: Ranger, receiver: Ranger, allowance: Allowance, is_older: Bool)
+  | meet(sender: Ranger, receiver: Ranger, allowance: Allowance, size: SmallSize?, is_older: Bool)
   | corrupt(at: Ranger, nth: Ranger)
   | discard(at: Ranger, nth: Ranger)
 
@@ -335,13 +393,13 @@ test "a reserve follows the order of sending, and hears only of real arrivals" (
         addressee = if to == at { none } else { some(ranger_names[to]) }
         _ = rangers[at].originate("log", "pugmarks", expiry, addressee)
       }
-      :meet(sender, receiver, allowance, is_older) => {
+      :meet(sender, receiver, allowance, size, is_older) => {
         var summary = rangers[receiver].summary(start)
         if is_older { summary.writer = none }
         wished = wishes(rangers[sender], rangers[receiver], is_older)
-        expect entries(plan(rangers[sender], summary, 1 << 30, start).items) == wished
+        expect entries(plan(rangers[sender], summary, 1 << 30, start, size).items) == wished
 
-        transfer = plan(rangers[sender], summary, allowance, start)
+        transfer = plan(rangers[sender], summary, allowance, start, size)
         sent = entries(transfer.items)
         expect sent == wished.filter(entry => sent.has(entry))
         expect transfer.unsent == wished.count(entry => entry.1 is not none and not sent.has(entry))
