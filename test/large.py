@@ -185,6 +185,35 @@ def many_acknowledgments():
     assert processor_seconds() - start < 20
 
 
+def a_large_report_in_small_fragments():
+    contents = rng.randbytes(50_000_000)
+    header = report_header(b"video", contents)
+    patrol("divided", "init", "asha")
+    patrol("divided", "receive", "-", given=envelope(b"F", header + varint(0) + varint(0) + contents))
+    patrol("divided-peer", "init", "peer")
+    summary = patrol("divided-peer", "summary", "-o", "-")
+
+    def send(size, allowance):
+        options = ["-a", str(allowance), "--fragment-size", str(size), "-o", "-"]
+        return patrol("divided", "send", "-", *options, given=summary)
+
+    def parts(size, end):
+        offsets = range(0, end, size)
+        return b"".join(fragment(header, at, b"asha", contents[at : at + size]) for at in offsets)
+
+    # Dividing the whole report, and not just what fits, would make 50 million fragments.
+    start = processor_seconds()
+    brief = parts(1, 1000)
+    assert send(1, len(brief)) == brief
+    assert processor_seconds() - start < 5
+
+    transfer = send(500, 2 * len(contents))
+    assert transfer == parts(500, len(contents))
+    broken_off = patrol("divided-peer", "receive", "-", given=transfer[:-1], exit_code=3)
+    assert broken_off.endswith(b" 49999500/50000000 bytes, partial\n")
+    assert processor_seconds() - start < 20
+
+
 one_large_report_with_the_longest_names()
 many_overlapping_fragments_in_any_order()
 for routes in (2, 1):
@@ -196,3 +225,4 @@ a_large_right_copy_among_many_conflicts()
 many_reports()
 a_large_addressed_report()
 many_acknowledgments()
+a_large_report_in_small_fragments()
