@@ -125,6 +125,11 @@ pub spec fn Item.report(self) -> Report {
   }
 }
 
+// How many bytes of its report the item carries.
+pub spec fn Item.payload_size(self) -> Int {
+  if self is :fragment(fragment) { fragment.piece.bytes.size } else { 0 }
+}
+
 pub spec fn has_fragment_of(items: [Item], report: Report) -> Bool {
   any item in items { item is :fragment(fragment) and fragment.report == report }
 }

@@ -188,6 +188,7 @@ fn send(store: Path, summary: Path?, options: SendOptions) {
     if wire.decode(written) returns arriving {
       last transfers.plan(handset, peer, _, now, _) returned _
         and arriving.damaged_at is none
+        and transfers.are_within(arriving.items, options.fragment_size)
         and every item in arriving.items { transfers.is_sendable(item, handset, peer, now) }
     }
   }

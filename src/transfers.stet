@@ -53,6 +53,12 @@ pub spec fn is_sendable(item: Item, handset: Handset, peer: Summary, now: Moment
     }
 }
 
+// No item carries more bytes of its report than the fragment size, if there is one.
+pub spec fn are_within(items: [Item], fragment_size: FragmentSize?) -> Bool {
+  size = fragment_size else return true
+  every item in items { item.payload_size() <= size }
+}
+
 // Fills the allowance with what the peer lacks: acknowledgments, then the reports that are
 // addressed to it, and then the others. Each group starts with the reports that expire first.
 pub fn plan(
@@ -63,6 +69,7 @@ pub fn plan(
   fragment_size: FragmentSize? = none,
 ) -> Transfer {
   claim result.bytes.size <= allowance
+  claim are_within(result.items, fragment_size)
   claim every item in result.items { is_sendable(item, handset, peer, now) }
   claim every report, assembly in handset.assemblies {
     if is_news(assembly, peer, now) { result.acknowledges_or_cannot_fit(report, allowance) }
@@ -107,6 +114,7 @@ pub fn plan(
 // Starts a transfer with the acknowledgments that are news to the peer.
 fn acknowledgments(handset: Handset, peer: Summary, allowance: Size, now: Moment) -> Transfer {
   claim result.bytes.size <= allowance
+  claim every item in result.items { item is :acknowledgment(_) }
   claim every item in result.items { is_sendable(item, handset, peer, now) }
   claim every report, assembly in handset.assemblies {
     if is_news(assembly, peer, now) { result.acknowledges_or_cannot_fit(report, allowance) }
@@ -136,8 +144,9 @@ pub proof fn peer_ignores_nothing(
   peer: Handset,
   peer_now: Moment,
   allowance: Size,
+  fragment_size: FragmentSize?,
 ) {
-  claim every item in plan(sender, peer.summary(peer_now), allowance, now).items {
+  claim every item in plan(sender, peer.summary(peer_now), allowance, now, fragment_size).items {
     not item.report().is_expired(peer_now)
   }
 }
@@ -149,8 +158,9 @@ pub proof fn no_acknowledgment_is_wasted(
   peer: Handset,
   peer_now: Moment,
   allowance: Size,
+  fragment_size: FragmentSize?,
 ) {
-  claim every item in plan(sender, peer.summary(peer_now), allowance, now).items {
+  claim every item in plan(sender, peer.summary(peer_now), allowance, now, fragment_size).items {
     if item is :acknowledgment(report) {
       not peer.knows_acknowledged(report) and report.addressee != peer.name
     }
@@ -165,13 +175,14 @@ pub proof fn addressee_is_never_starved(
   peer: Handset,
   peer_now: Moment,
   allowance: Size,
+  fragment_size: FragmentSize?,
   report: Report,
 ) {
   require report.addressee == peer.name and report.expiry > 0
   require not report.is_expired(now) and not report.is_expired(peer_now)
   require sender.assemblies.get(report) is some(assembly) and not assembly.needs_review()
   require every other, _ in peer.assemblies { wire.id_of(other) != wire.id_of(report) }
-  claim if plan(sender, peer.summary(peer_now), allowance, now) returns transfer {
+  claim if plan(sender, peer.summary(peer_now), allowance, now, fragment_size) returns transfer {
     every stored in sender.merged(report) {
       every at in stored.offset..stored.end() {
         transfer.has_or_cannot_fit(report, at, stored.carriers, allowance)
@@ -200,7 +211,17 @@ spec fn Transfer.has_or_cannot_fit(
 ) -> Bool {
   any item in @items {
     item is :fragment(sent) and sent.report == report and sent.piece.has(at)
-  } or @bytes.size + wire.least_size(report, at, carriers) > allowance
+  } or @cannot_fit(report, at, carriers, allowance)
+}
+
+spec fn Transfer.cannot_fit(
+  self,
+  report: Report,
+  at: Size,
+  carriers: [Name],
+  allowance: Size,
+) -> Bool {
+  @bytes.size + wire.least_size(report, at, carriers) > allowance
 }
 
 spec fn Transfer.acknowledges_or_cannot_fit(self, report: Report, allowance: Size) -> Bool {
@@ -251,6 +272,10 @@ spec fn is_cut_from(fragment: Fragment, assembly: Assembly) -> Bool {
     and any stored in assembly.merged.pieces { fragment.piece.is_part_of(stored) }
 }
 
+spec fn is_part_of(item: Item, whole: Fragment) -> Bool {
+  item is :fragment(part) and part.report == whole.report and part.piece.is_part_of(whole.piece)
+}
+
 fn unconfirmed_fragments(assembly: Assembly, peer: Summary) -> List<Fragment> {
   claim every fragment in result { is_cut_from(fragment, assembly) }
   claim every fragment in result {
@@ -295,14 +320,33 @@ fn Transfer.add_acknowledgment(edit self, report: AddressedReport, allowance: Si
 // Adds the fragment as consecutive ones of `size` bytes, for as long as the allowance has room.
 fn Transfer.add_in_parts(edit self, fragment: Fragment, size: FragmentSize, allowance: Size) {
   require @bytes.size <= allowance
+  claim @bytes.size <= allowance
+  claim every item in @items {
+    (old @items).has(item) or (is_part_of(item, fragment) and item.payload_size() <= size)
+  }
+
+  claim @extends(old self)
+  claim every at in fragment.piece.offset..fragment.piece.end() {
+    @has_or_cannot_fit(fragment.report, at, fragment.piece.carriers, allowance)
+  }
 
   piece = fragment.piece
   var start = piece.offset
   while start < piece.end() {
+    invariant every at in piece.offset..start {
+      @has_or_cannot_fit(fragment.report, at, piece.carriers, allowance)
+    }
+
     end = start + min(size, piece.end() - start)
     part = Fragment { report: fragment.report, piece: piece.cut(Span { start, end }) }
     if not @add(part, allowance) {
       // No later part would fit either, since a higher offset never has a shorter header.
+      prove every at in end..piece.end() {
+        @cannot_fit(fragment.report, at, piece.carriers, allowance)
+      } by {
+        wire.least_size_grows(fragment.report, end - 1, at, piece.carriers)
+      }
+
       @unsent += piece.end() - end
       return
     }
@@ -315,17 +359,14 @@ fn Transfer.add_in_parts(edit self, fragment: Fragment, size: FragmentSize, allo
 fn Transfer.add(edit self, fragment: Fragment, allowance: Size) -> Bool {
   require @bytes.size <= allowance
   claim @bytes.size <= allowance
-  claim every item in @items {
-    (old @items).has(item)
-      or (item is :fragment(added)
-        and added.report == fragment.report
-        and added.piece.is_part_of(fragment.piece))
-  }
-
+  claim every item in @items { (old @items).has(item) or is_part_of(item, fragment) }
   claim @extends(old self)
   claim every at in fragment.piece.offset..fragment.piece.end() {
     @has_or_cannot_fit(fragment.report, at, fragment.piece.carriers, allowance)
   }
+
+  claim result
+    or @cannot_fit(fragment.report, fragment.piece.end() - 1, fragment.piece.carriers, allowance)
 
   @unsent += fragment.piece.bytes.size
   part = wire.fit(fragment, allowance - @bytes.size) else return false

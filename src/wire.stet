@@ -109,7 +109,7 @@ pub spec fn least_size(report: Report, at: Size, carriers: [Name]) -> Int {
   envelopes.sealed_size(header_layout(report, at, carriers).size + 1)
 }
 
-proof fn least_size_grows(report: Report, earlier: Size, later: Size, carriers: [Name]) {
+pub proof fn least_size_grows(report: Report, earlier: Size, later: Size, carriers: [Name]) {
   require earlier <= later
   claim 2 <= least_size(report, earlier, carriers) <= least_size(report, later, carriers)
 
