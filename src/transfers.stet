@@ -191,6 +191,27 @@ pub proof fn addressee_is_never_starved(
   }
 }
 
+// Wherever a transfer breaks off, only the last item that had begun to arrive can be lost, and it
+// carries no more than the fragment size.
+pub proof fn break_loses_at_most_the_size(
+  sender: Handset,
+  peer: Summary,
+  allowance: Size,
+  now: Moment,
+  size: FragmentSize,
+  arrived: [u8],
+) {
+  claim if plan(sender, peer, allowance, now, size) returns transfer {
+    every i, item in transfer.items {
+      earlier = transfer.items[..i]
+      if transfer.bytes.starts_with(arrived)
+          and wire.transfer_layout(earlier).size <= arrived.size {
+        earlier.is_prefix_of(wire.decode(arrived).items) and item.payload_size() <= size
+      }
+    }
+  }
+}
+
 // Each of the report's bytes that the peer lacks is in the transfer, or wouldn't fit in what's
 // left.
 spec fn Transfer.serves(self, assembly: Assembly, peer: Summary, allowance: Size) -> Bool {

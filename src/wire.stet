@@ -165,11 +165,31 @@ pub fn decode(transfer: [u8]) -> Decoded {
     if transfer == transfer_layout(sent) { result.items == sent and result.damaged_at is none }
   }
 
+  // Whole items are read whatever follows them.
+  claim every sent: List<Item> {
+    if transfer.starts_with(transfer_layout(sent)) { sent.is_prefix_of(result.items) }
+  }
+
   var input = cursor.new(transfer), intact = List<Item>()
   while not input.is_at_end() {
     invariant every sent: List<Item> {
       if transfer == transfer_layout(sent) {
         intact.is_prefix_of(sent) and input.rest == transfer_layout(sent[intact.size..])
+      }
+    }
+
+    invariant every sent: List<Item> {
+      if transfer.starts_with(transfer_layout(sent)) and not sent.is_prefix_of(intact) {
+        intact.is_prefix_of(sent) and input.rest.starts_with(transfer_layout(sent[intact.size..]))
+      }
+    }
+
+    prove every sent: List<Item> {
+      if transfer.starts_with(transfer_layout(sent)) and not sent.is_prefix_of(intact) {
+        intact.size < sent.size
+          and transfer_layout(sent[intact.size..])
+            == item_layout(sent[intact.size]) + transfer_layout(sent[intact.size + 1..])
+          and input.rest.starts_with(item_layout(sent[intact.size]))
       }
     }
 
