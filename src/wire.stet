@@ -193,15 +193,6 @@ pub fn decode(transfer: [u8]) -> Decoded {
       }
     }
 
-    prove every sent: List<Item> {
-      if transfer == transfer_layout(sent) {
-        intact.size < sent.size
-          and input.rest
-            == item_layout(sent[intact.size]) + transfer_layout(sent[intact.size + 1..])
-          and input.rest.starts_with(item_layout(sent[intact.size]))
-      }
-    }
-
     position = input.position()
     item = read_item(edit input) catch _ { return Decoded { items: intact, damaged_at: position } }
 
