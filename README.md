@@ -76,6 +76,31 @@ Its counts of fragments and of bytes left cover groups 2 and 3.
 - Older handsets are sent only unaddressed reports, and can't read an updated handset's summary. An
   older store still opens, but once this version has changed it, an older version may refuse it.
 
+## Contacts that break off
+
+When a ranger walks out of range, the receiver loses the whole fragment that was on the air, and a
+report usually goes as one. `send --fragment-size BYTES` divides each larger fragment into
+consecutive ones that carry that many bytes of the report, so that at most that many are lost.
+
+```sh
+patrol gate.store init gate
+patrol gate.store summary -o gate.summary
+patrol camp.store send gate.summary -a 900 --fragment-size 100 -o transfer
+
+# The contact breaks off after 350 bytes. Without the option, none of the census would be kept.
+head -c 350 transfer | patrol gate.store receive -  # ID census.txt from camp: 200/292 bytes, partial
+```
+
+It's worth using when contacts often break off, and reports are much larger than a header. Each
+fragment repeats the header and the envelope, which take about 40 bytes with short names and more
+with a long route, and those come out of the allowance. So a size of 1,000 adds about 4%, and a size
+of 100 about 40%. Choose one that's many times a header, and well below what a contact usually
+carries. For a contact that will last, leave it out.
+
+The size is for that contact alone. The fragments are ordinary ones, which older handsets are sent
+too, and the receiver joins them again. But a report that's divided no longer counts as a whole copy
+in a conflict (see below).
+
 ## Commands
 
 Each begins with `patrol STORE`.
@@ -85,7 +110,7 @@ Each begins with `patrol STORE`.
 | `init HANDSET` | Creates the store. |
 | `add FILE [--name NAME] [--expires TIME] [--to HANDSET]` | Starts a report, and prints its id. It expires in 7 days, or at a time such as `2030-06-04T08:00:00Z`. `--to` addresses it to another handset. |
 | `summary -o FILE` | Writes this handset's receipt summary. |
-| `send SUMMARY -a BYTES -o FILE` | Writes a transfer of what the peer lacks, in the order above. It's empty if nothing is needed or nothing fits. |
+| `send SUMMARY -a BYTES [--fragment-size BYTES] -o FILE` | Writes a transfer of what the peer lacks, in the order above. It's empty if nothing is needed or nothing fits. `--fragment-size`, which is at least 1, is the most bytes of a report in one fragment, not counting its header or envelope. |
 | `receive TRANSFER` | Merges a transfer. If it's damaged or cut short, what came before the damage is kept. Acknowledgments are silently ignored if they've expired, or their report is addressed to this handset. |
 | `deliver FOLDER` | Writes each complete report to `FOLDER/ID-ORIGIN-NAME`, and prints the new names. It skips those that are addressed to other handsets. |
 | `status` | Lists the reports. |
@@ -102,8 +127,9 @@ elsewhere too, so settle its other conflicts first, or discard it.
 If a conflict's incoming side is the whole report and matches the checksum, and the stored bytes
 don't, `review` says so, and `settle` refuses to keep the stored side. The report is still held
 until someone settles it. A right copy that arrives in several fragments doesn't count as whole,
-which is likeliest for a report that's too large for one contact. If the stored side is partial,
-`review` then gives no hint, and `settle --keep stored` can drop the right bytes.
+which is likeliest for a report that's too large for one contact, or that `--fragment-size` divides.
+If the stored side is partial, `review` then gives no hint, and `settle --keep stored` can drop the
+right bytes.
 
 Handsets' clocks needn't agree. A summary carries its writer's time, and `send` leaves out any report
 that has expired by that time or by its own clock. It says on standard error how many have expired
@@ -119,12 +145,15 @@ then never sent the other. Matching someone else's report is far harder.
 
 ## What's proved and what's tested
 
-Proved, of sending:
+Proved, of sending, with any fragment size or none:
 - What `send` writes is never larger than the allowance, headers and acknowledgments included.
 - Read as `receive` reads it, it has no byte that the peer's summary confirms, no byte of a
   report that's held, and nothing of one that has expired by the sender's clock or the summary's
   time. Each of its fragments is a part of a stored one, with the same bytes at the same offsets,
   and the same route.
+- None of its fragments carries more bytes of its report than `--fragment-size`. Wherever it breaks
+  off, all that came before the envelope on the air is still read, so at most that many of the
+  report bytes that had arrived go unread.
 - It has nothing of an addressed report if the peer is an older handset. It has no byte of one that
   either handset knows to be acknowledged, unless the peer is its addressee.
 - Any other byte that the sender has merged is left out only if it and a header wouldn't fit in what
@@ -188,6 +217,7 @@ Only tested:
   one counts.
 - A transfer goes by its three groups and by earliest expiry, and has no byte or acknowledgment
   twice. A report that's relayed at random does arrive and is delivered.
+- Just where `--fragment-size` divides a fragment, and that without it a transfer is what it was.
 - Among handsets that meet at random, none hears of an arrival that didn't happen.
 - The order of a summary's ids, and that it has no receipt for a report with no byte.
 - A transfer, and the count of bytes left, are just what they'd be with the expired reports gone.
@@ -196,13 +226,14 @@ Only tested:
 - The store survives a kill, a power loss, a failing disk and two commands at once.
 - A 50 MB report, 1,000 reports, 100,000 acknowledgments, a report in 50,000 shuffled fragments that
   overlap, and one in 100,000 that don't, or 20,000 that do, in ascending, descending and shuffled
-  order.
+  order. A 50 MB report that `--fragment-size` divides into 100,000.
 
 Each command holds the whole store in memory. With 100,000 fragments, `receive` usually takes about
 0.1 s. Three shapes take time that grows with the square of their number, which is 1 to 4 s at that
 size: fragments that fill gaps between stored ones, a descending chain of overlaps that came by
 different routes, and conflicts. So several hundred thousand pieces may be slow: at 400,000, those
-shapes take from 13 s to over 40 s.
+shapes take from 13 s to over 40 s. `send` and `receive` also take about 250 bytes of memory for each
+fragment of a transfer, so 50 MB with `--fragment-size 16` takes under 1 GB, and about 2 s.
 
 ## Formats
 
