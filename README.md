@@ -145,35 +145,38 @@ then never sent the other. Matching someone else's report is far harder.
 
 ## What's proved and what's tested
 
+Here a report is *live* if it hasn't expired, and its *merged* bytes are those that a handset has
+stored, apart from the incoming sides of conflicts.
+
 Proved, of sending, with any fragment size or none:
 - What `send` writes is never larger than the allowance, headers and acknowledgments included.
 - Read as `receive` reads it, it has no byte that the peer's summary confirms, no byte of a
   report that's held, and nothing of one that has expired by the sender's clock or the summary's
   time. Each of its fragments is a part of a stored one, with the same bytes at the same offsets,
   and the same route.
-- None of its fragments carries more bytes of its report than `--fragment-size`. Wherever it breaks
-  off, all that came before the envelope on the air is still read, so at most that many of the
-  report bytes that had arrived go unread.
+- None of its fragments carries more bytes of its report than `--fragment-size`. Wherever the
+  transfer is cut, each whole fragment before the cut can still be read, so the cut spoils at most
+  that many of the report bytes that had arrived. That `receive` keeps the others isn't proved (see
+  "Where the proofs stop").
 - It has nothing of an addressed report if the peer is an older handset. It has no byte of one that
   either handset knows to be acknowledged, unless the peer is its addressee.
 - Any other byte that the sender has merged is left out only if it and a header wouldn't fit in what
   remains of the allowance. So an acknowledged report that's live and isn't held is still offered
   to an addressee that lacks it.
 - Each acknowledgment in it is one that the sender has, that the peer doesn't list, and whose report
-  isn't addressed to the peer. Any such live one is left out only if it wouldn't fit in what
-  remains, or the peer is an older handset.
+  isn't addressed to the peer. Such an acknowledgment is left out only if it has expired, it
+  wouldn't fit in what remains, or the peer is an older handset.
 - A summary confirms just the merged bytes of each live report, and never a byte that the handset
-  lacks. It has the handset's name, and lists as acknowledged just the live reports that it knows to
-  be so.
-- `summary` writes the handset's time, so the answer to it has no report that had expired by that
-  handset's clock at that moment.
+  lacks. It has the handset's name, and just the acknowledgments that the handset has of live
+  reports.
+- A summary has its writer's time, so the answer to it has no report that had expired by then.
 - Transfers and summaries that arrive undamaged read back as they were written.
 
 Of receiving and delivering:
 - Each live fragment of a transfer goes to its own report. It's merged in full if it agrees with the
   stored bytes, and otherwise kept as a conflict, which no later fragment can remove.
-- Receiving never loses, moves, changes or invents a byte, stores each byte once, and leaves the
-  other reports as they were.
+- Receiving never loses, moves or changes a stored byte. It merges only bytes from the transfer,
+  each of them once, and leaves the other reports as they were.
 - A report is held just when it has a conflict, or is whole and fails its checksum. It's delivered
   only if it's whole, isn't held, and isn't addressed to another handset.
 
@@ -193,13 +196,17 @@ Of removing:
 - Settling advises the other side only if that side is whole and matches the checksum. If it advises
   the incoming side, keeping that side succeeds.
 - Settling and discarding leave the other reports as they were.
-- Pruning removes just the reports that have expired and aren't held, and leaves the rest as they
-  were.
+- Pruning removes just the reports that have expired and aren't held, delivered or not, and leaves
+  the rest as they were.
 
 Where the proofs stop:
 - A summary names a report by its 64-bit id. If two reports share an id, which can be arranged on
   purpose, the bytes or the acknowledgment of one are listed for both. Likewise, only a 64-bit
   checksum says that a delivered report is what the camp wrote.
+- That `receive` merges and saves the good part of a cut or damaged transfer is only tested, and
+  it does so only if the input ends normally, as a file or a pipe does. If a serial line hangs up or
+  a connection is reset, it keeps nothing of that transfer, which is a bug (see REVIEWS.md). Nor
+  does it keep anything if it's stopped while it waits for more.
 - They're about one handset or one contact. An acknowledgment that arrives is taken on trust.
 - They begin with what was read, and end with what's handed over to be written or saved. They assume
   the claims of Stet's libraries, and don't rule out a panic or running out of memory.
