@@ -66,3 +66,81 @@ Each was seen, and none is counted as a bug. All but the last two are in README.
     and Ctrl-C, SIGTERM or SIGHUP loses every fragment that had arrived. Should rule 16 cover that?
 11. **Runs of `deliver` at once give false warnings.** Each says `couldn't deliver …: it already
     exists` of files that another has just written, and exits with 3. All the files were right.
+
+## 2027-01-08, of 47f3f7f
+
+The code is the same as above, and that review's bug is still there. Tried on the built program:
+- 4,000 random contacts among builds of this version and five earlier ones, with stores upgraded
+  along the way. Without `--fragment-size`, all 729 transfers matched the last version's exactly.
+- 10,000 random arrivals and settlings, against a separate model of refusals, routes and
+  acknowledgments.
+- 4,500 stores, transfers and summaries with random changes under good CRCs, and numbers up to 2^64.
+  None caused a panic or a hang.
+- Sending to a serial line, and reading from one that times out, each played by a pseudo-terminal.
+  Named and non-blocking pipes, closed and full standard streams, and a limit on a file's size.
+- Names in Indian scripts, paths that aren't UTF-8, and expiries with an offset or a leap second.
+- 100 runs of `add` and `prune` at once, half of them through a link to the store.
+- A 2.2 GB report from `add` to `deliver`, which took under 15 s a command, and delivering 40,000
+  reports, which took 6 s.
+
+I didn't try a change of a handset's own clock.
+
+### Bug: given a serial line by its path, `receive` misses the end of its input and keeps nothing
+
+Input: a whole, undamaged transfer on a serial line that's set to end its input after a second of
+silence. Unlike in the bug above, the line doesn't hang up, and there's no error.
+
+```sh
+patrol camp.store init camp; patrol gate.store init gate
+seq 1 100 > census.txt; patrol camp.store add census.txt
+patrol gate.store summary -o - | patrol camp.store send - -a 900 --fragment-size 100 -o transfer
+python3 - <<'END'
+import os, pty, subprocess, time
+radio, port = pty.openpty()
+subprocess.run("stty raw -echo min 0 time 10".split(), stdin=port)
+run = subprocess.Popen(["timeout", "20", "patrol", "gate.store", "receive", os.ttyname(port)])
+time.sleep(0.3); os.write(radio, open("transfer", "rb").read()); print(run.wait())
+END
+patrol gate.store status
+```
+
+Right answer: `292/292 bytes, complete` and exit code 0 after about a second, since README.md says
+that `receive` merges a transfer. That's what both `receive - < DEVICE` and
+`cat DEVICE | patrol gate.store receive -` do with the same line and bytes. So it isn't question 10
+above, where the input never ends.
+
+What it did: printed nothing, waited until `timeout` stopped it (two minutes, in my longest try),
+and left `gate has 0 reports`. Every byte that had arrived was lost, against rule 16 of NOTES.md,
+though the sender still has the report. `send DEVICE` waits in the same way on a summary that
+`send - < DEVICE` answers.
+
+### For the owner to decide
+
+Each was seen, and none is counted as a bug. All but the last two follow from README.md or NOTES.md.
+
+12. **An older handset can't pass anything to an updated one.** Its `send` exits with 1, and calls
+    the summary damaged. If the base is updated first, it gets no reports until a carrier is too.
+    Going back may not be possible: after a `prune` that removed nothing, the older version refused
+    its store.
+13. **A mistyped addressee goes unnoticed.** With `--to Base`, the handset `base` shows the alert as
+    `complete`, and `deliver` writes nothing, says nothing and exits with 0.
+14. **Repeating a `settle` decides another conflict.** Conflicts are numbered afresh, so a second
+    `settle ID 1 --keep stored` dropped what had been conflict 2, the right `gate 4`, and lifted the
+    hold on the wrong `gate 9`.
+15. **An alert waits behind an earlier, larger report.** With default expiries, each 900-byte contact
+    with a carrier went wholly on a 1 MB file, and none of it on a 16-byte alert to the base. At that
+    rate the alert waits over 1,000 contacts, unless it's made to expire first.
+16. **A camp isn't told that its report is held at the addressee.** With `held (checksum)` there, the
+    camp's `send` to it says `0 left to send`, and doesn't offer its right copy.
+17. **A second handset with the addressee's name stops the report.** The camp shows `acknowledged`,
+    and gives the next carrier only the acknowledgment.
+18. **Repeats make duplicates.** The same `add` a second later starts a second report, and `deliver`
+    writes a report again once its file has been moved out of the inbox.
+19. **A divided right copy can be dropped when the stored side is whole, too.** README.md warns only
+    of a partial one. Store `tiger at gate 9, ref 250749`, and receive the right
+    `tiger at gate 4, ref 250742` at size 16. `review` doesn't say that the stored bytes fail the
+    checksum, and `settle ID 1 --keep stored` succeeds. Both sides of the last conflict are then
+    refused.
+20. **A serial line has to be in raw mode, and nothing says so.** Otherwise the line adds a carriage
+    return to each line feed. An allowance of 200,000 put 200,766 bytes on it, and `send` exited
+    with 0.
