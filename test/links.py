@@ -1,0 +1,123 @@
+#!/usr/bin/env python3
+"""Runs the built program on real links. A pseudo-terminal plays the serial line."""
+import contextlib
+import itertools
+import os
+import pty
+import select
+import socket
+import struct
+import subprocess
+import time
+from pathlib import Path
+
+PATIENCE_SECONDS = 30
+store_numbers = itertools.count()
+
+
+@contextlib.contextmanager
+def running(*arguments, stdin=subprocess.DEVNULL):
+    command = [os.environ["PROGRAM"], *arguments]
+    run = subprocess.Popen(command, stdin=stdin, stdout=subprocess.PIPE, stderr=subprocess.PIPE)
+    try:
+        yield run
+    finally:
+        run.kill()
+
+
+def outcome(run):
+    output, errors = run.communicate(timeout=PATIENCE_SECONDS)
+    return run.returncode, output, errors
+
+
+def patrol(*arguments):
+    with running(*arguments) as run:
+        exit_code, output, errors = outcome(run)
+    assert exit_code == 0, (arguments, exit_code, errors)
+    return output
+
+
+def new_store():
+    store = f"gate-{next(store_numbers)}"
+    patrol(store, "init", "gate")
+    return store
+
+
+def wait_until_read(near_end):
+    deadline = time.monotonic() + PATIENCE_SECONDS
+    while select.select([near_end], [], [], 0)[0]:
+        assert time.monotonic() < deadline, "the program isn't reading"
+        time.sleep(0.01)
+
+
+class Link:
+    """The program reads `near_end`, and is given `operand` for it."""
+
+    operand = "-"
+
+    def carry(self, data):
+        os.write(self.far_end, data)
+        assert select.select([self.near_end], [], [], PATIENCE_SECONDS)[0]
+
+    def drop(self):
+        os.close(self.far_end)
+
+    def read_by(self, store, command, *options):
+        stdin = self.near_end if self.operand == "-" else subprocess.DEVNULL
+        return running(store, command, self.operand, *options, stdin=stdin)
+
+
+class SerialLine(Link):
+    def __init__(self):
+        self.far_end, self.near_end = pty.openpty()
+        subprocess.run(["stty", "raw", "-echo"], stdin=self.near_end, check=True)
+
+
+class SerialLineByPath(SerialLine):
+    @property
+    def operand(self):
+        return os.ttyname(self.near_end)
+
+
+class Connection(Link):
+    """Dropping it resets it."""
+
+    def __init__(self):
+        with socket.create_server(("127.0.0.1", 0)) as listener:
+            far = socket.create_connection(listener.getsockname())
+            far.setsockopt(socket.SOL_SOCKET, socket.SO_LINGER, struct.pack("ii", 1, 0))
+            self.far_end, self.near_end = far.detach(), listener.accept()[0].detach()
+
+
+Path("census.txt").write_text("".join(f"{number}\n" for number in range(1, 101)))
+patrol("camp", "init", "camp")
+LABEL = patrol("camp", "add", "census.txt").strip() + b" census.txt from camp"
+patrol(new_store(), "summary", "-o", "summary")
+TRANSFER = patrol("camp", "send", "summary", "-a", "900", "--fragment-size", "100", "-o", "-")
+assert len(TRANSFER) == 412
+
+# How much of the transfer arrives, and how much of the census that leaves. 280 is between envelopes.
+BREAKS = [(280, 200), (350, 200), (412, 292)]
+
+
+def check_kept(run, store, kept, expected_exit_code):
+    exit_code, output, errors = outcome(run)
+    state = b"complete" if kept == 292 else b"partial"
+    assert exit_code == expected_exit_code, (exit_code, errors)
+    assert output == b"%s: %d/292 bytes, %s\n" % (LABEL, kept, state), output
+    assert (b"cut short" in errors) if exit_code != 0 else errors == b"", errors
+    assert b" %d/292 " % kept in patrol(store, "status")
+
+
+def a_link_that_drops(link, arrived, kept):
+    store = new_store()
+    link.carry(TRANSFER[:arrived])
+    with link.read_by(store, "receive") as run:
+        wait_until_read(link.near_end)
+        link.drop()
+        check_kept(run, store, kept, 3)
+
+
+for kind in (SerialLine, SerialLineByPath, Connection):
+    for arrived, kept in BREAKS:
+        a_link_that_drops(kind(), arrived, kept)
