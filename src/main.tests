@@ -3,6 +3,7 @@ import server/scenarios {
   CommandResult, check_all_or_nothing, check_concurrent, main_host, read_file_bytes, run_command,
   write_file,
 }
+import system { FakeDisk, FakeStdin, FakeStdout, FsError }
 import tasks
 import ./fragments { Fragment }
 import ./samples { fragment, piece, report_of, report_to, sighting }
@@ -149,6 +150,86 @@ test "a contact that breaks off keeps its whole fragments" with scenarios {
       stdout: "{log_id()} log from camp: 9/56 bytes, partial\n",
       stderr: "patrol: the transfer is damaged or cut short, so only its first 40 bytes were used\n",
     }
+  })
+}
+
+// Standard input that gives a few bytes at a time, and then fails, or closes if there's no failure.
+shared type FakeLink { unread: List<u8>, chunk_size: ChunkSize, failure: FsError? }
+
+type ChunkSize = Int where 1 <= it <= 100
+
+FakeLink is Stdin {
+  fn read(edit self, max_bytes: Int) -> Stdin.read {
+    if @unread.is_empty() {
+      return if @failure is some(reason) { :failed(reason) } else { :closed }
+    }
+
+    chunk = copy @unread.first_items(min(@chunk_size, max_bytes))
+    @unread.remove_range(0, chunk.size)
+    :ok(chunk)
+  }
+
+  fn read_into(edit self, edit into: [u8]) -> Stdin.read_into {
+    system.copy_input_(@read(into.size), edit into)
+  }
+
+  fn open_file(self) -> Stdin.open_file { :stream }
+  fn stat_file(self) -> Stdin.stat_file { :stream }
+}
+
+type Seventh = Int where 0 <= it < 7
+type Envelope = part(Seventh) | word
+
+fn Envelope.sealed(self) -> List<u8> {
+  match self {
+    :part(index) => addressed_transfer(8 * index, 8 * index + 8)
+    :word => acknowledgment()
+  }
+}
+
+// Some whole envelopes, and maybe the start of one more.
+data BrokenTransfer { whole: List<Envelope>, spoiled: Envelope, cut_at: u8 }
+
+fn BrokenTransfer.intact(self) -> List<u8> { @whole.flat_map(envelope => envelope.sealed()) }
+
+fn BrokenTransfer.arrived(self) -> List<u8> {
+  last = @spoiled.sealed()
+  @intact() + last[..Int(@cut_at) % last.size]
+}
+
+// Asha has saved and printed just what the whole envelopes brought.
+fn BrokenTransfer.expect_kept(self, printed: [u8]) {
+  var expected = Handset("asha")
+  intake = expected.receive_all(wire.decode(@intact()).items, Clock.now())
+  expect storage.load("asha") == expected
+  expect printed.utf8_lossy()
+    == intake.reports.map(report => "{display.arrival(report)}\n").join("")
+}
+
+test "however its input ends, receive keeps each whole envelope" (
+  transfer: BrokenTransfer,
+  chunk_size: ChunkSize,
+  failure: FsError?,
+) with Fs, Disk, FileInfo, FileControl = FakeDisk.new(), Console, Stdout = FakeStdout.new() {
+  storage.create("asha", "asha")
+  arrived = transfer.arrived()
+  with Stdin = FakeLink { unread: arrived, chunk_size, failure } {
+    if failure is none and arrived == transfer.intact() {
+      receive("asha", none)
+    } else if arrived.is_empty() {
+      expect receive("asha", none) fails io.Error { .. }
+    } else {
+      expect receive("asha", none) fails NeedsAttention { .. }
+    }
+  }
+
+  transfer.expect_kept(Stdout.out)
+}
+
+test "input that can't be opened or read is a failure" with scenarios {
+  with_handsets(() => {
+    expect run_command("asha receive typo") == refusal("\"typo\": no such file or folder")
+    expect run_command("asha receive .") is CommandResult { exit_code: 1, stdout: "", .. }
   })
 }
 
