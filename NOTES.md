@@ -25,6 +25,7 @@ None.
 16. Wherever such a transfer breaks off, the receiver loses at most that many of the report bytes
     that had arrived.
 17. Without `--fragment-size`, a transfer is byte for byte what it was before there was that option.
+18. However a link ends, `receive` keeps every whole fragment and acknowledgment before the break.
 
 ## Other rules
 - A held report isn't passed on, so that doubtful bytes don't spread. One bad fragment stops it on
@@ -54,7 +55,8 @@ None.
 - Only the peer's summary counts as confirmation. `send` changes nothing in the store, and doesn't
   skip a peer because it's on a fragment's route.
 - A transfer that's cut between two envelopes, or cut to nothing, passes for a shorter one, with no
-  warning. The next summary asks for the rest.
+  warning, if its input ends normally. The next summary asks for the rest.
+- If reading a summary fails, `send` exits with 1, even if all of the summary had arrived.
 - The bytes that `send` says are left are only of reports that it may send to that peer. The bytes
   that it says it has used include acknowledgments.
 - The extra headers of `--fragment-size` come out of the allowance (rule 1). The fragment that meets

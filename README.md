@@ -101,6 +101,10 @@ The size is for that contact alone. The fragments are ordinary ones, which older
 too, and the receiver joins them again. But a report that's divided no longer counts as a whole copy
 in a conflict (see below).
 
+If reading fails, as when a serial line hangs up or a connection is reset, `receive` keeps each whole
+fragment and acknowledgment before the break, prints its usual lines, warns, and exits with 3. If no
+byte had arrived, it exits with 1.
+
 ## Commands
 
 Each begins with `patrol STORE`.
@@ -111,7 +115,7 @@ Each begins with `patrol STORE`.
 | `add FILE [--name NAME] [--expires TIME] [--to HANDSET]` | Starts a report, and prints its id. It expires in 7 days, or at a time such as `2030-06-04T08:00:00Z`. `--to` addresses it to another handset. |
 | `summary -o FILE` | Writes this handset's receipt summary. |
 | `send SUMMARY -a BYTES [--fragment-size BYTES] -o FILE` | Writes a transfer of what the peer lacks, in the order above. It's empty if nothing is needed or nothing fits. `--fragment-size`, which is at least 1, is the most bytes of a report in one fragment, not counting its header or envelope. |
-| `receive TRANSFER` | Merges a transfer. If it's damaged or cut short, what came before the damage is kept. Acknowledgments are silently ignored if they've expired, or their report is addressed to this handset. |
+| `receive TRANSFER` | Merges a transfer. If it's damaged or cut short, or its link drops, what came before that is kept. Acknowledgments are silently ignored if they've expired, or their report is addressed to this handset. |
 | `deliver FOLDER` | Writes each complete report to `FOLDER/ID-ORIGIN-NAME`, and prints the new names. It skips those that are addressed to other handsets. |
 | `status` | Lists the reports. |
 | `review ID` | Shows a report's pieces and routes, and both sides of each conflict. |
@@ -136,8 +140,8 @@ that has expired by that time or by its own clock. It says on standard error how
 only "by the peer's clock", and still exits with 0. The peer's time is never stored.
 
 The exit code is 0 for success, 1 for a failure and 2 for a wrong command line. It's 3 if `add`,
-`receive` or `deliver` did what it could, but met a held report, a damaged transfer or a file that
-it couldn't write.
+`receive` or `deliver` did what it could, but met a held report, a damaged transfer, a link that
+dropped or a file that it couldn't write.
 
 The checksums catch accidents. Nothing is encrypted or signed, and camps are trusted not to forge
 ids. Two reports with one id take under a minute to make on purpose, and a handset that has one is
@@ -203,10 +207,8 @@ Where the proofs stop:
 - A summary names a report by its 64-bit id. If two reports share an id, which can be arranged on
   purpose, the bytes or the acknowledgment of one are listed for both. Likewise, only a 64-bit
   checksum says that a delivered report is what the camp wrote.
-- That `receive` merges and saves the good part of a cut or damaged transfer is only tested, and
-  it does so only if the input ends normally, as a file or a pipe does. If a serial line hangs up or
-  a connection is reset, it keeps nothing of that transfer, which is a bug (see REVIEWS.md). Nor
-  does it keep anything if it's stopped while it waits for more.
+- That `receive` merges and saves the good part of a cut or damaged transfer is only tested. It
+  keeps nothing if it's stopped while it waits for more.
 - They're about one handset or one contact. An acknowledgment that arrives is taken on trust.
 - They begin with what was read, and end with what's handed over to be written or saved. They assume
   the claims of Stet's libraries, and don't rule out a panic or running out of memory.

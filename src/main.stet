@@ -7,6 +7,7 @@ import ./display
 import ./envelopes { Malformed }
 import ./fragments { Name, Report, UnixTime }
 import ./handsets { Handset }
+import ./links
 import ./mosaics { Mosaic }
 import ./storage
 import ./summaries
@@ -193,7 +194,7 @@ fn send(store: Path, summary: Path?, options: SendOptions) {
     }
   }
 
-  peer = summaries.decode(read_input(summary)) catch Malformed(_) {
+  peer = summaries.decode(links.read_whole(summary)) catch Malformed(_) {
     fail error.other("the peer's summary is damaged, or isn't a summary")
   }
 
@@ -214,11 +215,13 @@ fn receive(store: Path, transfer: Path?) {
 
   claim if succeeds { Handset.receive_all returned _ }
 
-  decoded = wire.decode(read_input(transfer))
+  reception = links.read(transfer)
+  decoded = wire.decode(reception.bytes)
   now = Clock.now()
   intake = storage.change(store, (edit handset) => handset.receive_all(decoded.items, now))
 
   var warnings = List<Text>()
+  if reception.failure is some(failure) { warnings.push("the contact was cut short: {failure}") }
   if decoded.damaged_at is some(position) {
     warnings.push(
       "the transfer is damaged or cut short, so only its first {position} bytes were used"
@@ -319,8 +322,6 @@ fn prune(store: Path) {
 fn find_report(handset: Handset, id: ReportId) -> Report {
   handset.find(id) else fail error.other("this handset has no report with that id")
 }
-
-fn read_input(path: Path?) -> List<u8> { io.reader_or_stdin(path).read_all() }
 
 fn write_output(store: Path, out: Path?, contents: [u8]) {
   claim before io.save_or_print(target, _) {
