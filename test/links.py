@@ -68,9 +68,9 @@ class Link:
 
 
 class SerialLine(Link):
-    def __init__(self):
+    def __init__(self, modes=""):
         self.far_end, self.near_end = pty.openpty()
-        subprocess.run(["stty", "raw", "-echo"], stdin=self.near_end, check=True)
+        subprocess.run(["stty", "raw", "-echo", *modes.split()], stdin=self.near_end, check=True)
 
 
 class SerialLineByPath(SerialLine):
@@ -118,6 +118,14 @@ def a_link_that_drops(link, arrived, kept):
         check_kept(run, store, kept, 3)
 
 
+def a_serial_line_by_its_path_ends_after_its_silence():
+    store, line = new_store(), SerialLineByPath("min 0 time 10")
+    line.carry(TRANSFER)
+    with line.read_by(store, "receive") as run:
+        check_kept(run, store, 292, 0)
+
+
+a_serial_line_by_its_path_ends_after_its_silence()
 for kind in (SerialLine, SerialLineByPath, Connection):
     for arrived, kept in BREAKS:
         a_link_that_drops(kind(), arrived, kept)
