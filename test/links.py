@@ -57,7 +57,7 @@ class Link:
 
     def carry(self, data):
         os.write(self.far_end, data)
-        assert select.select([self.near_end], [], [], PATIENCE_SECONDS)[0]
+        assert not data or select.select([self.near_end], [], [], PATIENCE_SECONDS)[0]
 
     def drop(self):
         os.close(self.far_end)
@@ -79,6 +79,13 @@ class SerialLineByPath(SerialLine):
         return os.ttyname(self.near_end)
 
 
+class SerialLineByLink(SerialLine):
+    def __init__(self, modes=""):
+        super().__init__(modes)
+        self.operand = f"radio-{self.near_end}"
+        os.symlink(os.ttyname(self.near_end), self.operand)
+
+
 class Connection(Link):
     """Dropping it resets it."""
 
@@ -93,6 +100,7 @@ Path("census.txt").write_text("".join(f"{number}\n" for number in range(1, 101))
 patrol("camp", "init", "camp")
 LABEL = patrol("camp", "add", "census.txt").strip() + b" census.txt from camp"
 patrol(new_store(), "summary", "-o", "summary")
+SUMMARY = Path("summary").read_bytes()
 TRANSFER = patrol("camp", "send", "summary", "-a", "900", "--fragment-size", "100", "-o", "-")
 assert len(TRANSFER) == 412
 
@@ -125,7 +133,43 @@ def a_serial_line_by_its_path_ends_after_its_silence():
         check_kept(run, store, 292, 0)
 
 
+def a_silent_line_ends_as_a_file_does(line, data, command, *options):
+    Path("given").write_bytes(data)
+    stores = ["camp" if command == "send" else new_store() for _ in range(2)]
+    line.carry(data)
+    with running(stores[0], command, "given", *options) as from_file:
+        with line.read_by(stores[1], command, *options) as from_line:
+            assert outcome(from_line) == outcome(from_file)
+    assert patrol(stores[0], "status") == patrol(stores[1], "status")
+
+
+def a_pause_that_the_line_allows_is_waited_out(kind):
+    timed, untimed = kind("min 0 time 30"), kind("min 1 time 1")
+    for line in (timed, untimed):
+        store = new_store()
+        line.carry(TRANSFER[:350])
+        with line.read_by(store, "receive") as run:
+            wait_until_read(line.near_end)
+            time.sleep(0.5)
+            os.write(line.far_end, TRANSFER[350:])
+            if line is untimed:
+                wait_until_read(line.near_end)
+                line.drop()
+            check_kept(run, store, 292, 3 if line is untimed else 0)
+
+
 a_serial_line_by_its_path_ends_after_its_silence()
+for kind in (SerialLine, SerialLineByPath, SerialLineByLink):
+    a_pause_that_the_line_allows_is_waited_out(kind)
+    for modes in ("min 0 time 0", "min 0 time 2"):
+        for data in (TRANSFER, TRANSFER[:350], TRANSFER[:280], b""):
+            a_silent_line_ends_as_a_file_does(kind(modes), data, "receive")
+        for data in (SUMMARY, SUMMARY[:-1], b""):
+            a_silent_line_ends_as_a_file_does(kind(modes), data, "send", "-a", "900", "-o", "-")
+
+# A device that isn't a serial line is read like any file.
+assert patrol(new_store(), "receive", os.devnull) == b""
+
 for kind in (SerialLine, SerialLineByPath, Connection):
     for arrived, kept in BREAKS:
         a_link_that_drops(kind(), arrived, kept)
