@@ -56,6 +56,8 @@ None.
   skip a peer because it's on a fragment's route.
 - A transfer that's cut between two envelopes, or cut to nothing, passes for a shorter one, with no
   warning, if its input ends normally. The next summary asks for the rest.
+- A serial line's modes are read once, as the command starts, and are never changed. With
+  `min 0 time 0`, its input ends after a tenth of a second of silence.
 - If reading a summary fails, `send` exits with 1, even if all of the summary had arrived.
 - The bytes that `send` says are left are only of reports that it may send to that peer. The bytes
   that it says it has used include acknowledgments.

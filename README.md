@@ -105,6 +105,26 @@ If reading fails, as when a serial line hangs up or a connection is reset, `rece
 fragment and acknowledgment before the break, prints its usual lines, warns, and exits with 3. If no
 byte had arrived, it exits with 1.
 
+## A serial line
+
+Put the line in raw mode first, at both ends. Otherwise it changes bytes, and adds some beyond the
+allowance. With `min 0 time 10`, its input ends after ten tenths of a second of silence.
+
+```sh
+line=/dev/ttyUSB0
+stty raw -echo min 0 time 10 < $line
+
+# At the camp
+patrol camp.store send $line -a 900 --fragment-size 100 -o $line
+
+# On Asha's handset
+patrol asha.store summary -o $line
+patrol asha.store receive $line  # or: receive - < $line
+```
+
+Silence before the first byte ends the input too, so choose a `time` that's long enough for the peer
+to begin. It can be up to 255. With `min 1`, the input lasts until the line hangs up.
+
 ## Commands
 
 Each begins with `patrol STORE`.
@@ -232,6 +252,7 @@ Only tested:
 - A transfer, and the count of bytes left, are just what they'd be with the expired reports gone.
 - `settle` refuses a choice only if it would lose a copy that matches the checksum, or leave a whole
   report that doesn't.
+- A serial line answers alike by its path and as `-`. A pseudo-terminal plays the line.
 - The store survives a kill, a power loss, a failing disk and two commands at once.
 - A 50 MB report, 1,000 reports, 100,000 acknowledgments, a report in 50,000 shuffled fragments that
   overlap, and one in 100,000 that don't, or 20,000 that do, in ascending, descending and shuffled

@@ -1,5 +1,8 @@
 // Reads what a peer sends, from a file or over a link that can break at any time.
+import exec
 import io
+import net
+import tasks
 
 // The bytes that arrived, and the failure that ended them, if the input didn't end normally.
 pub data Reception { bytes: List<u8>, failure: io.Error? }
@@ -7,7 +10,8 @@ pub data Reception { bytes: List<u8>, failure: io.Error? }
 // Reads standard input if there's no path. It fails only if no byte has arrived.
 pub fn read(path: Path?) -> Reception {
   var reader = io.reader_or_stdin(path), bytes = List<u8>()
-  read_rest(edit reader, edit bytes) catch e {
+  silence = if line_modes(path) is some(modes) { closing_silence(modes) } else { none }
+  read_rest(edit reader, silence, edit bytes) catch e {
     if bytes.is_empty() { fail e }
     return Reception { bytes, failure: e }
   }
@@ -22,6 +26,39 @@ pub fn read_whole(path: Path?) -> List<u8> {
   reception.bytes
 }
 
-fn read_rest(edit reader: io.Reader, edit bytes: List<u8>) {
-  while reader.next() is some(chunk) { bytes.extend(chunk) }
+fn read_rest(edit reader: io.Reader, silence: Duration?, edit bytes: List<u8>) {
+  while next_chunk(edit reader, silence) is some(chunk) { bytes.extend(chunk) }
+}
+
+// Stet reads a serial line only once it has bytes, even as standard input, so the system never gets
+// to time a silence. That's done here instead.
+fn next_chunk(edit reader: io.Reader, silence: Duration?) -> List<u8>? {
+  limit = silence else return reader.next()
+  tasks.limit_waits(limit, () => reader.next() catch e {
+    if tasks.cancel_reason() == :timed_out { none } else { fail e }
+  })
+}
+
+// Returns how long a silence ends a line's input, if any does. With `stty min 0`, that's its `time`
+// in tenths of a second. A time of 0 counts as 1, since a read with no time at all isn't tried.
+fn closing_silence(modes: exec.TerminalModes) -> Duration? {
+  if modes.has(:icanon) or modes.character(:min) > 0 { return none }
+  100ms * max(Int(modes.character(:time)), 1)
+}
+
+// Returns none unless the input is a serial line or another terminal.
+fn line_modes(path: Path?) -> exec.TerminalModes? {
+  if path is some(device) {
+    if io.stat(device)?.kind != :char_device { return none }
+    :ok(line) = Exec.from_file(io.open(device).into_handle(), 0) else return none
+    modes_of(line.id())
+  } else {
+    if not Terminal.is_terminal(:input) { return none }
+    :ok(line) = Exec.standard_stream(:input) else return none
+    modes_of(line)
+  }
+}
+
+fn modes_of(line: net.ConnId) -> exec.TerminalModes? {
+  if Exec.modes(line) is :ok(modes) { modes } else { none }
 }

@@ -5,6 +5,7 @@ import server/scenarios {
 }
 import system { FakeDisk, FakeStdin, FakeStdout, FsError }
 import tasks
+import unix { FakeTerminal }
 import ./fragments { Fragment }
 import ./samples { fragment, piece, report_of, report_to, sighting }
 
@@ -213,7 +214,8 @@ test "however its input ends, receive keeps each whole envelope" (
 ) with Fs, Disk, FileInfo, FileControl = FakeDisk.new(), Console, Stdout = FakeStdout.new() {
   storage.create("asha", "asha")
   arrived = transfer.arrived()
-  with Stdin = FakeLink { unread: arrived, chunk_size, failure } {
+  with Stdin = FakeLink { unread: arrived, chunk_size, failure },
+      Terminal = FakeTerminal { attached: false } {
     if failure is none and arrived == transfer.intact() {
       receive("asha", none)
     } else if arrived.is_empty() {
