@@ -5,6 +5,7 @@ import itertools
 import os
 import pty
 import select
+import signal
 import socket
 import struct
 import subprocess
@@ -67,6 +68,11 @@ class Link:
         return running(store, command, self.operand, *options, stdin=stdin)
 
 
+class Pipe(Link):
+    def __init__(self):
+        self.near_end, self.far_end = os.pipe()
+
+
 class SerialLine(Link):
     def __init__(self, modes=""):
         self.far_end, self.near_end = pty.openpty()
@@ -126,6 +132,15 @@ def a_link_that_drops(link, arrived, kept):
         check_kept(run, store, kept, 3)
 
 
+def a_receive_that_is_stopped(link, arrived, kept, stop):
+    store = new_store()
+    link.carry(TRANSFER[:arrived])
+    with link.read_by(store, "receive") as run:
+        wait_until_read(link.near_end)
+        run.send_signal(stop)
+        check_kept(run, store, kept, -stop)
+
+
 def a_serial_line_by_its_path_ends_after_its_silence():
     store, line = new_store(), SerialLineByPath("min 0 time 10")
     line.carry(TRANSFER)
@@ -173,3 +188,10 @@ assert patrol(new_store(), "receive", os.devnull) == b""
 for kind in (SerialLine, SerialLineByPath, Connection):
     for arrived, kept in BREAKS:
         a_link_that_drops(kind(), arrived, kept)
+
+# If this script began with a signal ignored, the program would inherit that.
+STOPS = (signal.SIGINT, signal.SIGTERM, signal.SIGHUP)
+for stop in STOPS:
+    signal.signal(stop, signal.SIG_DFL)
+
+a_receive_that_is_stopped(Pipe(), 350, 200, signal.SIGINT)
