@@ -1,11 +1,11 @@
 // These tests run the real main on a simulated machine.
 import server/scenarios {
   CommandResult, check_all_or_nothing, check_concurrent, main_host, read_file_bytes, run_command,
-  write_file,
+  set_disk_fault, start_command, write_file,
 }
 import system { FakeDisk, FakeStdin, FakeStdout, FsError }
 import tasks
-import unix { FakeTerminal }
+import unix { FakeTerminal, SignalKind }
 import ./fragments { Fragment }
 import ./samples { fragment, piece, report_of, report_to, sighting }
 
@@ -198,15 +198,6 @@ fn BrokenTransfer.arrived(self) -> List<u8> {
   @intact() + last[..Int(@cut_at) % last.size]
 }
 
-// Asha has saved and printed just what the whole envelopes brought.
-fn BrokenTransfer.expect_kept(self, printed: [u8]) {
-  var expected = Handset("asha")
-  intake = expected.receive_all(wire.decode(@intact()).items, Clock.now())
-  expect storage.load("asha") == expected
-  expect printed.utf8_lossy()
-    == intake.reports.map(report => "{display.arrival(report)}\n").join("")
-}
-
 test "however its input ends, receive keeps each whole envelope" (
   transfer: BrokenTransfer,
   chunk_size: ChunkSize,
@@ -225,7 +216,48 @@ test "however its input ends, receive keeps each whole envelope" (
     }
   }
 
-  transfer.expect_kept(Stdout.out)
+  var expected = Handset("asha")
+  intake = expected.receive_all(wire.decode(transfer.intact()).items, Clock.now())
+  expect storage.load("asha") == expected
+  expect Stdout.out.utf8_lossy().trim() == intake.reports.map(display.arrival).join("\n")
+}
+
+table Stop  | signal: SignalKind {
+  ctrl_c    | :int
+  terminate | :term
+  hang_up   | :hup
+}
+
+// When the signal comes: during a silence, with the last bytes, or after the link has closed.
+type Timing = waiting | reading | saving
+
+test "whenever receive is stopped, it keeps each whole envelope, and ends by the signal" (
+  transfer: BrokenTransfer,
+  stop: Stop,
+  timing: Timing,
+  is_repeated: Bool,
+) with scenarios {
+  scenarios.run(main, autostart: false, () => {
+    for store in ["stopped", "closed"] { _ = patrol("{store} init asha") }
+    expected = received("closed", transfer.intact())
+
+    set_disk_fault(:slow(10s), optional: true)
+    receiver = start_command("stopped receive -")
+    _ = tasks.sleep(1s)
+    receiver.type_bytes(transfer.arrived())
+    if timing == :saving { receiver.close_input() }
+    if timing != :reading { _ = tasks.sleep(1s) }
+    receiver.signal(stop.signal)
+    _ = tasks.sleep(1s)
+    if is_repeated { receiver.signal(stop.signal) }
+
+    expect receiver.wait_for_exit(5m) == Int(stop.signal.exit_code())
+    expect read_file_bytes("stopped") == read_file_bytes("closed")
+    expect receiver.stdout() == expected
+    if timing != :saving and not transfer.arrived().is_empty() {
+      expect receiver.stderr().contains("cut short")
+    }
+  })
 }
 
 test "input that can't be opened or read is a failure" with scenarios {

@@ -194,4 +194,6 @@ STOPS = (signal.SIGINT, signal.SIGTERM, signal.SIGHUP)
 for stop in STOPS:
     signal.signal(stop, signal.SIG_DFL)
 
-a_receive_that_is_stopped(Pipe(), 350, 200, signal.SIGINT)
+for kind in (Pipe, SerialLine, SerialLineByPath, Connection):
+    for (arrived, kept), stop in itertools.product(BREAKS, STOPS):
+        a_receive_that_is_stopped(kind(), arrived, kept, stop)
