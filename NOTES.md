@@ -56,6 +56,9 @@ None.
   skip a peer because it's on a fragment's route.
 - A transfer that's cut between two envelopes, or cut to nothing, passes for a shorter one, with no
   warning, if its input ends normally. The next summary asks for the rest.
+- After a signal, `receive` reads for another tenth of a second, to collect what had already come.
+  Once it has stopped reading, SIGINT, SIGTERM and SIGHUP wait until it has saved, even if the store
+  is busy. One that it was started to ignore, as by `nohup`, doesn't stop its reading.
 - A serial line's modes are read once, as the command starts, and are never changed. With
   `min 0 time 0`, its input ends after a tenth of a second of silence.
 - If reading a summary fails, `send` exits with 1, even if all of the summary had arrived.

@@ -105,6 +105,11 @@ If reading fails, as when a serial line hangs up or a connection is reset, `rece
 fragment and acknowledgment before the break, prints its usual lines, warns, and exits with 3. If no
 byte had arrived, it exits with 1.
 
+If a link goes silent without closing, press Ctrl-C. At SIGINT, SIGTERM or SIGHUP, `receive` keeps
+what had arrived, prints and warns in the same way, and then ends by that signal. **A forced kill can
+still lose the transfer,** as `kill -9` or a flat battery does, since nothing is saved until the
+reading ends. The store is then as it was, and the next summary asks for those bytes again.
+
 ## A serial line
 
 Put the line in raw mode first, at both ends. Otherwise it changes bytes, and adds some beyond the
@@ -227,8 +232,8 @@ Where the proofs stop:
 - A summary names a report by its 64-bit id. If two reports share an id, which can be arranged on
   purpose, the bytes or the acknowledgment of one are listed for both. Likewise, only a 64-bit
   checksum says that a delivered report is what the camp wrote.
-- That `receive` merges and saves the good part of a cut or damaged transfer is only tested. It
-  keeps nothing if it's stopped while it waits for more.
+- That `receive` merges and saves the good part of a cut or damaged transfer is only tested. So is
+  what it keeps when its link drops or a signal stops it.
 - They're about one handset or one contact. An acknowledgment that arrives is taken on trust.
 - They begin with what was read, and end with what's handed over to be written or saved. They assume
   the claims of Stet's libraries, and don't rule out a panic or running out of memory.

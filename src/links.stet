@@ -2,28 +2,64 @@
 import exec
 import io
 import net
+import sockets
 import tasks
+import unix
+
+const stop_signals: [unix.SignalKind; 3] = [:int, :term, :hup]
+
+// After a signal, there's this long to collect bytes that had arrived but hadn't been read.
+const last_read_time = 100ms
 
 // The bytes that arrived, and the failure that ended them, if the input didn't end normally.
 pub data Reception { bytes: List<u8>, failure: io.Error? }
 
-// Reads standard input if there's no path. It fails only if no byte has arrived.
-pub fn read(path: Path?) -> Reception {
-  var reader = io.reader_or_stdin(path), bytes = List<u8>()
-  silence = if line_modes(path) is some(modes) { closing_silence(modes) } else { none }
-  read_rest(edit reader, silence, edit bytes) catch e {
-    if bytes.is_empty() { fail e }
-    return Reception { bytes, failure: e }
-  }
+// Reads until the input ends or a signal asks the program to stop, and hands `keep` what arrived.
+// No such signal interrupts `keep`. The program ends by it once main has returned. Input that
+// fails before its first byte is a failure.
+pub fn read_and_keep<T: Owned, E>(path: Path?, keep: fn(Reception) -> T fails E) -> T {
+  // Ignoring them covers the instant between the two calls that catch them.
+  sockets.ignore_signals(stop_signals, () => {
+    (reception, stop) = sockets.until_signal(stop_signals, forever, () => read(path))
+    if stop is some(signal) { Signals.exit_with_signal(signal) }
+    if reception.bytes.is_empty() and reception.failure is some(failure) { fail failure }
 
-  Reception { bytes, failure: none }
+    sockets.receive_signals(stop_signals, signals => {
+      kept = keep(reception)
+      if stop is none and signals.next(wait: 0s) is some(signal) {
+        Signals.exit_with_signal(signal)
+      }
+
+      kept
+    })
+  })
 }
 
-// Like `read`, for input that's of no use in part.
+// Reads input that's of no use in part.
 pub fn read_whole(path: Path?) -> List<u8> {
   reception = read(path)
   if reception.failure is some(failure) { fail failure }
   reception.bytes
+}
+
+// Reads standard input if there's no path.
+fn read(path: Path?) -> Reception {
+  var bytes = List<u8>()
+  read_into(path, edit bytes) catch e { return Reception { bytes, failure: e } }
+  Reception { bytes, failure: none }
+}
+
+fn read_into(path: Path?, edit bytes: List<u8>) {
+  var reader = io.reader_or_stdin(path)
+  silence = if line_modes(path) is some(modes) { closing_silence(modes) } else { none }
+  read_rest(edit reader, silence, edit bytes) catch e {
+    if tasks.is_canceled() {
+      // However this ends, it's `e` that broke off the contact.
+      tasks.uncanceled(last_read_time, () => read_rest(edit reader, none, edit bytes)) catch _ {}
+    }
+
+    fail e
+  }
 }
 
 fn read_rest(edit reader: io.Reader, silence: Duration?, edit bytes: List<u8>) {

@@ -215,18 +215,20 @@ fn receive(store: Path, transfer: Path?) {
 
   claim if succeeds { Handset.receive_all returned _ }
 
-  reception = links.read(transfer)
-  decoded = wire.decode(reception.bytes)
-  now = Clock.now()
-  intake = storage.change(store, (edit handset) => handset.receive_all(decoded.items, now))
-
   var warnings = List<Text>()
-  if reception.failure is some(failure) { warnings.push("the contact was cut short: {failure}") }
-  if decoded.damaged_at is some(position) {
-    warnings.push(
-      "the transfer is damaged or cut short, so only its first {position} bytes were used"
-    )
-  }
+  intake = links.read_and_keep(transfer, reception => {
+    if reception.failure is some(failure) { warnings.push("the contact was cut short: {failure}") }
+
+    decoded = wire.decode(reception.bytes)
+    if decoded.damaged_at is some(position) {
+      warnings.push(
+        "the transfer is damaged or cut short, so only its first {position} bytes were used"
+      )
+    }
+
+    now = Clock.now()
+    storage.change(store, (edit handset) => handset.receive_all(decoded.items, now))
+  })
 
   for progress in intake.reports {
     Console.print(display.arrival(progress))

@@ -3,6 +3,7 @@ import server/scenarios {
   CommandResult, check_all_or_nothing, check_concurrent, main_host, read_file_bytes, run_command,
   set_disk_fault, start_command, write_file,
 }
+import sockets { FakeSignals }
 import system { FakeDisk, FakeStdin, FakeStdout, FsError }
 import tasks
 import unix { FakeTerminal, SignalKind }
@@ -206,7 +207,8 @@ test "however its input ends, receive keeps each whole envelope" (
   storage.create("asha", "asha")
   arrived = transfer.arrived()
   with Stdin = FakeLink { unread: arrived, chunk_size, failure },
-      Terminal = FakeTerminal { attached: false } {
+      Terminal = FakeTerminal { attached: false },
+      Signals = FakeSignals.new() {
     if failure is none and arrived == transfer.intact() {
       receive("asha", none)
     } else if arrived.is_empty() {
@@ -257,6 +259,16 @@ test "whenever receive is stopped, it keeps each whole envelope, and ends by the
     if timing != :saving and not transfer.arrived().is_empty() {
       expect receiver.stderr().contains("cut short")
     }
+  })
+}
+
+test "a receive that's stopped before its first byte still ends by the signal" with scenarios {
+  stop = each(Stop.all)
+  with_handsets(() => {
+    receiver = start_command("asha receive -")
+    _ = tasks.sleep(1s)
+    receiver.signal(stop.signal)
+    expect receiver.wait_for_exit(1s) == Int(stop.signal.exit_code())
   })
 }
 
