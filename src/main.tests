@@ -1,7 +1,7 @@
 // These tests run the real main on a simulated machine.
 import server/scenarios {
   CommandResult, check_all_or_nothing, check_concurrent, main_host, read_file_bytes, run_command,
-  set_disk_fault, start_command, write_file,
+  remove_file, set_disk_fault, start_command, write_file,
 }
 import sockets { FakeSignals }
 import system { FakeDisk, FakeStdin, FakeStdout, FsError }
@@ -691,6 +691,20 @@ test "a whole report that fails its checksum isn't acknowledged" with scenarios 
   with_handsets(() => {
     transfer = addressed_transfer(0, 18) + faulty_addressed_transfer() + addressed_transfer(26)
     expect received("base", transfer) == "{addressed_label()}: 56/56 bytes, held (checksum)\n"
+  })
+}
+
+const kept_one = "removed 0 expired reports\nkept 1 undelivered report\n"
+
+test "a report that expires before it's delivered outlasts prune" with scenarios {
+  with_handsets(() => {
+    id = patrol("asha add log --to base").trim()
+    _ = meet("asha", "base", 500)
+    _ = tasks.sleep(168h)
+    expect patrol("base prune") == kept_one
+    expect patrol("base deliver inbox") == "{id}-asha-log\n"
+    remove_file("inbox/{id}-asha-log")
+    expect patrol("base prune") == "removed 1 expired report\n"
   })
 }
 
