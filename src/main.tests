@@ -708,6 +708,76 @@ test "a report that expires before it's delivered outlasts prune" with scenarios
   })
 }
 
+// Prunes a week from now, and then puts the clock back, so that reports can arrive again.
+fn prune_late(handset: Str) -> Text {
+  main_host().move_clock(168h)
+  printed = patrol("{handset} prune")
+  main_host().move_clock(-168h)
+  printed
+}
+
+type Chore =
+  | receive_part
+  | receive_whole
+  | dispute_and_settle
+  | deliver
+  | deliver_while_held
+  | copy_file_in
+  | block_file
+  | move_file
+  | discard
+  | prune
+
+type Chores = List<Chore> where it.size <= 12
+
+test "prune removes a complete report from its addressee only once it has been delivered" (
+  chores: Chores,
+) with scenarios {
+  scenarios.run(main, autostart: false, () => {
+    report = report_to("base", expiry: (Clock.now() + 24h).seconds())
+    id = wire.id_of(report)
+    file = "inbox/{id}-camp-log"
+    _ = patrol("base init base")
+    var stored = 0, is_delivered = false
+    for chore in [Chore.receive_whole] + chores + [Chore.prune] {
+      match chore {
+        :receive_part | :receive_whole => {
+          end = if chore == :receive_part { 30 } else { sighting.size }
+          _ = received("base", wire.encode(Fragment { ..fragment(0, end), report }))
+          stored = max(stored, end)
+        }
+        :dispute_and_settle | :deliver_while_held => if stored > 0 {
+          _ = received("base", wire.encode(Fragment { report, piece: piece(0, "Lion") }))
+          if chore == :deliver_while_held { _ = run_command("base deliver inbox") }
+          expect prune_late("base") == "removed 0 expired reports\n"
+          _ = patrol("base settle {id} 1 --keep stored")
+        }
+        :deliver => {
+          _ = run_command("base deliver inbox")
+          if stored == sighting.size and read_file_bytes(file) == sighting.bytes {
+            is_delivered = true
+          }
+        }
+        :copy_file_in => write_file(file, sighting)
+        :block_file => write_file(file, "something else")
+        :move_file => remove_file(file)
+        :discard => {
+          _ = run_command("base discard {id}")
+          (stored, is_delivered) = (0, false)
+        }
+        :prune => if stored == sighting.size and not is_delivered {
+          expect prune_late("base") == kept_one
+          expect patrol("base status").contains("56/56")
+        } else {
+          removed = if stored > 0 { "1 expired report" } else { "0 expired reports" }
+          expect prune_late("base") == "removed {removed}\n"
+          (stored, is_delivered) = (0, false)
+        }
+      }
+    }
+  })
+}
+
 fn acknowledgment() -> List<u8> { wire.encode_acknowledgment(report_to("base")) }
 
 test "an acknowledgment is stored with no byte of its report, and fragments still merge"
