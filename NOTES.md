@@ -26,6 +26,7 @@ None.
     that had arrived.
 17. Without `--fragment-size`, a transfer is byte for byte what it was before there was that option.
 18. However a link ends, `receive` keeps every whole fragment and acknowledgment before the break.
+19. `prune` never removes a complete report from its addressee before it's delivered.
 
 ## Other rules
 - A held report isn't passed on, so that doubtful bytes don't spread. One bad fragment stops it on
@@ -82,5 +83,8 @@ None.
   side, and only that side can be kept.
 - `deliver` never replaces a file. It writes a report again if its file has been moved away, and a
   later conflict doesn't take back a file that was delivered.
+- `deliver` changes the store only to record the first delivery of a report that's addressed to this
+  handset. A later conflict, or the same report arriving again, doesn't undo that record.
+- `prune`'s count of undelivered reports leaves out those that are held, which it keeps anyway.
 - `-o` replaces the file that it names, unless that's an undamaged store, of any handset.
 - Nothing is removed from a store unless someone runs `settle`, `discard` or `prune`.

@@ -73,6 +73,10 @@ Its counts of fragments and of bytes left cover groups 2 and 3.
 - `acknowledged` means that the report has been complete in the addressee's store, and not that
   anyone has run `deliver` or read it. A later conflict doesn't undo it, and shows as
   `held (conflict), acknowledged`.
+- **The addressee keeps a complete report until it's delivered,** even past its expiry, and `prune`
+  adds a line such as `kept 1 undelivered report`. Once `deliver` has written its file, or found the
+  right one there, it's pruned like any other, even if the file has been moved. A report in an older
+  store, or one that's discarded and received again, starts as undelivered.
 - Older handsets are sent only unaddressed reports, and can't read an updated handset's summary. An
   older store still opens, but once this version has changed it, an older version may refuse it.
 
@@ -141,12 +145,12 @@ Each begins with `patrol STORE`.
 | `summary -o FILE` | Writes this handset's receipt summary. |
 | `send SUMMARY -a BYTES [--fragment-size BYTES] -o FILE` | Writes a transfer of what the peer lacks, in the order above. It's empty if nothing is needed or nothing fits. `--fragment-size`, which is at least 1, is the most bytes of a report in one fragment, not counting its header or envelope. |
 | `receive TRANSFER` | Merges a transfer. If it's damaged or cut short, or its link drops, what came before that is kept. Acknowledgments are silently ignored if they've expired, or their report is addressed to this handset. |
-| `deliver FOLDER` | Writes each complete report to `FOLDER/ID-ORIGIN-NAME`, and prints the new names. It skips those that are addressed to other handsets. |
+| `deliver FOLDER` | Writes each complete report to `FOLDER/ID-ORIGIN-NAME`, and prints the new names. It skips those that are addressed to other handsets, and records in the store that those to this one are delivered. |
 | `status` | Lists the reports. |
 | `review ID` | Shows a report's pieces and routes, and both sides of each conflict. |
 | `settle ID N --keep stored\|incoming` | Decides conflict N, and lists those that are left, numbered afresh. |
 | `discard ID` | Forgets a report and its acknowledgment, so that peers send it again. |
-| `prune` | Forgets expired reports that aren't held, and their acknowledgments. Run `deliver` first if you want them. |
+| `prune` | Forgets expired reports that aren't held, and their acknowledgments. It keeps a complete one that's addressed to this handset until it's delivered. Run `deliver` first if you want those with no addressee. |
 
 A report is *held* if two of its fragments disagree where they overlap, or if all its bytes have
 arrived and fail its checksum. It's then neither delivered nor passed on. Settle its conflicts, or
@@ -166,7 +170,7 @@ only "by the peer's clock", and still exits with 0. The peer's time is never sto
 
 The exit code is 0 for success, 1 for a failure and 2 for a wrong command line. It's 3 if `add`,
 `receive` or `deliver` did what it could, but met a held report, a damaged transfer, a link that
-dropped or a file that it couldn't write.
+dropped, a file that it couldn't write or a delivery that it couldn't record.
 
 The checksums catch accidents. Nothing is encrypted or signed, and camps are trusted not to forge
 ids. Two reports with one id take under a minute to make on purpose, and a handset that has one is
@@ -225,8 +229,10 @@ Of removing:
 - Settling advises the other side only if that side is whole and matches the checksum. If it advises
   the incoming side, keeping that side succeeds.
 - Settling and discarding leave the other reports as they were.
-- Pruning removes just the reports that have expired and aren't held, delivered or not, and leaves
-  the rest as they were.
+- Pruning removes just the reports that have expired and aren't held, except for complete ones that
+  are addressed to this handset and aren't recorded as delivered. It leaves the rest as they were.
+- `deliver` records a delivery only after it has written the report's bytes to a file, or found them
+  there.
 
 Where the proofs stop:
 - A summary names a report by its 64-bit id. If two reports share an id, which can be arranged on
@@ -244,7 +250,7 @@ end, and that an acknowledgment's report has an addressee.
 Only tested:
 - The commands' own work: reading the command line, finding a report by its id, passing the right
   store and time to the proved code, files and pipes, and all that's printed, including `review`.
-- A store reads back as it was written, and one from before addressing still opens. Damage to a
+- A store reads back as it was written, and one from an older version still opens. Damage to a
   store, a transfer or a summary is noticed, unless a transfer is cut exactly between envelopes.
 - `-o` never replaces a store. It's proved to check first, but recognizing one is only tested.
 - Merging and settling keep each byte's route, and where a transfer's fragments overlap, the first
@@ -257,6 +263,7 @@ Only tested:
 - A transfer, and the count of bytes left, are just what they'd be with the expired reports gone.
 - `settle` refuses a choice only if it would lose a copy that matches the checksum, or leave a whole
   report that doesn't.
+- No other command makes a report count as delivered, and a delivered one is then pruned.
 - A serial line answers alike by its path and as `-`. A pseudo-terminal plays the line.
 - The store survives a kill, a power loss, a failing disk and two commands at once.
 - A 50 MB report, 1,000 reports, 100,000 acknowledgments, a report in 50,000 shuffled fragments that

@@ -10,6 +10,8 @@ pub type Assembly {
   pub readonly disputed: List<Piece>,
   // The report is known to have been complete at its addressee, whatever is here now.
   pub readonly is_acknowledged: Bool = false,
+  // This handset is the report's addressee, and has written its file.
+  pub readonly is_delivered: Bool = false,
 }
   // No piece runs past the report's end. A store that breaks this is refused as it's loaded.
   claim every piece in @merged.pieces { piece.end() <= @report.size }
@@ -55,6 +57,12 @@ pub fn Assembly.acknowledge(edit self) {
   @is_acknowledged = true
 }
 
+pub fn Assembly.mark_delivered(edit self) {
+  claim identical(self, Assembly { ..old self, is_delivered: true })
+
+  @is_delivered = true
+}
+
 // The report has a conflict, or all its bytes have arrived and fail its checksum.
 pub spec fn Assembly.needs_review(self) -> Bool {
   @disputed.size > 0 or (@merged.is_whole(@report.size) and not @report.matches(@merged.joined()))
@@ -95,6 +103,7 @@ pub type SettleError = no_such_conflict | other_side_is_right | fails_checksum
 // Decides the conflict over `disputed[index]`. Other conflicts that this resolves go too.
 pub fn Assembly.settle(edit self, index: Size, keep: Side) {
   claim @report == old @report and @is_acknowledged == old @is_acknowledged
+  claim @is_delivered == old @is_delivered
   claim if fails { identical(self, old self) }
   claim if succeeds { @is_after_settling(old self, index, keep) }
   claim if succeeds {

@@ -31,9 +31,17 @@ pub spec fn Handset.knows_acknowledged(self, report: Report) -> Bool {
   @assemblies.get(report) is some(assembly) and assembly.is_acknowledged
 }
 
+spec fn Handset.has_delivered(self, report: Report) -> Bool {
+  @assemblies.get(report) is some(assembly) and assembly.is_delivered
+}
+
 // The report is addressed to this handset, and is whole, matches its checksum and isn't held.
 spec fn Handset.has_arrived(self, report: Report) -> Bool {
   report.addressee == @name and @assemblies.get(report) is some(assembly) and assembly.is_complete()
+}
+
+spec fn Handset.awaits_delivery(self, report: Report) -> Bool {
+  @has_arrived(report) and not @has_delivered(report)
 }
 
 // The two handsets have just the same of this report, down to its routes, or both lack it.
@@ -350,19 +358,56 @@ pub fn Handset.discard(edit self, report: Report) {
   @assemblies.retain((other, _) => other != report)
 }
 
-// Forgets the expired reports, apart from those that await review, and returns how many went.
-pub fn Handset.prune(edit self, now: Moment) -> Int {
+// Notes that a report's file has been written. If another command has discarded the report since
+// then, whatever part of it has arrived again stays undelivered.
+pub fn Handset.record_delivery(edit self, report: Report) {
+  claim @differs_only_in(old self, report) and @has_same_pieces(old self, report)
+  claim @knows_acknowledged(report) == (old self).knows_acknowledged(report)
+  claim not @awaits_delivery(report)
+
+  edit assembly = @assemblies.get(report) else return
+  if assembly.matches_checksum() { assembly.mark_delivered() }
+}
+
+// How many expired reports were removed, and how many were kept only because they await delivery.
+pub data Pruning { removed: Int, undelivered: Int }
+
+// Forgets the expired reports, apart from those that await review or delivery.
+pub fn Handset.prune(edit self, now: Moment) -> Pruning {
   claim every report, assembly in old @assemblies {
     is_live = now < Moment.from_seconds(report.expiry)
-    @assemblies.has(report) == (is_live or assembly.needs_review())
+    @assemblies.has(report)
+      == (is_live or assembly.needs_review() or (old self).awaits_delivery(report))
+  }
+
+  // Whatever the time is, an addressee can still read each report that it has yet to deliver.
+  claim every report, assembly in old @assemblies {
+    if report.addressee == @name and not assembly.is_delivered and assembly.contents() is not none {
+      @has_same(old self, report)
+    }
   }
 
   claim every report, _ in @assemblies { @has_same(old self, report) }
   claim @name == old @name
 
-  before = @assemblies.size
-  @assemblies.retain((report, assembly) => not report.is_expired(now) or assembly.state().is_held)
-  before - @assemblies.size
+  var spent = Set<Report>(), undelivered = 0
+  for report, assembly in @assemblies {
+    invariant every other, stored in @assemblies {
+      is_kept = not other.is_expired(now) or stored.needs_review() or @awaits_delivery(other)
+      spent.has(other) == (not _rest.has(other) and not is_kept)
+    }
+
+    if not report.is_expired(now) { continue }
+    state = assembly.state()
+    if state == :complete and report.is_addressed_to(@name) and not assembly.is_delivered {
+      undelivered += 1
+    } else if not state.is_held {
+      spent.add(report)
+    }
+  }
+
+  @assemblies.retain((report, _) => not spent.has(report))
+  Pruning { removed: spent.size, undelivered }
 }
 
 // Gives the time and this handset's name. Of every report that a peer might still send, it confirms

@@ -124,5 +124,18 @@ test "a report that's known only by its acknowledgment has no receipt, and is pr
   _ = handset.receive_all([:acknowledgment(report)], start)
   summary = handset.summary(start)
   expect summary.lists_acknowledged(wire.id_of(report)) and summary.receipts.is_empty()
-  expect handset.prune(Moment.from_seconds(report.expiry)) == 1 and handset == Handset("asha")
+  expect handset.prune(Moment.from_seconds(report.expiry)) == Pruning { removed: 1, undelivered: 0 }
+  expect handset == Handset("asha")
+}
+
+test "a delivery isn't recorded of a report that was discarded while its file was written" {
+  report = report_to("base")
+  var handset = Handset("base")
+  if each(true, false) {
+    expect handset.receive(Fragment { ..fragment(0, 9), report }, start)
+  }
+
+  handset.record_delivery(report)
+  expect handset.receive(whole(report), start)
+  expect handset.prune(Moment.from_seconds(report.expiry)) == Pruning { removed: 0, undelivered: 1 }
 }

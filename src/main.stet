@@ -31,7 +31,7 @@ type Command =
   | review(id: ReportId)  // show a report's pieces, routes and conflicts
   | settle(id: ReportId, conflict: ConflictNumber, SettleOptions)  // decide one conflict
   | discard(id: ReportId)  // forget a report
-  | prune  // forget expired reports that aren't held, delivered or not
+  | prune  // forget expired reports that aren't held or waiting to be delivered here
 
 type ConflictNumber = Size where it >= 1
 
@@ -91,6 +91,8 @@ claim never uses deliver_one except [deliver]
 claim never uses Mosaic.overwrite except [Assembly.settle]
 claim never uses Assembly.settle except [settle]
 claim never uses Assembly.acknowledge except [Handset.receive_all, Handset.settle]
+claim never uses Assembly.mark_delivered except [Handset.record_delivery]
+claim never uses Handset.record_delivery except [deliver]
 claim never uses Handset.discard except [discard]
 claim never uses Handset.prune except [prune]
 
@@ -243,11 +245,38 @@ fn receive(store: Path, transfer: Path?) {
 }
 
 fn deliver(store: Path, folder: Path) {
-  claim before deliver_one(_, written) {
-    last Assembly.contents returned some(whole) and written == whole
+  claim before Handset.record_delivery(_, report) {
+    last write_reports returned delivery and delivery.unrecorded.has(report)
   }
 
-  claim before deliver_one(_, _) {
+  var delivery = write_reports(store, folder)
+  if not delivery.unrecorded.is_empty() {
+    storage.change(store, (edit handset) => {
+      for report in delivery.unrecorded { handset.record_delivery(report) }
+    }) catch e {
+      delivery.warnings.push("couldn't record the delivery: {e}")
+    }
+  }
+
+  if not delivery.warnings.is_empty() { fail NeedsAttention { warnings: delivery.warnings } }
+}
+
+// `unrecorded` has the reports to this handset whose files are there, though its store doesn't say
+// so.
+data Delivery { unrecorded: List<Report>, warnings: List<Text> }
+
+fn write_reports(store: Path, folder: Path) -> Delivery {
+  claim if succeeds {
+    every delivered in result.unrecorded { deliver_one(report: delivered) returned _ }
+  }
+
+  claim before deliver_one(_, report, written) {
+    last Assembly.contents(assembly) returned some(whole)
+      and assembly.report == report
+      and written == whole
+  }
+
+  claim before deliver_one(_, _, _) {
     last storage.load returned loaded
       and last Assembly.contents(assembly) returned _
       and (assembly.report.addressee is none or assembly.report.addressee == loaded.name)
@@ -255,7 +284,7 @@ fn deliver(store: Path, folder: Path) {
 
   handset = storage.load(store)
   io.make_folders(folder)
-  var warnings = List<Text>()
+  var unrecorded = List<Report>(), warnings = List<Text>()
   for report, assembly in handset.assemblies {
     if report.addressee is some(addressee) and addressee != handset.name { continue }
     contents = assembly.contents() else {
@@ -263,28 +292,36 @@ fn deliver(store: Path, folder: Path) {
       continue
     }
 
-    name = "{wire.id_of(report)}-{report.origin}-{report.name}"
-    is_new = deliver_one("{folder}/{name}", contents) catch e {
+    deliver_one(folder, report, contents) catch e {
       warnings.push("couldn't deliver {e}")
       continue
     }
 
-    if is_new { Console.print(name) }
+    if report.is_addressed_to(handset.name) and not assembly.is_delivered {
+      unrecorded.push(report)
+    }
   }
 
-  if not warnings.is_empty() { fail NeedsAttention { warnings } }
+  Delivery { unrecorded, warnings }
 }
 
-// Returns false if the report was delivered before. A file with other contents is never replaced.
-fn deliver_one(path: Path, contents: [u8]) -> Bool {
+// Writes a report's file and prints its name, unless it's already there. A file with other contents
+// is never replaced.
+fn deliver_one(folder: Path, report: Report, contents: [u8]) {
+  claim if succeeds {
+    io.save_new(data: contents) returned _ or (last io.read returned found and found == contents)
+  }
+
+  name = "{wire.id_of(report)}-{report.origin}-{report.name}"
+  path: Path = "{folder}/{name}"
   if io.exists(path) and io.read(path) == contents {
     // The run that wrote it may have been killed before its name reached the disk.
     io.sync_parent(path)
-    return false
+    return
   }
 
   io.save_new(path, contents)
-  true
+  Console.print(name)
 }
 
 fn review(store: Path, id: ReportId) {
@@ -317,8 +354,13 @@ fn discard(store: Path, id: ReportId) {
 
 fn prune(store: Path) {
   now = Clock.now()
-  count = storage.change(store, (edit handset) => handset.prune(now))
-  Console.print("removed {count.with_noun("expired report", "expired reports")}")
+  pruning = storage.change(store, (edit handset) => handset.prune(now))
+  Console.print("removed {pruning.removed.with_noun("expired report", "expired reports")}")
+  if pruning.undelivered > 0 {
+    Console.print(
+      "kept {pruning.undelivered.with_noun("undelivered report", "undelivered reports")}"
+    )
+  }
 }
 
 fn find_report(handset: Handset, id: ReportId) -> Report {

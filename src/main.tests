@@ -778,6 +778,67 @@ test "prune removes a complete report from its addressee only once it has been d
   })
 }
 
+test "prune keeps and counts only the expired reports that this handset has to deliver"
+    with scenarios {
+  with_handsets(() => {
+    for options in ["--to base", "--to base --name again", "--to bala", "--name open"] {
+      _ = patrol("asha add log {options}")
+    }
+
+    _ = patrol("asha {add_log} --to base")
+    _ = meet("asha", "base", 900)
+    expect prune_late("base") == "removed 2 expired reports\nkept 2 undelivered reports\n"
+    expect prune_late("asha") == "removed 4 expired reports\n"
+  })
+}
+
+// The base has a report to deliver, which expires in a week. `scene` gets the name of its file.
+fn with_undelivered_report(scene: fn(Str)) {
+  with_handsets(() => {
+    id = patrol("asha add log --to base").trim()
+    _ = patrol("base deliver inbox")
+    _ = meet("asha", "base", 500)
+    scene("{id}-asha-log")
+  })
+}
+
+test "whenever the disk fails under deliver, the report is left in its file or in the store"
+    with scenarios {
+  good_syncs = each(0..8)
+  with_undelivered_report(name => {
+    set_disk_fault(:error_after(good_syncs), optional: true)
+    outcome = run_command("base deliver inbox")
+    set_disk_fault(:ok)
+    main_host().power_loss()
+
+    is_kept = prune_late("base") == kept_one
+    expect is_kept or read_file_bytes("inbox/{name}") == sighting.bytes
+    if outcome.exit_code == 0 { expect not is_kept }
+  })
+}
+
+test "deliver writes the files and warns, if it can't record a delivery" with scenarios {
+  with_undelivered_report(name => {
+    // There's room for the report, but not for the store.
+    main_host().edit_disk(disk => { disk.max_file_size = sighting.size })
+    outcome = run_command("base deliver inbox")
+    expect outcome.exit_code == 3 and outcome.stdout == "{name}\n"
+    expect outcome.stderr.contains("couldn't record the delivery")
+    expect read_file_bytes("inbox/{name}") == sighting.bytes
+    expect prune_late("base") == kept_one
+
+    // A report with no addressee needs no record.
+    expect patrol("camp deliver inbox") == "{delivered_name()}\n"
+  })
+}
+
+test "a delivery is recorded safely beside another command" with scenarios {
+  with_undelivered_report(name => {
+    other = each("base {add_log}", "base discard {name[..16]}")
+    check_concurrent("base deliver inbox", other)
+  })
+}
+
 fn acknowledgment() -> List<u8> { wire.encode_acknowledgment(report_to("base")) }
 
 test "an acknowledgment is stored with no byte of its report, and fragments still merge"

@@ -51,3 +51,18 @@ test "a store from before reports had addressees still opens" {
 
   expect decode(saved) == handset
 }
+
+test "in a store from before deliveries were recorded, a report starts as undelivered" {
+  saved = codec.from_hex(
+    "48b50182df3089f144626173656286df30304387abbec87bf1fcfa436c6f674463616d701f49fdae8c2f7be3"
+      + "7b44626173651b00286bee183884502d49a3aae72ef186df30304387abbec87bf1fcfa436c6f674463616d70"
+      + "1f49fdae8c2f7be37b44626173651b00286bee1838a103b5b502c714d258385469677265737320542d313720"
+      + "776974682074776f2063756273206174207468652065617374207761746572686f6c652c2030363a34302e00"
+      + "6144626173650160c95e3d0b"
+  ) else panic("that's hex")
+
+  var handset = decode(saved)
+  report = samples.report_to("base")
+  expect handset.prune(Moment.from_seconds(report.expiry)).undelivered == 1
+  expect handset.assemblies[report].contents() == samples.sighting.bytes
+}
