@@ -7,7 +7,7 @@ import sockets { FakeSignals }
 import system { FakeDisk, FakeStdin, FakeStdout, FsError }
 import tasks
 import unix { FakeTerminal, SignalKind }
-import ./fragments { Fragment }
+import ./fragments { Fragment, Piece }
 import ./samples { fragment, piece, report_of, report_to, sighting }
 
 const expiry = "2096-10-02T07:06:40Z"
@@ -572,6 +572,83 @@ test "a right copy that a fragment size divides holds the report, but isn't poin
     expect not patrol("base review {log_id()}").contains("checksum")
     expect patrol("base settle {log_id()} 1 --keep incoming")
       .starts_with("{log_id()} log from camp: 56/56 bytes, complete\n")
+  })
+}
+
+fn transfer_of(name: Name, contents: Str, parts: [Piece]) -> List<u8> {
+  report = report_of(contents, name, 4_040_197_192)
+  parts.flat_map(part => wire.encode(Fragment { report, piece: part }))
+}
+
+test "a right copy that came divided is pointed out, and can't be dropped" with scenarios {
+  alerts = transfer_of("alert", "tiger at gate 4, ref 2463492", [
+    piece(0, "tiger at gate 9, ref 2463499", ["bala"]),
+    piece(0, "tiger at gate 4,"),
+    piece(16, " ref 2463492"),
+  ])
+  logs = transfer_of("log", "all quiet at km 7, ref 146043", [
+    piece(0, "all quiet at km 1", ["bala"]),
+    piece(0, "all quiet at km 7, r"),
+    piece(20, "ef 146043"),
+  ])
+  counts = transfer_of("count", "3 cubs at the ford, ref 377060", [
+    piece(0, "3 cubs"),
+    piece(0, "8 cubs at the fo", ["bala"]),
+    piece(16, "rd, ref 377060", ["bala"]),
+  ])
+
+  with_handsets(() => {
+    outcome = run_command("asha receive -", input: alerts + logs + counts)
+    expect outcome.exit_code == 3 and outcome.stderr.contains("held")
+    expect outcome.stdout.lines() == [
+      "7cfa80c5f5951707 alert from camp: 28/28 bytes, held (conflict)",
+      "e9315211118991df log from camp: 26/29 bytes, held (conflict)",
+      "43cacff2a1b20a55 count from camp: 20/30 bytes, held (conflict)",
+    ]
+
+    for id in ["e9315211118991df", "7cfa80c5f5951707"] {
+      expect run_command("asha settle {id} 1 --keep stored")
+        == refusal("that fails the report's checksum, so keep the other side or discard it")
+    }
+
+    expect patrol("asha review 7cfa80c5f5951707").lines() == [
+      "7cfa80c5f5951707 alert from camp: 28/28 bytes, held (conflict)",
+      "  bytes 0-27 by camp > bala > asha",
+      "conflict 1",
+      "  from byte 14:",
+      `    stored    "9, ref 2463499"  bytes 0-27 by camp > bala > asha`,
+      `    incoming  "4,"  bytes 0-15 by camp > asha`,
+      "  the incoming bytes match the report's checksum",
+      "conflict 2",
+      "  from byte 27:",
+      `    stored    "9"  bytes 0-27 by camp > bala > asha`,
+      `    incoming  "2"  bytes 16-27 by camp > asha`,
+      "  the incoming bytes match the report's checksum",
+    ]
+
+    expect patrol("asha settle 7cfa80c5f5951707 1 --keep incoming").lines() == [
+      "7cfa80c5f5951707 alert from camp: 28/28 bytes, held (conflict)",
+      "  bytes 0-15 by camp > asha",
+      "  bytes 16-27 by camp > bala > asha",
+      "conflict 1",
+      "  from byte 27:",
+      `    stored    "9"  bytes 16-27 by camp > bala > asha`,
+      `    incoming  "2"  bytes 16-27 by camp > asha`,
+      "  the incoming bytes match the report's checksum",
+    ]
+
+    expect patrol("asha settle 7cfa80c5f5951707 1 --keep incoming").lines() == [
+      "7cfa80c5f5951707 alert from camp: 28/28 bytes, complete",
+      "  bytes 0-27 by camp > asha",
+      "the stored bytes match the report's checksum",
+    ]
+
+    // A divided copy that's wrong can still be dropped.
+    expect patrol("asha settle 43cacff2a1b20a55 1 --keep stored").lines() == [
+      "43cacff2a1b20a55 count from camp: 20/30 bytes, partial",
+      "  bytes 0-5 by camp > asha",
+      "  bytes 16-29 by camp > bala > asha",
+    ]
   })
 }
 
