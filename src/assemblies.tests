@@ -108,9 +108,18 @@ fn Model.state(self) -> State {
   if @is_right() { :complete } else if @cells.size == truth.size { :bad_checksum } else { :partial }
 }
 
-// The side of a conflict that alone is the truth, if either is.
+// The incoming sides agree with each other, and give the truth when they're laid over the cells.
+fn Model.is_right_with_all_incoming(self) -> Bool {
+  var laid = Model {}
+  for incoming in @conflicts { laid.add(incoming) }
+  for at, cell in @cells { _ = laid.cells.get_or_insert(at, cell) }
+  laid.state() == :complete
+}
+
+// The side of a conflict that the checksum vouches for, if there is one.
 fn Model.right_side(self, index: Size) -> Side? {
   if @is_right() { return :stored }
+  if @is_right_with_all_incoming() { return :incoming }
   if @conflicts[index].bytes == truth.bytes { :incoming } else { none }
 }
 

@@ -1,3 +1,4 @@
+import sim
 import ./samples { piece, report_of, twins }
 
 const size = 600
@@ -61,6 +62,42 @@ test "review points out just the conflicts that the checksum decides for the inc
 
   expect verdicts(twins.0, [twins.0, twins.1])
     == ["conflict 1", "the stored bytes match the report's checksum"]
+}
+
+// What's stored at an offset before the right copy comes, and whether that's divided there.
+data Cell { stored: Stored, is_cut: Bool, overlaps: Bool }
+
+type Stored = missing | right | wrong
+type Cells = List<Cell> where 1 <= it.size <= 16
+
+test "however a right copy is divided, review points it out, and settling ends with it" (
+  cells: Cells,
+  is_reversed: Bool,
+) {
+  truth = List.filled_by(cells.size, at => u8(at))
+  var assembly = Assembly(report_of(truth)), parts = List<Piece>(), start = 0
+  for at, cell in cells {
+    if cell.stored != :missing {
+      assembly.add(piece(at, [if cell.stored == :right { truth[at] } else { u8('?') }]))
+    }
+
+    if cell.is_cut or at + 1 == cells.size {
+      parts.push(piece(start, truth[start..at + 1], ["asha"]))
+      start = if cell.overlaps { at } else { at + 1 }
+    }
+  }
+
+  if is_reversed { parts.reverse() }
+  for part in parts { assembly.add(part) }
+
+  while not assembly.disputed.is_empty() {
+    expect review(assembly).count("the incoming bytes match") == assembly.disputed.size
+    index = Sim.below(assembly.disputed.size)
+    expect assembly.settle(index, :stored) fails :other_side_is_right
+    assembly.settle(index, :incoming)
+  }
+
+  expect assembly.contents() == truth
 }
 
 fn number(digits: Str) -> Int { digits.to_int() else panic("review prints a number here") }
