@@ -14,8 +14,8 @@ None.
 8. A summary never confirms a byte that the handset lacks.
 9. A change to one report never changes another, and settling a conflict replaces no byte outside
    the piece that's kept.
-10. Settling never throws away a whole copy that matches the checksum in favor of bytes that don't.
-    A copy in several fragments doesn't count as whole.
+10. Settling never throws away bytes that `review` says match the checksum, whether they're one
+    whole copy or a divided one.
 11. A transfer has nothing of a report that has expired by the sender's clock or by the summary's
     time, and leaves out no other byte that it would send with those reports gone.
 12. An acknowledgment starts only at the addressee, and only once the report is complete there.

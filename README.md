@@ -102,8 +102,8 @@ of 100 about 40%. Choose one that's many times a header, and well below what a c
 carries. For a contact that will last, leave it out.
 
 The size is for that contact alone. The fragments are ordinary ones, which older handsets are sent
-too, and the receiver joins them again. But a report that's divided no longer counts as a whole copy
-in a conflict (see below).
+too, and the receiver joins them again. But in a conflict, a right copy that's divided is
+recognized only within the limit that's given below.
 
 If reading fails, as when a serial line hangs up or a connection is reset, `receive` keeps each whole
 fragment and acknowledgment before the break, prints its usual lines, warns, and exits with 3. If no
@@ -159,10 +159,13 @@ elsewhere too, so settle its other conflicts first, or discard it.
 
 If a conflict's incoming side is the whole report and matches the checksum, and the stored bytes
 don't, `review` says so, and `settle` refuses to keep the stored side. The report is still held
-until someone settles it. A right copy that arrives in several fragments doesn't count as whole,
-which is likeliest for a report that's too large for one contact, or that `--fragment-size` divides.
-If the stored side is partial, `review` then gives no hint, and `settle --keep stored` can drop the
-right bytes.
+until someone settles it.
+
+The same goes for each conflict of a right copy that came divided. That's when the incoming sides all
+agree with each other, and laying them all over the stored bytes gives the whole report, matching its
+checksum, while the stored bytes alone don't. **No other combination is tried.** So while a byte is
+missing, or if any incoming side is wrong, `review` gives no hint about a divided copy, and
+`settle --keep stored` can drop its right bytes, whether the stored side is partial or whole.
 
 Handsets' clocks needn't agree. A summary carries its writer's time, and `send` leaves out any report
 that has expired by that time or by its own clock. It says on standard error how many have expired
@@ -226,8 +229,10 @@ Of removing:
   their place. Each other conflict stays if it still disagrees, and is merged if it doesn't.
 - If a handset has a whole copy that matches the checksum, as its stored bytes or as one conflict's
   incoming side, it still has one after any settling.
-- Settling advises the other side only if that side is whole and matches the checksum. If it advises
-  the incoming side, keeping that side succeeds.
+- If it has a divided right copy, as described above, keeping the stored side of any conflict is
+  refused, keeping the incoming side succeeds, and all of that copy is still there afterward.
+- Settling advises the other side only if that side is whole and matches the checksum, or is part of
+  such a divided copy. If it advises the incoming side, keeping that side succeeds.
 - Settling and discarding leave the other reports as they were.
 - Pruning removes just the reports that have expired and aren't held, except for complete ones that
   are addressed to this handset and aren't recorded as delivered. It leaves the rest as they were.

@@ -117,12 +117,20 @@ pub fn Assembly.settle(edit self, index: Size, keep: Side) {
   claim (fails :other_side_is_right)
     == (index < old @disputed.size and match keep {
       :incoming => (old self).matches_checksum()
-      :stored => (old self).checksum_favors(old @disputed[index])
+      :stored =>
+        (old self).checksum_favors(old @disputed[index]) or (old self).checksum_favors_all()
     })
 
   // An incoming side that the checksum favors can always be kept.
   claim if keep == :incoming and (old @disputed).get(index) is some(incoming) {
     if (old self).checksum_favors(incoming) { succeeds and @has_merged_right_copy() }
+  }
+
+  // So can each part of a divided right copy. That's the only choice, and it leaves the copy whole.
+  claim every contents: List<u8> {
+    if (old self).is_right_overlay(contents) and not (old self).has_merged_right_copy() {
+      succeeds == (index < old @disputed.size and keep == :incoming) and @is_right_overlay(contents)
+    }
   }
 
   // While part of the report has never arrived, the checksum can't rule out either side.
@@ -135,7 +143,9 @@ pub fn Assembly.settle(edit self, index: Size, keep: Side) {
   }
 
   chosen = @disputed.get(index) else fail SettleError.no_such_conflict
-  if keep == :stored and @checksum_favors(chosen) { fail SettleError.other_side_is_right }
+  if keep == :stored and (@checksum_favors(chosen) or @checksum_favors_all()) {
+    fail SettleError.other_side_is_right
+  }
 
   var settled = Assembly { ..self, disputed: [] }
   if keep == :incoming {
@@ -233,6 +243,19 @@ spec fn Assembly.has_right_copy(self) -> Bool {
   @has_merged_right_copy() or any piece in @disputed { @is_right_copy(piece) }
 }
 
+// The incoming sides agree, and laying them all over the merged bytes gives these contents, which
+// are the whole report and match its checksum.
+spec fn Assembly.is_right_overlay(self, contents: [u8]) -> Bool {
+  contents.size == @report.size
+    and @report.matches(contents)
+    and every at: Int, byte: u8 {
+      if any_says(@disputed, at, byte) { contents.get(at) == byte }
+    }
+    and every at, byte in contents {
+      any_says(@disputed, at, byte) or any_says(@merged.pieces, at, byte)
+    }
+}
+
 // Returns true if the merged bytes are the whole report, whatever is disputed.
 pub fn Assembly.matches_checksum(self) -> Bool {
   claim result == @has_merged_right_copy()
@@ -247,6 +270,17 @@ pub fn Assembly.checksum_favors(self, incoming: Piece) -> Bool {
   incoming.bytes.size == @report.size
     and checksum(incoming.bytes) == @report.checksum
     and not @matches_checksum()
+}
+
+// Returns true if the merged bytes aren't a right copy, but are with all the incoming sides on top.
+pub fn Assembly.checksum_favors_all(self) -> Bool {
+  claim result
+    == (not @has_merged_right_copy() and any contents: List<u8> { @is_right_overlay(contents) })
+
+  if @disputed.is_empty() { return false }
+  incoming = Mosaic.of_agreeing(@disputed) else return false
+  contents = incoming.contents_over(@merged, @report.size) else return false
+  checksum(contents) == @report.checksum and not @matches_checksum()
 }
 
 // How far a report has got. `received` counts its merged bytes.

@@ -49,7 +49,30 @@ test "a choice that the checksum shows to be wrong is refused" {
   expect good.settle(0, :incoming) fails :other_side_is_right
 
   var bad = assembled([piece(0, "pugbarks"), piece(3, "m")])
-  expect bad.settle(0, :stored) fails :fails_checksum
+  expect bad.settle(0, :stored) fails :other_side_is_right
+
+  var worse = assembled([piece(0, "mugbarks"), piece(3, "m")])
+  expect worse.settle(0, each(Side.all)) fails :fails_checksum
+}
+
+test "the checksum doesn't vouch for a divided copy that has a gap or a rival" {
+  (stored, start, rest) = (piece(0, "pugb"), piece(0, "pugma"), piece(5, "rks"))
+  expect assembled([stored, start, rest]).checksum_favors_all()
+
+  var gapped = assembled([stored, start, piece(6, "ks")])
+  gapped.settle(0, :stored)
+  expect gapped.state() == :partial
+
+  rival = piece(3, "d")
+  var contested = assembled([stored, start, rest, rival])
+  contested.settle(0, :stored)
+  expect contested.disputed == [rival]
+}
+
+test "weighing the incoming sides takes no room for bytes that haven't arrived" {
+  var assembly = Assembly(Report { ..report_of("pugmarks"), size: 1 << 55 })
+  for sent in ["pugb", "pugm"] { assembly.add(piece(0, sent)) }
+  expect not assembly.checksum_favors_all()
 }
 
 test "a right copy outlasts other conflicts, whether the stored side is partial or whole" {

@@ -57,13 +57,14 @@ pub fn review(assembly: Assembly) -> Text {
   var text = "{arrival(assembly.progress())}\n"
   for piece in assembly.merged.pieces { text.add("  {span_and_route(report, piece)}\n") }
 
+  favors_all = assembly.checksum_favors_all()
   for index, incoming in assembly.disputed {
     text.add("conflict {index + 1}\n")
     for stored in assembly.merged.overlapping(incoming.span()) {
       text.add(differences(report, stored, incoming))
     }
 
-    if assembly.checksum_favors(incoming) {
+    if favors_all or assembly.checksum_favors(incoming) {
       text.add("  the incoming bytes match the report's checksum\n")
     }
   }

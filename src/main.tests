@@ -562,14 +562,14 @@ test "a whole copy that matches the checksum is pointed out, and can't be droppe
   })
 }
 
-test "a right copy that a fragment size divides holds the report, but isn't pointed out"
+test "a right copy that a fragment size divides holds the report, and is pointed out"
     with scenarios {
   with_handsets(() => {
     _ = patrol("base summary -o receipts")
     _ = patrol("camp send receipts -a 500 --fragment-size 16 -o transfer")
     _ = run_command("base receive -", input: faulty_transfer())
     expect run_command("base receive transfer").exit_code == 3
-    expect not patrol("base review {log_id()}").contains("checksum")
+    expect patrol("base review {log_id()}").contains("the incoming bytes match")
     expect patrol("base settle {log_id()} 1 --keep incoming")
       .starts_with("{log_id()} log from camp: 56/56 bytes, complete\n")
   })

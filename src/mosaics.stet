@@ -36,6 +36,30 @@ pub spec fn contradicts(piece: Piece, pieces: [Piece]) -> Bool {
 
 pub fn Mosaic.new() -> Mosaic { Mosaic {} }
 
+// Returns none if two of the pieces disagree.
+pub fn Mosaic.of_agreeing(pieces: [Piece]) -> Mosaic? {
+  claim if result is some(mosaic) {
+    every at: Int, byte: u8 {
+      any_says(mosaic.pieces, at, byte) == any_says(pieces, at, byte)
+    }
+  } else {
+    any piece in pieces { contradicts(piece, pieces) }
+  }
+
+  // A piece that's merged in front of others has to move them all.
+  sorted = pieces.sorted_by(piece => piece.offset)
+  var mosaic = Mosaic()
+  for i, piece in sorted {
+    invariant every at: Int, byte: u8 {
+      any_says(mosaic.pieces, at, byte) == any_says(sorted[..i], at, byte)
+    }
+
+    if not mosaic.merge(piece) { return none }
+  }
+
+  mosaic
+}
+
 // Testing `in_order` as it's written would compare every two pieces at each load.
 pub Mosaic is StandIn {
   fn stand_in(self) -> List<Piece> {
@@ -262,4 +286,45 @@ pub fn Mosaic.contents(self, size: Size) -> List<u8>? {
   }
 
   if contents.size == size { contents } else { none }
+}
+
+// Returns the report's bytes with this mosaic laid over another, or none if both lack one of them.
+pub fn Mosaic.contents_over(self, under: Mosaic, size: Size) -> List<u8>? {
+  claim if result is some(bytes) {
+    bytes.size == size and every at, byte in bytes {
+      if any_has(@pieces, at) {
+        any_says(@pieces, at, byte)
+      } else {
+        any_says(under.pieces, at, byte)
+      }
+    }
+  } else {
+    any at in 0..size { not any_has(@pieces, at) and not any_has(under.pieces, at) }
+  }
+
+  var contents = List<u8>()
+  while contents.size < size {
+    at = contents.size
+    covered_from = @first_ending_after(at)?.offset else size
+    run = if covered_from <= at { @run(at, size) } else { under.run(at, min(covered_from, size)) }
+    if run.is_empty() { return none }
+    contents.extend(run)
+  }
+
+  contents
+}
+
+// Returns one piece's bytes from `start` up to `end` at most, which are empty if none has `start`.
+fn Mosaic.run(self, start: Size, end: Size) -> [u8] {
+  require start < end
+  claim start + result.size <= end and (result.size > 0) == any_has(@pieces, start)
+  claim every at in start..start + result.size { any_says(@pieces, at, result[at - start]) }
+
+  piece = @first_ending_after(start) else return []
+  if piece.offset > start { return [] }
+  piece.bytes[start - piece.offset..].first_items(end - start)
+}
+
+fn Mosaic.first_ending_after(self, at: Size) -> read Piece? {
+  @pieces.get(@pieces.partition_point(piece => piece.end() <= at))
 }

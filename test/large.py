@@ -143,6 +143,25 @@ def a_large_right_copy_among_many_conflicts():
     assert settled.endswith(b"the stored bytes match the report's checksum\n")
 
 
+def a_large_right_copy_in_many_conflicts():
+    contents = b"a" * 50_000_000
+    header = report_header(b"video", contents)
+    report_id = hashlib.sha256(header).hexdigest()[:16]
+    fragments = [fragment(header, 0, b"r", (b"b" + contents[:4999]) * 10_000)]
+    offsets = reversed(range(0, len(contents), 5000))
+    fragments += [fragment(header, at, b"s", contents[at : at + 5000]) for at in offsets]
+    patrol("mended", "init", "asha")
+    patrol("mended", "receive", "-", given=b"".join(fragments), exit_code=3)
+
+    # Checking the whole report again for each conflict would take minutes.
+    start = processor_seconds()
+    assert patrol("mended", "review", report_id).count(b"the incoming bytes match") == 10_000
+    patrol("mended", "settle", report_id, "1", "--keep", "stored", exit_code=1)
+    settled = patrol("mended", "settle", report_id, "1", "--keep", "incoming")
+    assert settled.count(b"the incoming bytes match") == 9_999
+    assert processor_seconds() - start < 30
+
+
 def many_reports():
     reports = [b"sighting %d" % number for number in range(1000)]
     transfer = b"".join(fragment(report_header(b"log", text), 0, b"r", text) for text in reports)
@@ -222,6 +241,7 @@ for routes in (2, 1):
         fragments_in_each_order(count=20_000, step=1000, overlap=overlap, routes=routes)
 large_overlapping_fragments_in_descending_order()
 a_large_right_copy_among_many_conflicts()
+a_large_right_copy_in_many_conflicts()
 many_reports()
 a_large_addressed_report()
 many_acknowledgments()
