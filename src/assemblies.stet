@@ -198,6 +198,35 @@ pub fn Assembly.settle(edit self, index: Size, keep: Side) {
     mosaics.joins_into(settled.merged, @report.size, piece.bytes)
   }
 
+  // Each byte of a divided right copy is now merged, or is still on an incoming side.
+  prove every at: Int, byte: u8 {
+    if keep == :incoming and any_says(@disputed, at, byte) {
+      any_says(settled.disputed, at, byte) or any_says(settled.merged.pieces, at, byte)
+    }
+  }
+
+  prove every at: Int, byte: u8 {
+    if any_says(@merged.pieces, at, byte) and not chosen.has(at) {
+      any_says(settled.merged.pieces, at, byte)
+    }
+  }
+
+  prove every at in chosen.offset..chosen.end() {
+    any_says(@disputed, at, chosen.bytes[at - chosen.offset])
+  }
+
+  prove every contents: List<u8> {
+    if keep == :incoming and @is_right_overlay(contents) { settled.is_right_overlay(contents) }
+  }
+
+  prove every contents: List<u8> {
+    if settled.is_right_overlay(contents) and settled.disputed.is_empty() {
+      settled.has_merged_right_copy()
+    }
+  } by {
+    mosaics.joins_into(settled.merged, @report.size, contents)
+  }
+
   if settled.state() == :bad_checksum { fail SettleError.fails_checksum }
   self = settled
 }
@@ -277,9 +306,20 @@ pub fn Assembly.checksum_favors_all(self) -> Bool {
   claim result
     == (not @has_merged_right_copy() and any contents: List<u8> { @is_right_overlay(contents) })
 
+  prove every right: List<u8> {
+    if @is_right_overlay(right) and @disputed.is_empty() { @has_merged_right_copy() }
+  } by {
+    mosaics.joins_into(@merged, @report.size, right)
+  }
+
   if @disputed.is_empty() { return false }
   incoming = Mosaic.of_agreeing(@disputed) else return false
   contents = incoming.contents_over(@merged, @report.size) else return false
+  prove every right: List<u8> {
+    if @is_right_overlay(right) { right == contents }
+  }
+
+  prove if @report.matches(contents) { @is_right_overlay(contents) }
   checksum(contents) == @report.checksum and not @matches_checksum()
 }
 
