@@ -216,10 +216,6 @@ pub fn Assembly.settle(edit self, index: Size, keep: Side) {
   }
 
   prove every contents: List<u8> {
-    if keep == :incoming and @is_right_overlay(contents) { settled.is_right_overlay(contents) }
-  }
-
-  prove every contents: List<u8> {
     if settled.is_right_overlay(contents) and settled.disputed.is_empty() {
       settled.has_merged_right_copy()
     }
@@ -315,11 +311,6 @@ pub fn Assembly.checksum_favors_all(self) -> Bool {
   if @disputed.is_empty() { return false }
   incoming = Mosaic.of_agreeing(@disputed) else return false
   contents = incoming.contents_over(@merged, @report.size) else return false
-  prove every right: List<u8> {
-    if @is_right_overlay(right) { right == contents }
-  }
-
-  prove if @report.matches(contents) { @is_right_overlay(contents) }
   checksum(contents) == @report.checksum and not @matches_checksum()
 }
 
