@@ -87,7 +87,8 @@ claim never uses files except [
 ]
 
 claim never uses write_output except [summarize, send]
-claim never uses deliver_one except [deliver]
+claim never uses write_reports except [deliver]
+claim never uses deliver_one except [write_reports]
 claim never uses Mosaic.overwrite except [Assembly.settle]
 claim never uses Assembly.settle except [settle]
 claim never uses Assembly.acknowledge except [Handset.receive_all, Handset.settle]
