@@ -12,20 +12,21 @@ const stop_signals: [unix.SignalKind; 3] = [:int, :term, :hup]
 const last_read_time = 100ms
 
 // The bytes that arrived, and the failure that ended them, if the input didn't end normally.
-pub data Reception { bytes: List<u8>, failure: io.Error? }
+pub data Reception { bytes: List<u8> = [], failure: io.Error? = none }
 
 // Reads until the input ends or a signal asks the program to stop, and hands `keep` what arrived.
 // No such signal interrupts `keep`. The program ends by it once main has returned. Input that
 // fails before its first byte is a failure.
-pub fn read_and_keep<T: Owned, E>(path: Path?, keep: fn(Reception) -> T fails E) -> T {
+pub fn read_and_keep<T: Owned, E>(path: Path?, keep: fn(take Reception) -> T fails E) -> T {
   // Ignoring them covers the instant between the two calls that catch them.
   sockets.ignore_signals(stop_signals, () => {
-    (reception, stop) = sockets.until_signal(stop_signals, forever, () => read(path))
+    var (reception, stop) = sockets.until_signal(stop_signals, forever, () => read(path))
     if stop is some(signal) { Signals.exit_with_signal(signal) }
     if reception.bytes.is_empty() and reception.failure is some(failure) { fail failure }
 
     sockets.receive_signals(stop_signals, signals => {
-      kept = keep(reception)
+      // Passing it plainly would copy the whole transfer.
+      kept = keep(replace(edit reception, Reception {}))
       if stop is none and signals.next(wait: 0s) is some(signal) {
         Signals.exit_with_signal(signal)
       }
@@ -46,7 +47,7 @@ pub fn read_whole(path: Path?) -> List<u8> {
 fn read(path: Path?) -> Reception {
   var bytes = List<u8>()
   read_into(path, edit bytes) catch e { return Reception { bytes, failure: e } }
-  Reception { bytes, failure: none }
+  Reception { bytes }
 }
 
 fn read_into(path: Path?, edit bytes: List<u8>) {

@@ -219,10 +219,11 @@ fn receive(store: Path, transfer: Path?) {
   claim if succeeds { Handset.receive_all returned _ }
 
   var warnings = List<Text>()
-  intake = links.read_and_keep(transfer, reception => {
+  intake = links.read_and_keep(transfer, (take reception) => {
     if reception.failure is some(failure) { warnings.push("the contact was cut short: {failure}") }
 
     decoded = wire.decode(reception.bytes)
+    _ = take reception  // This frees its bytes before the store is loaded.
     if decoded.damaged_at is some(position) {
       warnings.push(
         "the transfer is damaged or cut short, so only its first {position} bytes were used"
