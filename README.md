@@ -273,7 +273,8 @@ Only tested:
 - The store survives a kill, a power loss, a failing disk and two commands at once.
 - A 50 MB report, 1,000 reports, 100,000 acknowledgments, a report in 50,000 shuffled fragments that
   overlap, and one in 100,000 that don't, or 20,000 that do, in ascending, descending and shuffled
-  order. A 50 MB report that `--fragment-size` divides into 100,000.
+  order. A 50 MB report that `--fragment-size` divides into 100,000, and one whose right copy is in
+  10,000 conflicts.
 
 Each command holds the whole store in memory. With 100,000 fragments, `receive` usually takes about
 0.1 s. Three shapes take time that grows with the square of their number, which is 1 to 4 s at that
