@@ -13,13 +13,33 @@ import ./samples { fragment, piece, report_of, report_to, sighting }
 const expiry = "2096-10-02T07:06:40Z"
 const add_log = "add log --expires 2096-10-02T07:06:40Z"
 
-fn log_id() -> Text { "{wire.id_of(report_of(sighting))}" }
+// The report that `add_log` starts, and the one that it starts with `--to base`.
+const log: Report = report_of(sighting)
+const addressed_log: Report = report_to("base")
+
+const log_acknowledgment: List<u8> = wire.encode_acknowledgment(addressed_log)
+
+// This comes from a faulty handset, and says "ten" where the log says "two".
+const faulty_piece: Piece = piece(18, "ten cubs", ["bala"])
+
+fn log_id() -> Text { "{wire.id_of(log)}" }
+
+fn log_piece(start: Size, end: Size = sighting.size) -> Piece { fragment(start, end).piece }
+
+fn transfer_of(report: Report, pieces: [Piece]) -> List<u8> {
+  pieces.flat_map(sent => wire.encode(Fragment { report, piece: sent }))
+}
 
 // Runs a command that has to succeed, and returns what it printed.
 fn patrol(arguments: Str) -> Text {
   outcome = run_command(arguments)
   expect outcome is CommandResult { exit_code: 0, .. }
   outcome.stdout
+}
+
+// Returns what a handset prints as it receives a transfer.
+fn received(handset: Str, transfer: [u8]) -> Text {
+  run_command("{handset} receive -", input: transfer).stdout
 }
 
 fn refusal(message: Str) -> CommandResult {
@@ -90,11 +110,6 @@ fn meet(sender: Str, receiver: Str, allowance: Int) -> Text {
   patrol("{receiver} receive {prepare(sender, receiver, allowance)}")
 }
 
-// A fragment from a faulty handset, which says "ten" where the report says "two".
-fn faulty_transfer() -> List<u8> {
-  wire.encode(Fragment { report: report_of(sighting), piece: piece(18, "ten cubs", ["bala"]) })
-}
-
 test "two carriers split a report in different places, and the base merges them" with scenarios {
   with_handsets(() => {
     expect meet("camp", "asha", 71) == "{log_id()} log from camp: 40/56 bytes, partial\n"
@@ -136,8 +151,8 @@ test "an output never replaces another handset's store" with scenarios {
 
 test "send writes the missing bytes and nothing else, to a file or a pipe" with scenarios {
   with_handsets(() => {
-    _ = run_command("asha receive -", input: wire.encode(fragment(10, 20)))
-    missing = wire.encode(fragment(0, 10)) + wire.encode(fragment(20, sighting.size))
+    _ = received("asha", transfer_of(log, [log_piece(10, 20)]))
+    missing = transfer_of(log, [log_piece(0, 10), log_piece(20)])
     write_file("camp-asha", "left from a longer contact ".repeat(20))
     expect read_file_bytes(prepare("camp", "asha", 500)) == missing
     expect patrol("camp send receipts -a 500 -o -") == missing.utf8_lossy()
@@ -146,7 +161,7 @@ test "send writes the missing bytes and nothing else, to a file or a pipe" with 
 
 test "a contact that breaks off keeps its whole fragments" with scenarios {
   with_handsets(() => {
-    transfer = wire.encode(fragment(0, 9)) + wire.encode(fragment(20, 30))
+    transfer = transfer_of(log, [log_piece(0, 9), log_piece(20, 30)])
     expect run_command("asha receive -", input: transfer[..60]) == CommandResult {
       exit_code: 3,
       stdout: "{log_id()} log from camp: 9/56 bytes, partial\n",
@@ -184,8 +199,8 @@ type Envelope = part(Seventh) | word
 
 fn Envelope.sealed(self) -> List<u8> {
   match self {
-    :part(index) => addressed_transfer(8 * index, 8 * index + 8)
-    :word => acknowledgment()
+    :part(index) => transfer_of(addressed_log, [log_piece(8 * index, 8 * index + 8)])
+    :word => log_acknowledgment
   }
 }
 
@@ -297,14 +312,14 @@ test "a fragment size is for one contact, and isn't stored or passed on" with sc
     _ = patrol("asha receive transfer")
     expect read_file_bytes("camp") == saved
     expect read_file_bytes(prepare("asha", "base", 500))
-      == wire.encode(fragment(0, sighting.size, ["asha"]))
+      == transfer_of(log, [piece(0, sighting, ["asha"])])
   })
 }
 
 test "a conflict is reported, and stops the report from traveling" with scenarios {
   with_handsets(() => {
     _ = meet("camp", "asha", 500)
-    expect run_command("asha receive -", input: faulty_transfer()) == CommandResult {
+    expect run_command("asha receive -", input: transfer_of(log, [faulty_piece])) == CommandResult {
       exit_code: 3,
       stdout: "{log_id()} log from camp: 56/56 bytes, held (conflict)\n",
       stderr: "patrol: {log_id()} log from camp is held for review\n",
@@ -317,7 +332,7 @@ test "a conflict is reported, and stops the report from traveling" with scenario
 test "add warns if the report that it starts is held" with scenarios {
   with_handsets(() => {
     _ = patrol("camp discard {log_id()}")
-    expect run_command("camp receive -", input: faulty_transfer()).exit_code == 0
+    expect run_command("camp receive -", input: transfer_of(log, [faulty_piece])).exit_code == 0
     expect run_command("camp {add_log}") == CommandResult {
       exit_code: 3,
       stdout: "{log_id()}\n",
@@ -331,9 +346,9 @@ test "each command that stores bytes warns just when their report is held" with 
   steps = [each(commands), each(commands), each(commands)]
   with_handsets(() => {
     _ = patrol("camp discard {log_id()}")
-    write_file("faulty", faulty_transfer())
-    write_file("start", wire.encode(fragment(0, 30)))
-    write_file("rest", wire.encode(fragment(0, 18)) + wire.encode(fragment(26, sighting.size)))
+    write_file("faulty", transfer_of(log, [faulty_piece]))
+    write_file("start", transfer_of(log, [log_piece(0, 30)]))
+    write_file("rest", transfer_of(log, [log_piece(0, 18), log_piece(26)]))
     for step in steps {
       outcome = run_command("camp {step}")
       is_held = patrol("camp status").contains("held")
@@ -369,33 +384,20 @@ test "a report that has expired only for the peer doesn't crowd out a live one" 
   })
 }
 
-const alert = "tiger at gate 4, ref 250742"
-const alert_id = "491ed0579b5458ca"
-
-fn alert_transfer(sent: Str, carriers: [Name] = []) -> List<u8> {
-  report = report_of(alert, "alert", 4_042_294_344)
-  wire.encode(Fragment { report, piece: piece(0, sent, carriers) })
-}
-
-const patrol_log = "patrol 35182: all quiet along the river"
-
-fn patrol_log_transfer(sent: Str, carriers: [Name] = []) -> List<u8> {
-  report = report_of(patrol_log, "log", 4_040_197_192)
-  wire.encode(Fragment { report, piece: piece(0, sent, carriers) })
-}
-
 test "the summary's time counts from the second of expiry, for that one transfer" with scenarios {
   no_time = "S\u{0}\u{0}\u{0}\u{0}\u{0}"
   at_expiry = "T\u{5}\u{208}\u{86}\u{f}X\u{7aa1}" + no_time
   a_second_before = "T\u{5}\u{1c8}\u{86}\u{f}\u{6b7}=p" + no_time
+  quiet = "patrol 35182: all quiet along the river"
+  tiger = "tiger at gate 4, ref 250742"
+  expiring = report_of(quiet, "log", 4_040_197_192)
+  lasting = report_of(tiger, "alert", 4_042_294_344)
   with_handsets(() => {
-    _ = run_command(
-      "asha receive -",
-      input: alert_transfer(alert) + patrol_log_transfer(patrol_log),
-    )
+    transfer = transfer_of(lasting, [piece(0, tiger)]) + transfer_of(expiring, [piece(0, quiet)])
+    _ = received("asha", transfer)
     saved = read_file_bytes("asha")
     expect run_command("asha send - -a 70 -o -", input: at_expiry) == CommandResult {
-      stdout: alert_transfer(alert, ["asha"]).utf8_lossy(),
+      stdout: transfer_of(lasting, [piece(0, tiger, ["asha"])]).utf8_lossy(),
       stderr: "1 fragment in 65 of 70 bytes, with 0 left to send\n"
         + "1 report has expired by the peer's clock\n",
     }
@@ -403,7 +405,8 @@ test "the summary's time counts from the second of expiry, for that one transfer
     expect read_file_bytes("asha") == saved
     for summary in [a_second_before, no_time] {
       expect run_command("asha send - -a 70 -o -", input: summary) == CommandResult {
-        stdout: patrol_log_transfer("patrol 35182: all quiet along the ", ["asha"]).utf8_lossy(),
+        stdout: transfer_of(expiring, [piece(0, quiet.trim_suffix("river"), ["asha"])])
+          .utf8_lossy(),
         stderr: "1 fragment in 70 of 70 bytes, with 32 left to send\n",
       }
     }
@@ -414,7 +417,7 @@ test "send counts what only the peer's clock has expired, however far ahead it i
   time: u64 = each(4_000_000_000, 253_402_300_800, u64.max_value())
   with_handsets(() => {
     // One report is held, one is ready to go, and one has expired by both clocks.
-    _ = run_command("camp receive -", input: faulty_transfer())
+    _ = received("camp", transfer_of(log, [faulty_piece]))
     _ = patrol("camp {add_log} --name ready")
     _ = patrol("camp add log --name weekly")
     _ = tasks.sleep(168h)
@@ -441,7 +444,7 @@ test "a report is delivered once it's complete, and only once" with scenarios {
 
 test "a held report isn't delivered" with scenarios {
   with_handsets(() => {
-    _ = run_command("camp receive -", input: faulty_transfer())
+    _ = received("camp", transfer_of(log, [faulty_piece]))
     expect run_command("camp deliver inbox") == CommandResult {
       exit_code: 3,
       stderr: "patrol: {log_id()} log from camp is held for review\n",
@@ -473,7 +476,7 @@ test "a reviewer sees both sides of a conflict, and settles it" with scenarios {
   with_handsets(() => {
     id = log_id()
     honest = prepare("camp", "base", 61)
-    _ = run_command("base receive -", input: faulty_transfer())
+    _ = received("base", transfer_of(log, [faulty_piece]))
     expect run_command("base receive {honest}").exit_code == 3
     expect patrol("base review {id}").lines() == [
       "{id} log from camp: 8/56 bytes, held (conflict)",
@@ -497,8 +500,7 @@ test "a reviewer sees both sides of a conflict, and settles it" with scenarios {
 test "a reviewer sees a second difference between the same two pieces" with scenarios {
   with_handsets(() => {
     faulty = piece(0, sighting.replace("T-17", "T-71").replace("06:40", "18:40"), ["bala"])
-    transfer = wire.encode(Fragment { report: report_of(sighting), piece: faulty })
-    _ = run_command("camp receive -", input: transfer)
+    _ = received("camp", transfer_of(log, [faulty]))
     expect patrol("camp review {log_id()}").lines()[2..] == [
       "conflict 1",
       "  from byte 10:",
@@ -514,7 +516,7 @@ test "a reviewer sees a second difference between the same two pieces" with scen
 
 test "a choice that fails the checksum, or a mistyped id, leaves the report held" with scenarios {
   with_handsets(() => {
-    _ = run_command("camp receive -", input: faulty_transfer())
+    _ = received("camp", transfer_of(log, [faulty_piece]))
     saved = read_file_bytes("camp")
     expect run_command("camp settle {log_id()} 1 --keep incoming")
       == refusal("that fails the report's checksum, so keep the other side or discard it")
@@ -527,8 +529,7 @@ test "settle doesn't advise the wrong side when the fault is elsewhere" with sce
   with_handsets(() => {
     // The incoming side is right about the time, but doesn't reach the wrong "ten".
     faulty = piece(0, sighting.replace("two", "ten").replace("06:40.", "18"), ["bala"])
-    transfer = wire.encode(Fragment { report: report_of(sighting), piece: faulty })
-    _ = run_command("base receive -", input: transfer + wire.encode(fragment(40, sighting.size)))
+    _ = received("base", transfer_of(log, [faulty, log_piece(40)]))
     expect run_command("base settle {log_id()} 1 --keep incoming") == refusal(
       "the report would fail its checksum, though its wrong bytes may be outside this conflict"
     )
@@ -536,8 +537,11 @@ test "settle doesn't advise the wrong side when the fault is elsewhere" with sce
 }
 
 test "a whole copy that matches the checksum is pointed out, and can't be dropped" with scenarios {
+  right = "tiger at gate 4, ref 250742"
+  alert = report_of(right, "alert", 4_042_294_344)
+  alert_id = "491ed0579b5458ca"
   with_handsets(() => {
-    transfer = alert_transfer("tiger at gate 9", ["bala"]) + alert_transfer(alert)
+    transfer = transfer_of(alert, [piece(0, "tiger at gate 9", ["bala"]), piece(0, right)])
     expect run_command("asha receive -", input: transfer).exit_code == 3
 
     saved = read_file_bytes("asha")
@@ -567,7 +571,7 @@ test "a right copy that a fragment size divides holds the report, and is pointed
   with_handsets(() => {
     _ = patrol("base summary -o receipts")
     _ = patrol("camp send receipts -a 500 --fragment-size 16 -o transfer")
-    _ = run_command("base receive -", input: faulty_transfer())
+    _ = received("base", transfer_of(log, [faulty_piece]))
     expect run_command("base receive transfer").exit_code == 3
     expect patrol("base review {log_id()}").contains("the incoming bytes match")
     expect patrol("base settle {log_id()} 1 --keep incoming")
@@ -575,23 +579,18 @@ test "a right copy that a fragment size divides holds the report, and is pointed
   })
 }
 
-fn transfer_of(name: Name, contents: Str, parts: [Piece]) -> List<u8> {
-  report = report_of(contents, name, 4_040_197_192)
-  parts.flat_map(part => wire.encode(Fragment { report, piece: part }))
-}
-
 test "a right copy that came divided is pointed out, and can't be dropped" with scenarios {
-  alerts = transfer_of("alert", "tiger at gate 4, ref 2463492", [
+  alerts = transfer_of(report_of("tiger at gate 4, ref 2463492", "alert", 4_040_197_192), [
     piece(0, "tiger at gate 9, ref 2463499", ["bala"]),
     piece(0, "tiger at gate 4,"),
     piece(16, " ref 2463492"),
   ])
-  logs = transfer_of("log", "all quiet at km 7, ref 146043", [
+  logs = transfer_of(report_of("all quiet at km 7, ref 146043", "log", 4_040_197_192), [
     piece(0, "all quiet at km 1", ["bala"]),
     piece(0, "all quiet at km 7, r"),
     piece(20, "ef 146043"),
   ])
-  counts = transfer_of("count", "3 cubs at the ford, ref 377060", [
+  counts = transfer_of(report_of("3 cubs at the ford, ref 377060", "count", 4_040_197_192), [
     piece(0, "3 cubs"),
     piece(0, "8 cubs at the fo", ["bala"]),
     piece(16, "rd, ref 377060", ["bala"]),
@@ -654,7 +653,7 @@ test "a right copy that came divided is pointed out, and can't be dropped" with 
 
 test "a report that fails its checksum can be discarded and collected again" with scenarios {
   with_handsets(() => {
-    _ = run_command("base receive -", input: faulty_transfer())
+    _ = received("base", transfer_of(log, [faulty_piece]))
     outcome = run_command("base receive {prepare("camp", "base", 500)}")
     expect outcome.exit_code == 3 and outcome.stdout.ends_with("56/56 bytes, held (checksum)\n")
     _ = patrol("base add log")
@@ -668,7 +667,7 @@ test "pruning keeps reports that are live or held" with scenarios {
   with_handsets(() => {
     _ = patrol("camp add log --name weekly")
     doubtful = report_of("pugmarks", expiry: Clock.now().seconds() + 3600)
-    faulty = wire.encode(Fragment { report: doubtful, piece: piece(0, "pugbarks") })
+    faulty = transfer_of(doubtful, [piece(0, "pugbarks")])
     expect run_command("camp receive -", input: faulty).exit_code == 3
     _ = tasks.sleep(168h)
     expect patrol("camp prune") == "removed 1 expired report\n"
@@ -707,10 +706,6 @@ fn with_addressed_log(scene: fn()) {
 
 fn addressed_label() -> Text { "{id_to("base")} log from camp to base" }
 
-fn faulty_addressed_transfer() -> List<u8> {
-  wire.encode(Fragment { report: report_to("base"), piece: piece(18, "ten cubs", ["bala"]) })
-}
-
 test "only the addressee delivers a report, or warns that it can't" with scenarios {
   with_addressed_log(() => {
     expect meet("camp", "asha", 500) == "{addressed_label()}: 56/56 bytes, complete\n"
@@ -718,46 +713,37 @@ test "only the addressee delivers a report, or warns that it can't" with scenari
     expect run_command("{each("camp", "asha")} deliver inbox") == CommandResult {}
     expect patrol("base deliver inbox") == "{id_to("base")}-camp-log\n"
 
-    _ = run_command("asha receive -", input: faulty_addressed_transfer())
-    _ = run_command("base receive -", input: faulty_addressed_transfer())
+    _ = received("asha", transfer_of(addressed_log, [faulty_piece]))
+    _ = received("base", transfer_of(addressed_log, [faulty_piece]))
     expect run_command("asha deliver inbox") == CommandResult {}
     expect run_command("base deliver inbox")
       == CommandResult { exit_code: 3, stderr: "patrol: {addressed_label()} is held for review\n" }
   })
 }
 
-fn addressed_transfer(start: Size = 0, end: Size = sighting.size) -> List<u8> {
-  wire.encode(Fragment { ..fragment(start, end), report: report_to("base") })
-}
-
-// Returns what a handset prints as it receives a transfer.
-fn received(handset: Str, transfer: [u8]) -> Text {
-  run_command("{handset} receive -", input: transfer).stdout
-}
-
 test "the addressee acknowledges a complete report, and a later conflict doesn't undo that"
     with scenarios {
   with_handsets(() => {
-    expect received("base", addressed_transfer(0, 55))
+    expect received("base", transfer_of(addressed_log, [log_piece(0, 55)]))
       == "{addressed_label()}: 55/56 bytes, partial\n"
-    expect received("base", addressed_transfer(55))
+    expect received("base", transfer_of(addressed_log, [log_piece(55)]))
       == "{addressed_label()}: 56/56 bytes, acknowledged\n"
-    expect received("base", faulty_addressed_transfer())
+    expect received("base", transfer_of(addressed_log, [faulty_piece]))
       == "{addressed_label()}: 56/56 bytes, held (conflict), acknowledged\n"
     _ = patrol("base settle {id_to("base")} 1 --keep stored")
     expect patrol("base status").ends_with("56/56  {expiry}  acknowledged\n")
 
     _ = patrol("base discard {id_to("base")}")
-    expect received("base", addressed_transfer(55)).ends_with("1/56 bytes, partial\n")
+    expect received("base", transfer_of(addressed_log, [log_piece(55)]))
+      .ends_with("1/56 bytes, partial\n")
   })
 }
 
 test "a report that's held as receive ends is acknowledged only once it's settled" with scenarios {
   (handset, state) = each(("base", "acknowledged"), ("asha", "complete"))
   with_handsets(() => {
-    other_fault = wire.encode(Fragment { report: report_to("base"), piece: piece(0, "Lion") })
-    expect received(handset, addressed_transfer() + faulty_addressed_transfer() + other_fault)
-      == "{addressed_label()}: 56/56 bytes, held (conflict)\n"
+    transfer = transfer_of(addressed_log, [piece(0, sighting), faulty_piece, piece(0, "Lion")])
+    expect received(handset, transfer) == "{addressed_label()}: 56/56 bytes, held (conflict)\n"
     settle_first = "{handset} settle {id_to("base")} 1 --keep stored"
     expect patrol(settle_first).starts_with("{addressed_label()}: 56/56 bytes, held (conflict)\n")
     expect patrol(settle_first).starts_with("{addressed_label()}: 56/56 bytes, {state}\n")
@@ -766,7 +752,7 @@ test "a report that's held as receive ends is acknowledged only once it's settle
 
 test "a whole report that fails its checksum isn't acknowledged" with scenarios {
   with_handsets(() => {
-    transfer = addressed_transfer(0, 18) + faulty_addressed_transfer() + addressed_transfer(26)
+    transfer = transfer_of(addressed_log, [log_piece(0, 18), faulty_piece, log_piece(26)])
     expect received("base", transfer) == "{addressed_label()}: 56/56 bytes, held (checksum)\n"
   })
 }
@@ -820,11 +806,11 @@ test "prune removes a complete report from its addressee only once it has been d
       match chore {
         :receive_part | :receive_whole => {
           end = if chore == :receive_part { 30 } else { sighting.size }
-          _ = received("base", wire.encode(Fragment { ..fragment(0, end), report }))
+          _ = received("base", transfer_of(report, [log_piece(0, end)]))
           stored = max(stored, end)
         }
         :dispute_and_settle | :deliver_while_held => if stored > 0 {
-          _ = received("base", wire.encode(Fragment { report, piece: piece(0, "Lion") }))
+          _ = received("base", transfer_of(report, [piece(0, "Lion")]))
           if chore == :deliver_while_held { _ = run_command("base deliver inbox") }
           expect prune_late("base") == "removed 0 expired reports\n"
           _ = patrol("base settle {id} 1 --keep stored")
@@ -916,32 +902,33 @@ test "a delivery is recorded safely beside another command" with scenarios {
   })
 }
 
-fn acknowledgment() -> List<u8> { wire.encode_acknowledgment(report_to("base")) }
-
 test "an acknowledgment is stored with no byte of its report, and fragments still merge"
     with scenarios {
   with_handsets(() => {
-    expect run_command("asha receive -", input: acknowledgment())
+    expect run_command("asha receive -", input: log_acknowledgment)
       == CommandResult { stdout: "{addressed_label()}: 0/56 bytes, acknowledged\n" }
     expect patrol("asha review {id_to("base")}")
       == "{addressed_label()}: 0/56 bytes, acknowledged\n"
-    expect received("asha", addressed_transfer(0, 30)).ends_with("30/56 bytes, acknowledged\n")
-    expect received("asha", faulty_addressed_transfer())
+    expect received("asha", transfer_of(addressed_log, [log_piece(0, 30)]))
+      .ends_with("30/56 bytes, acknowledged\n")
+    expect received("asha", transfer_of(addressed_log, [faulty_piece]))
       .ends_with("30/56 bytes, held (conflict), acknowledged\n")
 
     _ = patrol("asha discard {id_to("base")}")
-    expect received("asha", addressed_transfer()).ends_with("56/56 bytes, complete\n")
+    expect received("asha", transfer_of(addressed_log, [piece(0, sighting)]))
+      .ends_with("56/56 bytes, complete\n")
   })
 }
 
 test "an acknowledgment doesn't lift a hold" with scenarios {
   (end, hold) = each((19, "checksum"), (26, "conflict"))
   with_handsets(() => {
-    _ = received(
-      "asha",
-      faulty_addressed_transfer() + addressed_transfer(0, end) + addressed_transfer(26),
-    )
-    outcome = run_command("asha receive -", input: acknowledgment())
+    _ = received("asha", transfer_of(addressed_log, [
+      faulty_piece,
+      log_piece(0, end),
+      log_piece(26),
+    ]))
+    outcome = run_command("asha receive -", input: log_acknowledgment)
     expect outcome.exit_code == 3 and outcome.stdout.ends_with("held ({hold}), acknowledged\n")
     expect outcome.stderr == "patrol: {addressed_label()} is held for review\n"
   })
@@ -951,7 +938,7 @@ test "an acknowledgment is silently ignored at its addressee, or once it has exp
     with scenarios {
   with_handsets(() => {
     expired = wire.encode_acknowledgment(report_to("asha", expiry: Clock.now().seconds()))
-    expect run_command("base receive -", input: acknowledgment() + expired) == CommandResult {}
+    expect run_command("base receive -", input: log_acknowledgment + expired) == CommandResult {}
     expect patrol("base status") == "base has 0 reports\n"
   })
 }
@@ -1096,9 +1083,8 @@ fn changes() -> List<Text> {
 // Sets up something for each of `changes` to do.
 fn with_work_to_do(scene: fn()) {
   with_handsets(() => {
-    other = Fragment { report: report_of("pugmarks"), piece: piece(0, "pug") }
-    write_file("other-report", wire.encode(other))
-    _ = run_command("camp receive -", input: faulty_transfer())
+    write_file("other-report", transfer_of(report_of("pugmarks"), [piece(0, "pug")]))
+    _ = received("camp", transfer_of(log, [faulty_piece]))
     _ = patrol("camp add log --name weekly")
     _ = tasks.sleep(168h)
     scene()
@@ -1127,15 +1113,15 @@ test "of two commands that create one store at once, just one does" with scenari
 
 test "an acknowledgment and a fragment that come at once are both kept" with scenarios {
   with_handsets(() => {
-    write_file("word", acknowledgment())
-    write_file("part", addressed_transfer(0, 30))
+    write_file("word", log_acknowledgment)
+    write_file("part", transfer_of(addressed_log, [log_piece(0, 30)]))
     check_concurrent("asha receive word", "asha receive part", reads: ["asha status"])
   })
 }
 
 test "two transfers at once that contradict each other hold the report" with scenarios {
   with_handsets(() => {
-    write_file("faulty", faulty_transfer())
+    write_file("faulty", transfer_of(log, [faulty_piece]))
     honest = prepare("camp", "base", 500)
     check_concurrent("base receive faulty", "base receive {honest}", reads: [
       "base review {log_id()}",
