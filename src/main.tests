@@ -1,58 +1,22 @@
 // These tests run the real main on a simulated machine.
 import server/scenarios {
-  CommandResult, check_all_or_nothing, check_concurrent, main_host, read_file_bytes, run_command,
-  remove_file, set_disk_fault, start_command, write_file,
+  CommandResult, check_all_or_nothing, check_concurrent, main_host, read_file_bytes, remove_file,
+  run_command, set_disk_fault, start_command, write_file,
 }
 import sockets { FakeSignals }
-import system { FakeDisk, FakeStdin, FakeStdout, FsError }
+import system { FakeDisk, FakeStdout, FsError }
 import tasks
 import unix { FakeTerminal, SignalKind }
-import ./fragments { Fragment, Piece }
-import ./samples { fragment, piece, report_of, report_to, sighting }
-
-const expiry = "2096-10-02T07:06:40Z"
-const add_log = "add log --expires 2096-10-02T07:06:40Z"
-
-// The report that `add_log` starts, and the one that it starts with `--to base`.
-const log: Report = report_of(sighting)
-const addressed_log: Report = report_to("base")
-
-const log_acknowledgment: List<u8> = wire.encode_acknowledgment(addressed_log)
-
-// This comes from a faulty handset, and says "ten" where the log says "two".
-const faulty_piece: Piece = piece(18, "ten cubs", ["bala"])
-
-fn log_id() -> Text { "{wire.id_of(log)}" }
-
-fn log_piece(start: Size, end: Size = sighting.size) -> Piece { fragment(start, end).piece }
-
-fn transfer_of(report: Report, pieces: [Piece]) -> List<u8> {
-  pieces.flat_map(sent => wire.encode(Fragment { report, piece: sent }))
+import ./end_to_end/helpers {
+  add_log, addressed_label, addressed_log, delivered_name, expiry, faulty_piece, id_to, log,
+  log_acknowledgment, log_id, log_piece, meet, patrol, prepare, received, refusal, transfer_of,
+  with_addressed_log, with_handsets,
 }
+import ./samples { piece, report_of, report_to, sighting }
 
-// Runs a command that has to succeed, and returns what it printed.
-fn patrol(arguments: Str) -> Text {
-  outcome = run_command(arguments)
-  expect outcome is CommandResult { exit_code: 0, .. }
-  outcome.stdout
-}
-
-// Returns what a handset prints as it receives a transfer.
-fn received(handset: Str, transfer: [u8]) -> Text {
-  run_command("{handset} receive -", input: transfer).stdout
-}
-
-fn refusal(message: Str) -> CommandResult {
-  CommandResult { exit_code: 1, stderr: "patrol: {message}\n" }
-}
-
-// Starts with four handsets, of which camp has the sample report.
-fn with_handsets(scene: fn()) {
-  scenarios.run(main, autostart: false, files: [("log", sighting), ("empty", "")], () => {
-    for name in ["camp", "asha", "bala", "base"] { _ = patrol("{name} init {name}") }
-    expect patrol("camp {add_log}") == "{log_id()}\n"
-    scene()
-  })
+// Runs a scene on a simulated machine that has these files, and whose commands run the real main.
+pub fn with_machine(files: [(Str, [u8])], scene: fn()) {
+  scenarios.run(main, autostart: false, files: files, scene)
 }
 
 test "a report that's added twice is listed once" with scenarios {
@@ -97,17 +61,6 @@ test "a store that exists, is missing or is damaged is left as it is" with scena
       == refusal("the store is damaged, or isn't a handset's store")
     expect read_file_bytes("camp") == saved
   })
-}
-
-// Writes the transfer that one handset would send another, in a file named for the two.
-fn prepare(sender: Str, receiver: Str, allowance: Int) -> Text {
-  _ = patrol("{receiver} summary -o receipts")
-  _ = patrol("{sender} send receipts --allowance {allowance} -o {sender}-{receiver}")
-  "{sender}-{receiver}"
-}
-
-fn meet(sender: Str, receiver: Str, allowance: Int) -> Text {
-  patrol("{receiver} receive {prepare(sender, receiver, allowance)}")
 }
 
 test "two carriers split a report in different places, and the base merges them" with scenarios {
@@ -254,7 +207,7 @@ test "whenever receive is stopped, it keeps each whole envelope, and ends by the
   timing: Timing,
   is_repeated: Bool,
 ) with scenarios {
-  scenarios.run(main, autostart: false, () => {
+  with_machine([], () => {
     for store in ["stopped", "closed"] { _ = patrol("{store} init asha") }
     expected = received("closed", transfer.intact())
 
@@ -428,8 +381,6 @@ test "send counts what only the peer's clock has expired, however far ahead it i
     }
   })
 }
-
-fn delivered_name() -> Text { "{log_id()}-camp-log" }
 
 test "a report is delivered once it's complete, and only once" with scenarios {
   with_handsets(() => {
@@ -676,8 +627,6 @@ test "pruning keeps reports that are live or held" with scenarios {
   })
 }
 
-fn id_to(addressee: Name) -> Text { "{wire.id_of(report_to(addressee))}" }
-
 test "each addressee makes another report, and a handset can't address itself" with scenarios {
   with_handsets(() => {
     expect run_command("camp {add_log} --to camp")
@@ -694,17 +643,6 @@ test "each addressee makes another report, and a handset can't address itself" w
     ]
   })
 }
-
-// Replaces the camp's report with one that's addressed to the base.
-fn with_addressed_log(scene: fn()) {
-  with_handsets(() => {
-    _ = patrol("camp discard {log_id()}")
-    _ = patrol("camp {add_log} --to base")
-    scene()
-  })
-}
-
-fn addressed_label() -> Text { "{id_to("base")} log from camp to base" }
 
 test "only the addressee delivers a report, or warns that it can't" with scenarios {
   with_addressed_log(() => {
@@ -796,7 +734,7 @@ type Chores = List<Chore> where it.size <= 12
 test "prune removes a complete report from its addressee only once it has been delivered" (
   chores: Chores,
 ) with scenarios {
-  scenarios.run(main, autostart: false, () => {
+  with_machine([], () => {
     report = report_to("base", expiry: (Clock.now() + 24h).seconds())
     id = wire.id_of(report)
     file = "inbox/{id}-camp-log"
@@ -979,7 +917,7 @@ test "acknowledgments and addressed reports, byte for byte" with scenarios {
     + "\u{1b}D\u{171}?VF=\u{5}mukki\u{3}log(\u{208}\u{85}\u{f}aJ\"zWAW9\u{0}\u{2}\u{4}camp"
     + "\u{9}base-camppatrol 308069: all qr&\u{290}"
 
-  scenarios.run(main, autostart: false, files: [("alert", "tiger at gate 4, ref 13874")], () => {
+  with_machine([("alert", "tiger at gate 4, ref 13874")], () => {
     expect patrol("camp init camp") == "" and patrol("base init base-camp") == ""
     expect patrol("camp add alert --to base-camp --expires 2098-01-10T12:59:52Z")
       == "2f9e0d7b56224429\n"
@@ -1035,7 +973,7 @@ test "fragments of a given size, byte for byte" with scenarios {
     + ", pugmarks 100211 km 20127\u{4fbc}@F.\u{5}mukki\u{3}logd\u{208}\u{85}\u{f}10003098(\u{2}"
     + "\u{4}bala\u{4}asha ref 10129\u{451a}^"
 
-  scenarios.run(main, autostart: false, files: [("transfer", to_asha)], () => {
+  with_machine([("transfer", to_asha)], () => {
     expect patrol("asha init asha") == "" and patrol("base init base-camp") == ""
     expect patrol("asha receive transfer").lines() == [
       "5d0555060b6f0750 photo from mukki to sarhi: 0/120 bytes, acknowledged",
