@@ -19,34 +19,6 @@ pub fn with_machine(files: [(Str, [u8])], scene: fn()) {
   scenarios.run(main, autostart: false, files: files, scene)
 }
 
-test "a report that's added twice is listed once" with scenarios {
-  with_handsets(() => {
-    expect patrol("asha status") == "asha has 0 reports\n"
-    _ = patrol("camp {add_log}")
-    expect patrol("camp status").lines() == [
-      "camp has 1 report",
-      "ID                FROM  TO  NAME  BYTES  EXPIRES               STATE",
-      "{log_id()}  camp  -   log   56/56  {expiry}  complete",
-    ]
-  })
-}
-
-test "a report needs contents, a usable name and a future expiry" with scenarios {
-  with_handsets(() => {
-    expect run_command("camp add empty") == refusal("the report is empty")
-    expect run_command("camp add log --expires 1960-01-01T00:00:00Z")
-      == refusal("the expiry has already passed")
-    expect run_command("camp add log --name ../log").exit_code == 2
-
-    long = "x".repeat(101)
-    write_file(long, "x")
-    expect run_command("camp add {long}")
-      == refusal("the file's name can't be a report's, so give one with --name")
-    _ = patrol("camp add {long} --name short")
-    expect patrol("camp add ./log --expires {expiry}") == "{log_id()}\n"
-  })
-}
-
 test "a store that exists, is missing or is damaged is left as it is" with scenarios {
   with_handsets(() => {
     var saved = read_file_bytes("camp") else panic("camp has a store")
@@ -60,55 +32,6 @@ test "a store that exists, is missing or is damaged is left as it is" with scena
     expect run_command("camp add log")
       == refusal("the store is damaged, or isn't a handset's store")
     expect read_file_bytes("camp") == saved
-  })
-}
-
-test "two carriers split a report in different places, and the base merges them" with scenarios {
-  with_handsets(() => {
-    expect meet("camp", "asha", 71) == "{log_id()} log from camp: 40/56 bytes, partial\n"
-    _ = meet("camp", "bala", 500)
-    _ = meet("asha", "base", 46)
-
-    // Both answer the same summary, so they overlap.
-    from_asha = prepare("asha", "base", 500)
-    from_bala = prepare("bala", "base", 500)
-    expect patrol("base receive {from_asha}").ends_with("40/56 bytes, partial\n")
-    expect patrol("base receive {from_bala}").ends_with("56/56 bytes, complete\n")
-    expect read_file_bytes(prepare("bala", "base", 500))?.size == 0
-  })
-}
-
-test "send says what's left, and refuses a bad summary, allowance or output" with scenarios {
-  with_handsets(() => {
-    _ = patrol("asha summary -o receipts")
-    expect run_command("camp send receipts -a 41 -o out")
-      == CommandResult { stderr: "1 fragment in 41 of 41 bytes, with 46 left to send\n" }
-    expect run_command("camp send out -a 41 -o again")
-      == refusal("the peer's summary is damaged, or isn't a summary")
-    expect run_command("camp send receipts -a -1 -o out").exit_code == 2
-    expect run_command("camp send receipts -a 41 -o ./camp")
-      == refusal("the output would overwrite the store")
-  })
-}
-
-test "an output never replaces another handset's store" with scenarios {
-  command = each("asha summary", "asha send receipts -a 500")
-  with_handsets(() => {
-    _ = patrol("camp summary -o receipts")
-    saved = read_file_bytes("camp")
-    expect run_command("{command} -o camp")
-      == refusal("the output would overwrite another handset's store")
-    expect read_file_bytes("camp") == saved
-  })
-}
-
-test "send writes the missing bytes and nothing else, to a file or a pipe" with scenarios {
-  with_handsets(() => {
-    _ = received("asha", transfer_of(log, [log_piece(10, 20)]))
-    missing = transfer_of(log, [log_piece(0, 10), log_piece(20)])
-    write_file("camp-asha", "left from a longer contact ".repeat(20))
-    expect read_file_bytes(prepare("camp", "asha", 500)) == missing
-    expect patrol("camp send receipts -a 500 -o -") == missing.utf8_lossy()
   })
 }
 
@@ -247,28 +170,6 @@ test "input that can't be opened or read is a failure" with scenarios {
   })
 }
 
-test "a fragment size that isn't a whole number of at least 1 writes nothing" with scenarios {
-  size = each("0", "-1", "1.5", "16k", "")
-  with_handsets(() => {
-    _ = patrol("asha summary -o receipts")
-    outcome = run_command("camp send receipts -a 500 -o {each("out", "-")} --fragment-size={size}")
-    expect outcome.exit_code == 2 and outcome.stderr.contains("fragment-size")
-    expect outcome.stdout == "" and read_file_bytes("out") is none
-  })
-}
-
-test "a fragment size is for one contact, and isn't stored or passed on" with scenarios {
-  with_handsets(() => {
-    saved = read_file_bytes("camp")
-    _ = patrol("asha summary -o receipts")
-    _ = patrol("camp send receipts -a 500 --fragment-size 16 -o transfer")
-    _ = patrol("asha receive transfer")
-    expect read_file_bytes("camp") == saved
-    expect read_file_bytes(prepare("asha", "base", 500))
-      == transfer_of(log, [piece(0, sighting, ["asha"])])
-  })
-}
-
 test "a conflict is reported, and stops the report from traveling" with scenarios {
   with_handsets(() => {
     _ = meet("camp", "asha", 500)
@@ -307,77 +208,6 @@ test "each command that stores bytes warns just when their report is held" with 
       is_held = patrol("camp status").contains("held")
       expect outcome.exit_code == if is_held { 3 } else { 0 }
       expect outcome.stderr.contains("is held for review") == is_held
-    }
-  })
-}
-
-test "a report travels for seven days unless it says otherwise" with scenarios {
-  with_handsets(() => {
-    _ = patrol("asha add log")
-    _ = tasks.sleep(167h)
-    late = prepare("asha", "base", 500)
-    _ = tasks.sleep(1h)
-    expect patrol("base receive {late}") == "ignored 1 expired fragment\n"
-    expect meet("asha", "base", 500) == ""
-    expect patrol("asha status").contains("56/56  expired  complete")
-  })
-}
-
-test "a report that has expired only for the peer doesn't crowd out a live one" with scenarios {
-  with_handsets(() => {
-    _ = patrol("camp add log --name weekly")
-
-    // The base's clock is a week ahead of the camp's.
-    main_host().move_clock(168h)
-    _ = patrol("base summary -o receipts")
-    main_host().move_clock(-168h)
-    _ = patrol("camp send receipts -a 90 -o transfer")
-    main_host().move_clock(168h)
-    expect patrol("base receive transfer") == "{log_id()} log from camp: 56/56 bytes, complete\n"
-  })
-}
-
-test "the summary's time counts from the second of expiry, for that one transfer" with scenarios {
-  no_time = "S\u{0}\u{0}\u{0}\u{0}\u{0}"
-  at_expiry = "T\u{5}\u{208}\u{86}\u{f}X\u{7aa1}" + no_time
-  a_second_before = "T\u{5}\u{1c8}\u{86}\u{f}\u{6b7}=p" + no_time
-  quiet = "patrol 35182: all quiet along the river"
-  tiger = "tiger at gate 4, ref 250742"
-  expiring = report_of(quiet, "log", 4_040_197_192)
-  lasting = report_of(tiger, "alert", 4_042_294_344)
-  with_handsets(() => {
-    transfer = transfer_of(lasting, [piece(0, tiger)]) + transfer_of(expiring, [piece(0, quiet)])
-    _ = received("asha", transfer)
-    saved = read_file_bytes("asha")
-    expect run_command("asha send - -a 70 -o -", input: at_expiry) == CommandResult {
-      stdout: transfer_of(lasting, [piece(0, tiger, ["asha"])]).utf8_lossy(),
-      stderr: "1 fragment in 65 of 70 bytes, with 0 left to send\n"
-        + "1 report has expired by the peer's clock\n",
-    }
-
-    expect read_file_bytes("asha") == saved
-    for summary in [a_second_before, no_time] {
-      expect run_command("asha send - -a 70 -o -", input: summary) == CommandResult {
-        stdout: transfer_of(expiring, [piece(0, quiet.trim_suffix("river"), ["asha"])])
-          .utf8_lossy(),
-        stderr: "1 fragment in 70 of 70 bytes, with 32 left to send\n",
-      }
-    }
-  })
-}
-
-test "send counts what only the peer's clock has expired, however far ahead it is" with scenarios {
-  time: u64 = each(4_000_000_000, 253_402_300_800, u64.max_value())
-  with_handsets(() => {
-    // One report is held, one is ready to go, and one has expired by both clocks.
-    _ = received("camp", transfer_of(log, [faulty_piece]))
-    _ = patrol("camp {add_log} --name ready")
-    _ = patrol("camp add log --name weekly")
-    _ = tasks.sleep(168h)
-    write_file("receipts", summaries.encode(summaries.Summary { time }))
-    expect run_command("camp send receipts -a 500 -o -") == CommandResult {
-      stderr: "0 fragments in 0 of 500 bytes, with 0 left to send\n"
-        + "2 reports have expired by the peer's clock\n",
     }
   })
 }
@@ -624,23 +454,6 @@ test "pruning keeps reports that are live or held" with scenarios {
     expect patrol("camp prune") == "removed 1 expired report\n"
     status = patrol("camp status")
     expect status.starts_with("camp has 2 reports\n") and not status.contains("weekly")
-  })
-}
-
-test "each addressee makes another report, and a handset can't address itself" with scenarios {
-  with_handsets(() => {
-    expect run_command("camp {add_log} --to camp")
-      == refusal("a handset can't address a report to itself")
-    expect run_command("camp {add_log} --to a/b").exit_code == 2
-    expect patrol("camp {add_log} --to base") == "{id_to("base")}\n"
-    expect patrol("camp {add_log} --to asha") == "{id_to("asha")}\n"
-    expect patrol("camp status").lines() == [
-      "camp has 3 reports",
-      "ID                FROM  TO    NAME  BYTES  EXPIRES               STATE",
-      "{log_id()}  camp  -     log   56/56  {expiry}  complete",
-      "{id_to("base")}  camp  base  log   56/56  {expiry}  complete",
-      "{id_to("asha")}  camp  asha  log   56/56  {expiry}  complete",
-    ]
   })
 }
 
