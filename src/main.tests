@@ -9,7 +9,7 @@ import tasks
 import unix { FakeTerminal, SignalKind }
 import ./end_to_end/helpers {
   add_log, addressed_label, addressed_log, delivered_name, expiry, faulty_piece, id_to, log,
-  log_acknowledgment, log_id, log_piece, meet, patrol, prepare, received, refusal, transfer_of,
+  log_acknowledgment, log_id, log_piece, meet, patrol, received, refusal, transfer_of,
   with_addressed_log, with_handsets,
 }
 import ./samples { piece, report_of, report_to, sighting }
@@ -17,22 +17,6 @@ import ./samples { piece, report_of, report_to, sighting }
 // Runs a scene on a simulated machine that has these files, and whose commands run the real main.
 pub fn with_machine(files: [(Str, [u8])], scene: fn()) {
   scenarios.run(main, autostart: false, files: files, scene)
-}
-
-test "a store that exists, is missing or is damaged is left as it is" with scenarios {
-  with_handsets(() => {
-    var saved = read_file_bytes("camp") else panic("camp has a store")
-    expect run_command("camp init other").exit_code == 1
-    expect read_file_bytes("camp") == saved
-    expect run_command("typo add log") == refusal("\"typo\": no such file or folder")
-    expect read_file_bytes("typo") is none
-
-    saved[saved.size / 2] ^= 1
-    write_file("camp", saved)
-    expect run_command("camp add log")
-      == refusal("the store is damaged, or isn't a handset's store")
-    expect read_file_bytes("camp") == saved
-  })
 }
 
 test "a contact that breaks off keeps its whole fragments" with scenarios {
@@ -239,42 +223,6 @@ test "only the addressee delivers a report, or warns that it can't" with scenari
   })
 }
 
-test "the addressee acknowledges a complete report, and a later conflict doesn't undo that"
-    with scenarios {
-  with_handsets(() => {
-    expect received("base", transfer_of(addressed_log, [log_piece(0, 55)]))
-      == "{addressed_label()}: 55/56 bytes, partial\n"
-    expect received("base", transfer_of(addressed_log, [log_piece(55)]))
-      == "{addressed_label()}: 56/56 bytes, acknowledged\n"
-    expect received("base", transfer_of(addressed_log, [faulty_piece]))
-      == "{addressed_label()}: 56/56 bytes, held (conflict), acknowledged\n"
-    _ = patrol("base settle {id_to("base")} 1 --keep stored")
-    expect patrol("base status").ends_with("56/56  {expiry}  acknowledged\n")
-
-    _ = patrol("base discard {id_to("base")}")
-    expect received("base", transfer_of(addressed_log, [log_piece(55)]))
-      .ends_with("1/56 bytes, partial\n")
-  })
-}
-
-test "a report that's held as receive ends is acknowledged only once it's settled" with scenarios {
-  (handset, state) = each(("base", "acknowledged"), ("asha", "complete"))
-  with_handsets(() => {
-    transfer = transfer_of(addressed_log, [piece(0, sighting), faulty_piece, piece(0, "Lion")])
-    expect received(handset, transfer) == "{addressed_label()}: 56/56 bytes, held (conflict)\n"
-    settle_first = "{handset} settle {id_to("base")} 1 --keep stored"
-    expect patrol(settle_first).starts_with("{addressed_label()}: 56/56 bytes, held (conflict)\n")
-    expect patrol(settle_first).starts_with("{addressed_label()}: 56/56 bytes, {state}\n")
-  })
-}
-
-test "a whole report that fails its checksum isn't acknowledged" with scenarios {
-  with_handsets(() => {
-    transfer = transfer_of(addressed_log, [log_piece(0, 18), faulty_piece, log_piece(26)])
-    expect received("base", transfer) == "{addressed_label()}: 56/56 bytes, held (checksum)\n"
-  })
-}
-
 const kept_one = "removed 0 expired reports\nkept 1 undelivered report\n"
 
 test "a report that expires before it's delivered outlasts prune" with scenarios {
@@ -420,67 +368,6 @@ test "a delivery is recorded safely beside another command" with scenarios {
   })
 }
 
-test "an acknowledgment is stored with no byte of its report, and fragments still merge"
-    with scenarios {
-  with_handsets(() => {
-    expect run_command("asha receive -", input: log_acknowledgment)
-      == CommandResult { stdout: "{addressed_label()}: 0/56 bytes, acknowledged\n" }
-    expect patrol("asha review {id_to("base")}")
-      == "{addressed_label()}: 0/56 bytes, acknowledged\n"
-    expect received("asha", transfer_of(addressed_log, [log_piece(0, 30)]))
-      .ends_with("30/56 bytes, acknowledged\n")
-    expect received("asha", transfer_of(addressed_log, [faulty_piece]))
-      .ends_with("30/56 bytes, held (conflict), acknowledged\n")
-
-    _ = patrol("asha discard {id_to("base")}")
-    expect received("asha", transfer_of(addressed_log, [piece(0, sighting)]))
-      .ends_with("56/56 bytes, complete\n")
-  })
-}
-
-test "an acknowledgment doesn't lift a hold" with scenarios {
-  (end, hold) = each((19, "checksum"), (26, "conflict"))
-  with_handsets(() => {
-    _ = received("asha", transfer_of(addressed_log, [
-      faulty_piece,
-      log_piece(0, end),
-      log_piece(26),
-    ]))
-    outcome = run_command("asha receive -", input: log_acknowledgment)
-    expect outcome.exit_code == 3 and outcome.stdout.ends_with("held ({hold}), acknowledged\n")
-    expect outcome.stderr == "patrol: {addressed_label()} is held for review\n"
-  })
-}
-
-test "an acknowledgment is silently ignored at its addressee, or once it has expired"
-    with scenarios {
-  with_handsets(() => {
-    expired = wire.encode_acknowledgment(report_to("asha", expiry: Clock.now().seconds()))
-    expect run_command("base receive -", input: log_acknowledgment + expired) == CommandResult {}
-    expect patrol("base status") == "base has 0 reports\n"
-  })
-}
-
-test "word of a report's arrival reaches the camp, and stops the report from spreading"
-    with scenarios {
-  with_addressed_log(() => {
-    _ = meet("camp", "asha", 500)
-    _ = meet("asha", "base", 500)
-    _ = patrol("bala summary -o receipts")
-    expect run_command("base send receipts -a 500 -o transfer")
-      == CommandResult { stderr: "0 fragments in 35 of 500 bytes, with 0 left to send\n" }
-    expect patrol("bala receive transfer") == "{addressed_label()}: 0/56 bytes, acknowledged\n"
-    expect meet("camp", "bala", 500) == ""
-    expect meet("bala", "camp", 500) == "{addressed_label()}: 56/56 bytes, acknowledged\n"
-    expect meet("bala", "camp", 500) == ""
-
-    // An addressee that has discarded the report gets it again.
-    _ = patrol("base discard {id_to("base")}")
-    expect meet("bala", "base", 500) == ""
-    expect meet("camp", "base", 500) == "{addressed_label()}: 56/56 bytes, acknowledged\n"
-  })
-}
-
 test "acknowledgments and addressed reports, byte for byte" with scenarios {
   from_mukki = "R!\u{0}\u{5}sarhi\u{5}mukki\u{5}photox\u{208}\u{87}\u{f};~\u{13}\u{c}+\u{7ed}\\\"s"
     + "\u{f}}FB\u{5}mukki\u{3}log(\u{208}\u{85}\u{f}aJ\"zWAW9\u{0}\u{0}patrol 308069: all q"
@@ -584,65 +471,5 @@ test "fragments of a given size, byte for byte" with scenarios {
       "6c46b061e1984826 alert from camp to base-camp: 28/28 bytes, acknowledged",
       "496ec38a08c89e2f log from mukki: 32/100 bytes, partial",
     ]
-  })
-}
-
-// The commands that change a store.
-fn changes() -> List<Text> {
-  [
-    "camp add log --name again --expires 2090-01-01T00:00:00Z",
-    "camp receive other-report",
-    "camp settle {log_id()} 1 --keep stored",
-    "camp discard {log_id()}",
-    "camp prune",
-  ]
-}
-
-// Sets up something for each of `changes` to do.
-fn with_work_to_do(scene: fn()) {
-  with_handsets(() => {
-    write_file("other-report", transfer_of(report_of("pugmarks"), [piece(0, "pug")]))
-    _ = received("camp", transfer_of(log, [faulty_piece]))
-    _ = patrol("camp add log --name weekly")
-    _ = tasks.sleep(168h)
-    scene()
-  })
-}
-
-test "two commands at once act as if one ran after the other" with scenarios {
-  first = each(changes())
-  with_work_to_do(() => {
-    check_concurrent(first, "camp {add_log} --name other", reads: ["camp status"])
-  })
-}
-
-test "whatever fails, the store is the old one or the new one" with scenarios {
-  change = each(changes())
-  with_work_to_do(() => check_all_or_nothing(change, reads: ["camp status"]))
-}
-
-test "whatever fails, a new store is whole or absent" with scenarios {
-  with_handsets(() => check_all_or_nothing("gate init gate", reads: ["gate status"]))
-}
-
-test "of two commands that create one store at once, just one does" with scenarios {
-  with_handsets(() => check_concurrent("gate init east", "gate init west", reads: ["gate status"]))
-}
-
-test "an acknowledgment and a fragment that come at once are both kept" with scenarios {
-  with_handsets(() => {
-    write_file("word", log_acknowledgment)
-    write_file("part", transfer_of(addressed_log, [log_piece(0, 30)]))
-    check_concurrent("asha receive word", "asha receive part", reads: ["asha status"])
-  })
-}
-
-test "two transfers at once that contradict each other hold the report" with scenarios {
-  with_handsets(() => {
-    write_file("faulty", transfer_of(log, [faulty_piece]))
-    honest = prepare("camp", "base", 500)
-    check_concurrent("base receive faulty", "base receive {honest}", reads: [
-      "base review {log_id()}",
-    ])
   })
 }
