@@ -1,6 +1,7 @@
-// These tests run the real main on a simulated machine.
+// Tests of contacts that break off. They're here since one calls `receive` itself, which is
+// private. The commands' other tests are in end_to_end/, by subject.
 import server/scenarios {
-  CommandResult, read_file_bytes, run_command, set_disk_fault, start_command, write_file,
+  CommandResult, read_file_bytes, run_command, set_disk_fault, start_command,
 }
 import sockets { FakeSignals }
 import system { FakeDisk, FakeStdout, FsError }
@@ -148,111 +149,5 @@ test "input that can't be opened or read is a failure" with scenarios {
   with_handsets(() => {
     expect run_command("asha receive typo") == refusal("\"typo\": no such file or folder")
     expect run_command("asha receive .") is CommandResult { exit_code: 1, stdout: "", .. }
-  })
-}
-
-test "acknowledgments and addressed reports, byte for byte" with scenarios {
-  from_mukki = "R!\u{0}\u{5}sarhi\u{5}mukki\u{5}photox\u{208}\u{87}\u{f};~\u{13}\u{c}+\u{7ed}\\\"s"
-    + "\u{f}}FB\u{5}mukki\u{3}log(\u{208}\u{85}\u{f}aJ\"zWAW9\u{0}\u{0}patrol 308069: all q"
-    + "uiet along the river\u{1f}q\u{14}\u{12}"
-  base_summary = "T\u{5}\u{540}\u{42a}\u{6}ZluiK\u{a}\u{9}base-camp-sh}S\u{0}\u{0}\u{0}\u{0}\u{0}"
-  from_camp = "R!\u{0}\u{5}sarhi\u{5}mukki\u{5}photox\u{208}\u{87}\u{f};~\u{13}\u{c}+\u{7ed}\\\"s"
-    + "\u{f}}F@\u{0}\u{9}base-camp\u{4}camp\u{5}alert\u{1a}\u{208}\u{86}\u{f}\u{2}^\u{b}um"
-    + "\u{a}\u{1b}D\u{0}\u{0}tiger at gate 4, ref 13874Z'0\\F3\u{5}mukki\u{3}log(\u{208}"
-    + "\u{85}\u{f}aJ\"zWAW9\u{0}\u{1}\u{4}camppatrol 308069: all q\u{37b}V~"
-  farid_summary =
-    "T\u{5}\u{540}\u{42a}\u{6}ZluiK\u{e}\u{5}farid]\u{5}U\u{6}\u{b}o\u{7}P=rO\u{15}S\u{0}"
-      + "\u{0}\u{0}\u{0}\u{0}"
-  to_farid = "R$\u{0}\u{9}base-camp\u{4}camp\u{5}alert\u{1a}\u{208}\u{86}\u{f}\u{2}^\u{b}um\u{a}"
-    + "\u{1b}D\u{171}?VF=\u{5}mukki\u{3}log(\u{208}\u{85}\u{f}aJ\"zWAW9\u{0}\u{2}\u{4}camp"
-    + "\u{9}base-camppatrol 308069: all qr&\u{290}"
-
-  with_machine([("alert", "tiger at gate 4, ref 13874")], () => {
-    expect patrol("camp init camp") == "" and patrol("base init base-camp") == ""
-    expect patrol("camp add alert --to base-camp --expires 2098-01-10T12:59:52Z")
-      == "2f9e0d7b56224429\n"
-    write_file("from-mukki", from_mukki)
-    expect patrol("camp receive from-mukki").lines() == [
-      "5d0555060b6f0750 photo from mukki to sarhi: 0/120 bytes, acknowledged",
-      "d58a6be88ad331ac log from mukki: 40/40 bytes, complete",
-    ]
-
-    write_file("receipts", base_summary)
-    expect patrol("camp send receipts -a 166 -o -") == from_camp
-    write_file("from-camp", from_camp)
-    expect patrol("base receive from-camp").lines() == [
-      "5d0555060b6f0750 photo from mukki to sarhi: 0/120 bytes, acknowledged",
-      "2f9e0d7b56224429 alert from camp to base-camp: 26/26 bytes, acknowledged",
-      "d58a6be88ad331ac log from mukki: 20/40 bytes, partial",
-    ]
-
-    write_file("receipts", farid_summary)
-    expect patrol("base send receipts -a 500 -o -") == to_farid
-    expect patrol("base status").lines() == [
-      "base-camp has 3 reports",
-      "ID                FROM   TO         NAME   BYTES  EXPIRES               STATE",
-      "5d0555060b6f0750  mukki  sarhi      photo  0/120  2098-02-03T19:32:24Z  acknowledged",
-      "2f9e0d7b56224429  camp   base-camp  alert  26/26  2098-01-10T12:59:52Z  acknowledged",
-      "d58a6be88ad331ac  mukki  -          log    20/40  2097-12-17T06:27:20Z  partial",
-    ]
-  })
-}
-
-test "fragments of a given size, byte for byte" with scenarios {
-  to_asha = "R!\u{0}\u{5}sarhi\u{5}mukki\u{5}photox\u{208}\u{87}\u{f};~\u{13}\u{c}+\u{7ed}\\"
-    + "\"s\u{f}}FB\u{5}mukki\u{3}logd\u{208}\u{85}\u{f}10003098\u{0}\u{0}patrol 1002830, pugmar"
-    + "ks 100211 km 20127\u{2}K\u{7f}YF)\u{5}mukki\u{3}logd\u{208}\u{85}\u{f}10003098(\u{1}"
-    + "\u{4}bala ref 10129GSO@FB\u{0}\u{9}base-camp\u{4}camp\u{5}alert\u{1c}\u{208}\u{86}\u{f}V"
-    + "\u{11}#5\u{14}Z\u{1d8}\u{0}\u{0}tiger at gate 4, ref 1050870:\u{15}?r"
-  base_summary = "T\u{5}\u{540}\u{42a}\u{6}ZluiK\u{a}\u{9}base-camp-sh}S\u{0}\u{0}\u{0}\u{0}\u{0}"
-  to_base = "R!\u{0}\u{5}sarhi\u{5}mukki\u{5}photox\u{208}\u{87}\u{f};~\u{13}\u{c}+\u{7ed}\\"
-    + "\"s\u{f}}F;\u{0}\u{9}base-camp\u{4}camp\u{5}alert\u{1c}\u{208}\u{86}\u{f}V\u{11}#5\u{14}"
-    + "Z\u{1d8}\u{0}\u{1}\u{4}ashatiger at gate 4,ui(\u{9}F7\u{0}\u{9}base-camp\u{4}camp\u{5}al"
-    + "ert\u{1c}\u{208}\u{86}\u{f}V\u{11}#5\u{14}Z\u{1d8}\u{10}\u{1}\u{4}asha ref 1050870Rq~|F/"
-    + "\u{5}mukki\u{3}logd\u{208}\u{85}\u{f}10003098\u{0}\u{1}\u{4}ashapatrol 1002830, \u{6}=Lo"
-    + "F/\u{5}mukki\u{3}logd\u{208}\u{85}\u{f}10003098\u{10}\u{1}\u{4}ashapugmarks 100211 \""
-    + "\u{1c}\u{0}IF'\u{5}mukki\u{3}logd\u{208}\u{85}\u{f}10003098 \u{1}\u{4}ashakm 20127P\u{9}"
-    + ">qF.\u{5}mukki\u{3}logd\u{208}\u{85}\u{f}10003098(\u{2}\u{4}bala\u{4}asha ref 10129"
-    + "\u{451a}^"
-  has_20 = "S\u{b}In\u{ca}\u{8}\u{21e}/\u{1}\u{0}\u{14}\u{9}6N7"
-  after_20 = "F/\u{5}mukki\u{3}logd\u{208}\u{85}\u{f}10003098\u{14}\u{1}\u{4}ashaarks 100211 k"
-    + "m 21|KQF#\u{5}mukki\u{3}logd\u{208}\u{85}\u{f}10003098$\u{1}\u{4}asha0127\u{672}%GF."
-    + "\u{5}mukki\u{3}logd\u{208}\u{85}\u{f}10003098(\u{2}\u{4}bala\u{4}asha ref 10129\u{451a}^"
-  has_none = "S\u{0}\u{0}\u{0}\u{0}\u{0}"
-  undivided = "FG\u{5}mukki\u{3}logd\u{208}\u{85}\u{f}10003098\u{0}\u{1}\u{4}ashapatrol 1002830"
-    + ", pugmarks 100211 km 20127\u{4fbc}@F.\u{5}mukki\u{3}logd\u{208}\u{85}\u{f}10003098(\u{2}"
-    + "\u{4}bala\u{4}asha ref 10129\u{451a}^"
-
-  with_machine([("transfer", to_asha)], () => {
-    expect patrol("asha init asha") == "" and patrol("base init base-camp") == ""
-    expect patrol("asha receive transfer").lines() == [
-      "5d0555060b6f0750 photo from mukki to sarhi: 0/120 bytes, acknowledged",
-      "496ec38a08c89e2f log from mukki: 50/100 bytes, partial",
-      "6c46b061e1984826 alert from camp to base-camp: 28/28 bytes, complete",
-    ]
-
-    send_by_size = "asha send - -a 2000 -o - --fragment-size"
-    expect run_command("{send_by_size} 16", input: base_summary) == CommandResult {
-      stdout: to_base,
-      stderr: "6 fragments in 368 of 2000 bytes, with 0 left to send\n",
-    }
-
-    expect run_command("{send_by_size} 16", input: has_20) == CommandResult {
-      stdout: after_20,
-      stderr: "3 fragments in 146 of 2000 bytes, with 0 left to send\n",
-    }
-
-    expect run_command("{send_by_size} 40", input: has_none) == CommandResult {
-      stdout: undivided,
-      stderr: "2 fragments in 129 of 2000 bytes, with 0 left to send\n",
-    }
-
-    broken_off = run_command("base receive -", input: to_base.bytes[..301])
-    expect broken_off.exit_code == 3 and broken_off.stderr.contains("cut short")
-    expect broken_off.stdout.lines() == [
-      "5d0555060b6f0750 photo from mukki to sarhi: 0/120 bytes, acknowledged",
-      "6c46b061e1984826 alert from camp to base-camp: 28/28 bytes, acknowledged",
-      "496ec38a08c89e2f log from mukki: 32/100 bytes, partial",
-    ]
   })
 }

@@ -3,6 +3,7 @@ import tasks
 import server/scenarios { CommandResult, main_host, read_file_bytes, run_command, write_file }
 import ../samples { piece, report_of }
 import ../summaries
+import ./by_hand
 import ./helpers {
   add_log, faulty_piece, log, log_id, meet, patrol, prepare, received, transfer_of, with_handsets,
 }
@@ -34,9 +35,10 @@ test "a report that has expired only for the peer doesn't crowd out a live one" 
 }
 
 test "the summary's time counts from the second of expiry, for that one transfer" with scenarios {
-  no_time = "S\u{0}\u{0}\u{0}\u{0}\u{0}"
-  at_expiry = "T\u{5}\u{208}\u{86}\u{f}X\u{7aa1}" + no_time
-  a_second_before = "T\u{5}\u{1c8}\u{86}\u{f}\u{6b7}=p" + no_time
+  no_time = by_hand.no_receipts
+  at_expiry = by_hand.time(4_040_197_192, crc: 0x58e7aaa1) + by_hand.no_receipts
+  a_second_before = by_hand.time(4_040_197_191, crc: 0xdab73d70) + by_hand.no_receipts
+
   quiet = "patrol 35182: all quiet along the river"
   tiger = "tiger at gate 4, ref 250742"
   expiring = report_of(quiet, "log", 4_040_197_192)
