@@ -1,8 +1,8 @@
 // Whole contacts, compared with bytes that don't come from the program's encoder.
-import server/scenarios { CommandResult, run_command, write_file }
+import server/scenarios { CommandResult, main_host, read_file, run_command, write_file }
 import ../main { with_machine }
 import ./by_hand { Header, acknowledgment, fragment, no_receipts, receipt, time, writer }
-import ./helpers { patrol }
+import ./helpers { patrol, refusal }
 
 // No handset here has a byte of this report, but they pass on its acknowledgment.
 const photo: Header = Header {
@@ -165,6 +165,67 @@ test "fragments of a given size, byte for byte" with scenarios {
       "5d0555060b6f0750 photo from mukki to sarhi: 0/120 bytes, acknowledged",
       "6c46b061e1984826 alert from camp to base-camp: 28/28 bytes, acknowledged",
       "496ec38a08c89e2f log from mukki: 32/100 bytes, partial",
+    ]
+  })
+}
+
+test "of a mixed transfer, the base delivers what's complete and is its own or anyone's"
+    with scenarios {
+  expiry = 4_040_197_192
+  alert = Header {
+    to: "base-camp",
+    origin: "camp",
+    name: "alert",
+    size: 25,
+    expiry,
+    checksum: 0x1517306f3a0c3832,
+  }
+
+  to_sarhi = Header { ..photo, size: 30, expiry, checksum: 0x6746e1a5821a3213 }
+  count = Header { origin: "camp", name: "count", size: 28, expiry, checksum: 0x671a3bd88d6f1f23 }
+  log = Header { origin: "mukki", name: "log", size: 27, expiry, checksum: 0x685e4d0034762860 }
+  stale = Header { ..count, name: "stale", expiry: 60, checksum: 0x5f5e1011760c3430 }
+
+  // Each report comes whole, but the count's bytes fail its checksum.
+  transfer = fragment(alert, 0, [], "tiger at gate 4, ref 1891", crc: 0x0565261f)
+    + fragment(to_sarhi, 0, [], "pugmarks at the ford, ref 2918", crc: 0x5f612e0b)
+    + fragment(count, 0, [], "8 cubs at the ford, ref 1115", crc: 0xda981803)
+    + fragment(log, 0, [], "all quiet at km 7, ref 1740", crc: 0x02664879)
+    + fragment(stale, 0, [], "smoke on the ridge, ref 4710", crc: 0x5d703323)
+
+  with_machine([("transfer", transfer)], () => {
+    expect patrol("base init base-camp") == ""
+    receiving = run_command("base receive transfer")
+    expect receiving.exit_code == 3 and receiving.stderr.contains("held")
+    expect receiving.stdout.lines() == [
+      "8848f3cbcacd665c alert from camp to base-camp: 25/25 bytes, acknowledged",
+      "efab707129f76beb photo from mukki to sarhi: 30/30 bytes, complete",
+      "021690818e708816 count from camp: 28/28 bytes, held (checksum)",
+      "5d6c72f16c65a3bb log from mukki: 27/27 bytes, complete",
+      "ignored 1 expired fragment",
+    ]
+
+    (alert_file, log_file) = ("8848f3cbcacd665c-camp-alert", "5d6c72f16c65a3bb-mukki-log")
+    delivering = run_command("base deliver inbox")
+    expect delivering.exit_code == 3 and delivering.stderr.contains("held")
+    expect delivering.stdout == "{alert_file}\n{log_file}\n"
+    main_host().edit_disk(disk => {
+      expect disk.files.count((path, _) => path.contains("inbox/")) == 2
+    })
+
+    expect read_file("inbox/{alert_file}") == "tiger at gate 4, ref 1891"
+    expect read_file("inbox/{log_file}") == "all quiet at km 7, ref 1740"
+
+    expect patrol("base discard 021690818e708816") == ""
+    expect patrol("base deliver inbox") == ""
+    expect patrol("base prune") == "removed 0 expired reports\n"
+    expect run_command("base summary -o base") == refusal("the output would overwrite the store")
+    expect patrol("base status").lines() == [
+      "base-camp has 3 reports",
+      "ID                FROM   TO         NAME   BYTES  EXPIRES               STATE",
+      "8848f3cbcacd665c  camp   base-camp  alert  25/25  2098-01-10T12:59:52Z  acknowledged",
+      "efab707129f76beb  mukki  sarhi      photo  30/30  2098-01-10T12:59:52Z  complete",
+      "5d6c72f16c65a3bb  mukki  -          log    27/27  2098-01-10T12:59:52Z  complete",
     ]
   })
 }
