@@ -3,6 +3,8 @@ import bytes { Bytes }
 import ./fragments { Piece, Report, checksum }
 import ./mosaics { Mosaic, any_has, any_says, contradicts, has_all_of }
 
+part lemmas/assemblies
+
 pub type Assembly {
   pub readonly report: Report,
   pub readonly merged: Mosaic,
@@ -98,6 +100,10 @@ pub fn Assembly.contents(self) -> List<u8>? {
 // The two sides of a conflict.
 pub type Side = stored | incoming
 
+fn Side.other(self) -> Side {
+  if self == :stored { :incoming } else { :stored }
+}
+
 pub type SettleError = no_such_conflict | other_side_is_right | fails_checksum
 
 // Decides the conflict over `disputed[index]`. Other conflicts that this resolves go too.
@@ -115,21 +121,21 @@ pub fn Assembly.settle(edit self, index: Size, keep: Side) {
 
   // The reviewer is sent to the other side just when the checksum vouches for it.
   claim (fails :other_side_is_right)
-    == (index < old @disputed.size and match keep {
-      :incoming => (old self).matches_checksum()
-      :stored =>
-        (old self).checksum_favors(old @disputed[index]) or (old self).checksum_favors_all()
-    })
+    == (index < old @disputed.size
+      and (old self).vouched_side(old @disputed[index]) == keep.other())
 
-  // An incoming side that the checksum favors can always be kept.
+  // A whole incoming side that the checksum vouches for can always be kept.
   claim if keep == :incoming and (old @disputed).get(index) is some(incoming) {
-    if (old self).checksum_favors(incoming) { succeeds and @has_merged_right_copy() }
+    if (old self).is_whole_right_copy(incoming) and not (old self).has_merged_right_copy() {
+      succeeds and @has_merged_right_copy()
+    }
   }
 
   // So can each part of a divided right copy. That's the only choice, and it leaves the copy whole.
   claim every contents: List<u8> {
-    if (old self).is_right_overlay(contents) and not (old self).has_merged_right_copy() {
-      succeeds == (index < old @disputed.size and keep == :incoming) and @is_right_overlay(contents)
+    if (old self).is_divided_right_copy(contents) and not (old self).has_merged_right_copy() {
+      succeeds == (index < old @disputed.size and keep == :incoming)
+        and @is_divided_right_copy(contents)
     }
   }
 
@@ -143,13 +149,12 @@ pub fn Assembly.settle(edit self, index: Size, keep: Side) {
   }
 
   chosen = @disputed.get(index) else fail SettleError.no_such_conflict
-  if keep == :stored and (@checksum_favors(chosen) or @checksum_favors_all()) {
+  if @checksum_vouches_for(keep.other(), @disputed[index..index + 1]) == [true] {
     fail SettleError.other_side_is_right
   }
 
   var settled = Assembly { ..self, disputed: [] }
   if keep == :incoming {
-    if @matches_checksum() { fail SettleError.other_side_is_right }
     settled.merged.overwrite(chosen)
     prove every piece in settled.merged.pieces { piece.end() <= @report.size } by {
       prove any_says(settled.merged.pieces, piece.end() - 1, piece.bytes[piece.bytes.size - 1])
@@ -216,7 +221,7 @@ pub fn Assembly.settle(edit self, index: Size, keep: Side) {
   }
 
   prove every contents: List<u8> {
-    if settled.is_right_overlay(contents) and settled.disputed.is_empty() {
+    if settled.is_divided_right_copy(contents) and settled.disputed.is_empty() {
       settled.has_merged_right_copy()
     }
   } by {
@@ -255,8 +260,9 @@ pub spec fn Assembly.is_after_settling(self, earlier: Assembly, index: Size, kee
   keeps_bytes and invents_none and keeps_conflicts
 }
 
-// A right copy is the whole report, and matches its checksum.
-spec fn Assembly.is_right_copy(self, piece: Piece) -> Bool {
+// A right copy has all of the report, and matches its checksum. It can be the merged bytes, or one
+// whole incoming piece, or divided among the incoming sides.
+spec fn Assembly.is_whole_right_copy(self, piece: Piece) -> Bool {
   piece.bytes.size == @report.size and @report.matches(piece.bytes)
 }
 
@@ -265,12 +271,12 @@ spec fn Assembly.has_merged_right_copy(self) -> Bool {
 }
 
 spec fn Assembly.has_right_copy(self) -> Bool {
-  @has_merged_right_copy() or any piece in @disputed { @is_right_copy(piece) }
+  @has_merged_right_copy() or any piece in @disputed { @is_whole_right_copy(piece) }
 }
 
 // The incoming sides agree, and laying them all over the merged bytes gives these contents, which
 // are the whole report and match its checksum.
-spec fn Assembly.is_right_overlay(self, contents: [u8]) -> Bool {
+spec fn Assembly.is_divided_right_copy(self, contents: [u8]) -> Bool {
   contents.size == @report.size
     and @report.matches(contents)
     and every at: Int, byte: u8 {
@@ -281,37 +287,51 @@ spec fn Assembly.is_right_overlay(self, contents: [u8]) -> Bool {
     }
 }
 
-// Returns true if the merged bytes are the whole report, whatever is disputed.
+spec fn Assembly.has_divided_right_copy(self) -> Bool {
+  any contents: List<u8> { @is_divided_right_copy(contents) }
+}
+
+// The side that the checksum vouches for in the conflict over this piece, if either.
+spec fn Assembly.vouched_side(self, incoming: Piece) -> Side? {
+  if @has_merged_right_copy() { return :stored }
+  if @is_whole_right_copy(incoming) or @has_divided_right_copy() { :incoming } else { none }
+}
+
+// Says of each of these conflicts whether the checksum vouches for that side of it.
+pub fn Assembly.checksum_vouches_for(self, side: Side, conflicts: [Piece]) -> List<Bool> {
+  proved require every incoming in conflicts { @disputed.has(incoming) }
+  claim result.size == conflicts.size
+  claim every i, incoming in conflicts { result[i] == (@vouched_side(incoming) == side) }
+
+  if side == :stored { return List.filled(conflicts.size, @matches_checksum()) }
+
+  // A whole piece can be judged alone, which costs less than putting a divided copy together.
+  proof whole_side_of_divided_copy_is_right(self)
+  is_divided =
+    conflicts.any(piece => piece.bytes.size != @report.size) and @finds_divided_right_copy()
+  are_right = conflicts.map(piece => {
+    is_divided or (piece.bytes.size == @report.size and checksum(piece.bytes) == @report.checksum)
+  })
+
+  // If both sides match, it's the stored one that stands.
+  if are_right.has(true) and @matches_checksum() { return List.filled(conflicts.size, false) }
+  are_right
+}
+
+// Returns true if the merged bytes are the whole report and match its checksum, whatever is
+// disputed.
 pub fn Assembly.matches_checksum(self) -> Bool {
   claim result == @has_merged_right_copy()
 
   @merged.contents(@report.size) is some(contents) and checksum(contents) == @report.checksum
 }
 
-// Returns true if the piece is a right copy, and the merged bytes aren't.
-pub fn Assembly.checksum_favors(self, incoming: Piece) -> Bool {
-  claim result == (@is_right_copy(incoming) and not @has_merged_right_copy())
+fn Assembly.finds_divided_right_copy(self) -> Bool {
+  claim result == @has_divided_right_copy()
 
-  incoming.bytes.size == @report.size
-    and checksum(incoming.bytes) == @report.checksum
-    and not @matches_checksum()
-}
-
-// Returns true if the merged bytes aren't a right copy, but are with all the incoming sides on top.
-pub fn Assembly.checksum_favors_all(self) -> Bool {
-  claim result
-    == (not @has_merged_right_copy() and any contents: List<u8> { @is_right_overlay(contents) })
-
-  prove every right: List<u8> {
-    if @is_right_overlay(right) and @disputed.is_empty() { @has_merged_right_copy() }
-  } by {
-    mosaics.joins_into(@merged, @report.size, right)
-  }
-
-  if @disputed.is_empty() { return false }
   incoming = Mosaic.of_agreeing(@disputed) else return false
   contents = incoming.contents_over(@merged, @report.size) else return false
-  checksum(contents) == @report.checksum and not @matches_checksum()
+  checksum(contents) == @report.checksum
 }
 
 // How far a report has got. `received` counts its merged bytes.

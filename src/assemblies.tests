@@ -57,7 +57,8 @@ test "a choice that the checksum shows to be wrong is refused" {
 
 test "the checksum doesn't vouch for a divided copy that has a gap or a rival" {
   (stored, start, rest) = (piece(0, "pugb"), piece(0, "pugma"), piece(5, "rks"))
-  expect assembled([stored, start, rest]).checksum_favors_all()
+  divided = assembled([stored, start, rest])
+  expect divided.checksum_vouches_for(:incoming, divided.disputed) == [true]
 
   var gapped = assembled([stored, start, piece(6, "ks")])
   gapped.settle(0, :stored)
@@ -72,7 +73,7 @@ test "the checksum doesn't vouch for a divided copy that has a gap or a rival" {
 test "weighing the incoming sides takes no room for bytes that haven't arrived" {
   var assembly = Assembly(Report { ..report_of("pugmarks"), size: 1 << 55 })
   for sent in ["pugb", "pugm"] { assembly.add(piece(0, sent)) }
-  expect not assembly.checksum_favors_all()
+  expect assembly.checksum_vouches_for(:incoming, assembly.disputed) == [false]
 }
 
 test "a right copy outlasts other conflicts, whether the stored side is partial or whole" {
@@ -132,7 +133,7 @@ fn Model.state(self) -> State {
 }
 
 // The incoming sides agree with each other, and give the truth when they're laid over the cells.
-fn Model.is_right_with_all_incoming(self) -> Bool {
+fn Model.has_divided_right_copy(self) -> Bool {
   var laid = Model {}
   for incoming in @conflicts { laid.add(incoming) }
   for at, cell in @cells { _ = laid.cells.get_or_insert(at, cell) }
@@ -142,7 +143,7 @@ fn Model.is_right_with_all_incoming(self) -> Bool {
 // The side of a conflict that the checksum vouches for, if there is one.
 fn Model.right_side(self, index: Size) -> Side? {
   if @is_right() { return :stored }
-  if @is_right_with_all_incoming() { return :incoming }
+  if @has_divided_right_copy() { return :incoming }
   if @conflicts[index].bytes == truth.bytes { :incoming } else { none }
 }
 

@@ -57,14 +57,15 @@ pub fn review(assembly: Assembly) -> Text {
   var text = "{arrival(assembly.progress())}\n"
   for piece in assembly.merged.pieces { text.add("  {span_and_route(report, piece)}\n") }
 
-  favors_all = assembly.checksum_favors_all()
+  // Each call can hash the whole report, so one for each conflict could take minutes.
+  is_vouched_for = assembly.checksum_vouches_for(:incoming, assembly.disputed)
   for index, incoming in assembly.disputed {
     text.add("conflict {index + 1}\n")
     for stored in assembly.merged.overlapping(incoming.span()) {
       text.add(differences(report, stored, incoming))
     }
 
-    if favors_all or assembly.checksum_favors(incoming) {
+    if is_vouched_for[index] {
       text.add("  the incoming bytes match the report's checksum\n")
     }
   }
