@@ -108,54 +108,51 @@ pub type SettleError = no_such_conflict | other_side_is_right | fails_checksum
 
 // Decides the conflict over `disputed[index]`. Other conflicts that this resolves go too.
 pub fn Assembly.settle(edit self, index: Size, keep: Side) {
-  claim @report == old @report and @is_acknowledged == old @is_acknowledged
-  claim @is_delivered == old @is_delivered
-  claim if fails { identical(self, old self) }
-  claim if succeeds { @is_after_settling(old self, index, keep) }
+  spec earlier = old self
+  spec is_conflict = index < earlier.disputed.size
+  claim identical(self, Assembly { ..earlier, merged: @merged, disputed: @disputed })
+  claim if succeeds { @is_after_settling(earlier, index, keep) } else { identical(self, earlier) }
   claim if succeeds {
-    @state() != :bad_checksum and (keep == :stored or not (old self).matches_checksum())
+    @state() != :bad_checksum and (keep == :stored or not earlier.matches_checksum())
   }
 
   // No choice, on any conflict, costs the handset its last right copy.
-  claim if (old self).has_right_copy() { @has_right_copy() }
+  claim @keeps_right_copies_of(earlier)
 
   // The reviewer is sent to the other side just when the checksum vouches for it.
   claim (fails :other_side_is_right)
-    == (index < old @disputed.size
-      and (old self).vouched_side(old @disputed[index]) == keep.other())
+    == (is_conflict and earlier.vouched_side(earlier.disputed[index]) == keep.other())
 
-  // A whole incoming side that the checksum vouches for can always be kept.
-  claim if keep == :incoming and (old @disputed).get(index) is some(incoming) {
-    if (old self).is_whole_right_copy(incoming) and not (old self).has_merged_right_copy() {
-      succeeds and @has_merged_right_copy()
-    }
-  }
-
-  // So can each part of a divided right copy. That's the only choice, and it leaves the copy whole.
-  claim every contents: List<u8> {
-    if (old self).is_divided_right_copy(contents) and not (old self).has_merged_right_copy() {
-      succeeds == (index < old @disputed.size and keep == :incoming)
-        and @is_divided_right_copy(contents)
+  // An incoming side that it vouches for can always be kept, and a whole one mends the report.
+  claim if keep == :incoming and earlier.disputed.get(index) is some(chosen) {
+    if earlier.vouched_side(chosen) == :incoming {
+      succeeds and (@has_merged_right_copy() or not earlier.is_whole_right_copy(chosen))
     }
   }
 
   // While part of the report has never arrived, the checksum can't rule out either side.
-  claim every at in 0..@report.size {
-    if index < old @disputed.size
-        and not any_has(old @merged.pieces, at)
-        and not any_has(old @disputed, at) {
-      succeeds
-    }
-  }
+  claim if is_conflict and earlier.lacks_a_byte() { succeeds }
 
-  chosen = @disputed.get(index) else fail SettleError.no_such_conflict
+  if index >= @disputed.size { fail SettleError.no_such_conflict }
   if @checksum_vouches_for(keep.other(), @disputed[index..index + 1]) == [true] {
     fail SettleError.other_side_is_right
   }
 
+  settled = @after_keeping(index, keep)
+  proof settling_keeps_right_copies(self, settled, index, keep)
+  if settled.state() == :bad_checksum { fail SettleError.fails_checksum }
+  self = settled
+}
+
+// Returns what a choice would leave, whatever the checksum says of it.
+fn Assembly.after_keeping(self, index: Size, keep: Side) -> Assembly {
+  require index < @disputed.size
+  claim identical(result, Assembly { ..self, merged: result.merged, disputed: result.disputed })
+  claim result.is_after_settling(self, index, keep)
+
   var settled = Assembly { ..self, disputed: [] }
   if keep == :incoming {
-    settled.merged.overwrite(chosen)
+    settled.merged.overwrite(@disputed[index])
     prove every piece in settled.merged.pieces { piece.end() <= @report.size } by {
       prove any_says(settled.merged.pieces, piece.end() - 1, piece.bytes[piece.bytes.size - 1])
     }
@@ -163,73 +160,12 @@ pub fn Assembly.settle(edit self, index: Size, keep: Side) {
 
   spec decided = settled.merged.pieces
   for other, piece in @disputed {
-    invariant every at: Int, byte: u8 {
-      if any_says(decided, at, byte) { any_says(settled.merged.pieces, at, byte) }
-    }
-
-    invariant every at: Int, byte: u8 {
-      if any_says(settled.merged.pieces, at, byte) {
-        any_says(decided, at, byte) or any i in 0..other {
-          i != index
-            and @disputed[i].says(at, byte)
-            and has_all_of(settled.merged.pieces, @disputed[i])
-        }
-      }
-    }
-
-    invariant every i in 0..other {
-      i == index
-        or has_all_of(settled.merged.pieces, @disputed[i])
-        or settled.disputed.has(@disputed[i])
-    }
-
-    // A conflict that stays is one of the others, and still disagrees.
-    invariant every kept in settled.disputed {
-      contradicts(kept, settled.merged.pieces)
-        and any i in 0..other { i != index and @disputed[i] == kept }
-    }
+    invariant settled.is_after_adding_back(decided, @disputed, count: other, skipped: index)
 
     if other != index { settled.add(piece) }
   }
 
-  // A whole copy that's now among the merged bytes is what they join into.
-  proof mosaics.joins_into(@merged, @report.size, @merged.joined())
-  proof mosaics.joins_into(settled.merged, @report.size, @merged.joined())
-  prove every piece in @disputed {
-    if piece.bytes.size == @report.size and has_all_of(settled.merged.pieces, piece) {
-      settled.merged.is_whole(@report.size) and settled.merged.joined() == piece.bytes
-    }
-  } by {
-    mosaics.joins_into(settled.merged, @report.size, piece.bytes)
-  }
-
-  // Each byte of a divided right copy is now merged, or is still on an incoming side.
-  prove every at: Int, byte: u8 {
-    if keep == :incoming and any_says(@disputed, at, byte) {
-      any_says(settled.disputed, at, byte) or any_says(settled.merged.pieces, at, byte)
-    }
-  }
-
-  prove every at: Int, byte: u8 {
-    if any_says(@merged.pieces, at, byte) and not chosen.has(at) {
-      any_says(settled.merged.pieces, at, byte)
-    }
-  }
-
-  prove every at in chosen.offset..chosen.end() {
-    any_says(@disputed, at, chosen.bytes[at - chosen.offset])
-  }
-
-  prove every contents: List<u8> {
-    if settled.is_divided_right_copy(contents) and settled.disputed.is_empty() {
-      settled.has_merged_right_copy()
-    }
-  } by {
-    mosaics.joins_into(settled.merged, @report.size, contents)
-  }
-
-  if settled.state() == :bad_checksum { fail SettleError.fails_checksum }
-  self = settled
+  settled
 }
 
 pub spec fn Assembly.is_after_settling(self, earlier: Assembly, index: Size, keep: Side) -> Bool {
@@ -260,6 +196,13 @@ pub spec fn Assembly.is_after_settling(self, earlier: Assembly, index: Size, kee
   keeps_bytes and invents_none and keeps_conflicts
 }
 
+// Some byte of the report is neither merged nor on any incoming side.
+spec fn Assembly.lacks_a_byte(self) -> Bool {
+  any at in 0..@report.size {
+    not any_has(@merged.pieces, at) and not any_has(@disputed, at)
+  }
+}
+
 // A right copy has all of the report, and matches its checksum. It can be the merged bytes, or one
 // whole incoming piece, or divided among the incoming sides.
 spec fn Assembly.is_whole_right_copy(self, piece: Piece) -> Bool {
@@ -270,7 +213,7 @@ spec fn Assembly.has_merged_right_copy(self) -> Bool {
   @merged.is_whole(@report.size) and @report.matches(@merged.joined())
 }
 
-spec fn Assembly.has_right_copy(self) -> Bool {
+spec fn Assembly.has_undivided_right_copy(self) -> Bool {
   @has_merged_right_copy() or any piece in @disputed { @is_whole_right_copy(piece) }
 }
 
@@ -289,6 +232,17 @@ spec fn Assembly.is_divided_right_copy(self, contents: [u8]) -> Bool {
 
 spec fn Assembly.has_divided_right_copy(self) -> Bool {
   any contents: List<u8> { @is_divided_right_copy(contents) }
+}
+
+// If `earlier` had an undivided right copy, there's still one. A divided one is still here too,
+// unless the merged bytes were right.
+spec fn Assembly.keeps_right_copies_of(self, earlier: Assembly) -> Bool {
+  (@has_undivided_right_copy() or not earlier.has_undivided_right_copy())
+    and every contents: List<u8> {
+      if earlier.is_divided_right_copy(contents) and not earlier.has_merged_right_copy() {
+        @is_divided_right_copy(contents)
+      }
+    }
 }
 
 // The side that the checksum vouches for in the conflict over this piece, if either.
