@@ -36,12 +36,12 @@ spec fn Handset.has_delivered(self, report: Report) -> Bool {
 }
 
 // The report is addressed to this handset, and is whole, matches its checksum and isn't held.
-spec fn Handset.has_arrived(self, report: Report) -> Bool {
+spec fn Handset.is_complete_at_addressee(self, report: Report) -> Bool {
   report.addressee == @name and @assemblies.get(report) is some(assembly) and assembly.is_complete()
 }
 
 spec fn Handset.awaits_delivery(self, report: Report) -> Bool {
-  @has_arrived(report) and not @has_delivered(report)
+  @is_complete_at_addressee(report) and not @has_delivered(report)
 }
 
 // The two handsets have just the same of this report, down to its routes, or both lack it.
@@ -100,8 +100,9 @@ pub fn Handset.originate(
   report
 }
 
-// Stores a fragment, with this handset added to its route. Returns false if it has expired.
-pub fn Handset.receive(edit self, fragment: Fragment, now: Moment) -> Bool {
+// Stores a fragment, with this handset added to its route, and acknowledges nothing. Returns false
+// if it has expired.
+fn Handset.merge_fragment(edit self, fragment: Fragment, now: Moment) -> Bool {
   claim result == (now < Moment.from_seconds(fragment.report.expiry))
   claim result or identical(self, old self)
   claim if result {
@@ -116,7 +117,7 @@ pub fn Handset.receive(edit self, fragment: Fragment, now: Moment) -> Bool {
 
 // Stores an acknowledgment. Returns false if it has expired, or is of a report that's addressed to
 // this handset, which goes only by the bytes that it has.
-fn Handset.receive_acknowledgment(edit self, report: AddressedReport, now: Moment) -> Bool {
+fn Handset.merge_acknowledgment(edit self, report: AddressedReport, now: Moment) -> Bool {
   claim result == (now < Moment.from_seconds(report.expiry) and report.addressee != @name)
   claim if result { @knows_acknowledged(report) } else { identical(self, old self) }
   claim @differs_only_in(old self, report) and @has_same_pieces(old self, report)
@@ -143,7 +144,7 @@ pub fn Handset.receive_all(edit self, incoming: [Item], now: Moment) -> Intake {
   // The addressee acknowledges what the transfer leaves complete, and the others go by what's said.
   claim every report: Report {
     is_news = if report.addressee == @name {
-      has_fragment_of(incoming, report) and @has_arrived(report)
+      has_fragment_of(incoming, report) and @is_complete_at_addressee(report)
     } else {
       has_acknowledgment_of(incoming, report)
     }
@@ -165,17 +166,18 @@ pub fn Handset.receive_all(edit self, incoming: [Item], now: Moment) -> Intake {
     invariant @name == merged.name
     invariant every other: Report {
       @has_same_pieces(merged, other)
-        and @has_arrived(other) == merged.has_arrived(other)
+        and @is_complete_at_addressee(other) == merged.is_complete_at_addressee(other)
         and (reports.has(other) or @has_same(merged, other))
     }
 
     invariant every other: Report {
       is_done = reports.has(other) and not _rest.has(other)
       @knows_acknowledged(other)
-        == (merged.knows_acknowledged(other) or (is_done and merged.has_arrived(other)))
+        == (merged.knows_acknowledged(other)
+          or (is_done and merged.is_complete_at_addressee(other)))
     }
 
-    @acknowledge_arrival(report)
+    @acknowledge_if_complete(report)
   }
 
   Intake { reports: reports.map(report => @assemblies[report].progress()), expired }
@@ -231,12 +233,12 @@ fn Handset.merge_all(edit self, incoming: [Item], now: Moment) -> (Set<Report>, 
     }
 
     match incoming[index] {
-      :fragment(fragment) => if @receive(fragment, now) {
+      :fragment(fragment) => if @merge_fragment(fragment, now) {
         reports.add(fragment.report)
       } else {
         expired += 1
       }
-      :acknowledgment(report) => if @receive_acknowledgment(report, now) { reports.add(report) }
+      :acknowledgment(report) => if @merge_acknowledgment(report, now) { reports.add(report) }
     }
   }
 
@@ -318,13 +320,13 @@ fn Handset.store(edit self, report: Report, piece: Piece) {
 }
 
 // Every acknowledgment starts here.
-fn Handset.acknowledge_arrival(edit self, report: Report) {
+fn Handset.acknowledge_if_complete(edit self, report: Report) {
   require @assemblies.has(report)
   claim @differs_only_in(old self, report) and @assemblies.has(report)
   claim @has_same_pieces(old self, report)
-    and @has_arrived(report) == (old self).has_arrived(report)
+    and @is_complete_at_addressee(report) == (old self).is_complete_at_addressee(report)
   claim @knows_acknowledged(report)
-    == ((old self).knows_acknowledged(report) or @has_arrived(report))
+    == ((old self).knows_acknowledged(report) or @is_complete_at_addressee(report))
 
   edit assembly = @assemblies[report]
   if report.is_addressed_to(@name) and assembly.state() == :complete { assembly.acknowledge() }
@@ -344,10 +346,10 @@ pub fn Handset.settle(edit self, report: Report, index: Size, keep: Side) {
 
   claim @differs_only_in(old self, report)
   claim @knows_acknowledged(report)
-    == ((old self).knows_acknowledged(report) or (succeeds and @has_arrived(report)))
+    == ((old self).knows_acknowledged(report) or (succeeds and @is_complete_at_addressee(report)))
 
   @assemblies[report].settle(index, keep)
-  @acknowledge_arrival(report)
+  @acknowledge_if_complete(report)
 }
 
 // Forgets a report, so that peers will send it afresh.

@@ -5,7 +5,7 @@ const start = Moment.epoch()
 
 test "a handset adds itself to the route of what it receives" {
   var handset = Handset("bala")
-  expect handset.receive(fragment(8, 12, ["asha"]), start)
+  expect handset.merge_fragment(fragment(8, 12, ["asha"]), start)
   expect handset.assemblies[report_of(sighting)].merged.pieces
     == [piece(8, "T-17", ["asha", "bala"])]
 }
@@ -13,7 +13,7 @@ test "a handset adds itself to the route of what it receives" {
 test "the summary confirms what has arrived by any route, until it expires" {
   var handset = Handset("bala")
   for next in [fragment(20, 30), fragment(0, 5), fragment(3, 9, ["asha"])] {
-    expect handset.receive(next, start)
+    expect handset.merge_fragment(next, start)
   }
 
   report = report_of(sighting)
@@ -85,7 +85,7 @@ test "a transfer is merged as if its fragments came one at a time" (arrivals: Li
   incoming = arrivals.map(arrival => arrival.fragment())
   var together = Handset("base"), singly = Handset("base")
   intake = together.receive_all(items(incoming), start)
-  for next in incoming { expect singly.receive(next, start) }
+  for next in incoming { expect singly.merge_fragment(next, start) }
 
   expect intake.reports == singly.assemblies.map((_, assembly) => assembly.progress())
   expect together.assemblies.keys() == singly.assemblies.keys()
@@ -132,10 +132,10 @@ test "a delivery isn't recorded of a report that was discarded while its file wa
   report = report_to("base")
   var handset = Handset("base")
   if each(true, false) {
-    expect handset.receive(Fragment { ..fragment(0, 9), report }, start)
+    expect handset.merge_fragment(Fragment { ..fragment(0, 9), report }, start)
   }
 
   handset.record_delivery(report)
-  expect handset.receive(whole(report), start)
+  expect handset.merge_fragment(whole(report), start)
   expect handset.prune(Moment.from_seconds(report.expiry)) == Pruning { removed: 0, undelivered: 1 }
 }

@@ -1,5 +1,6 @@
 // Values that the tests of several modules share.
 import ./fragments { Fragment, Item, Name, Piece, Report, UnixTime }
+import ./handsets { Handset }
 import ./spans { Span }
 
 pub const sighting = "Tigress T-17 with two cubs at the east waterhole, 06:40."
@@ -33,4 +34,9 @@ pub fn items(sent: [Fragment]) -> List<Item> { sent.map(fragment => Item.fragmen
 
 pub fn fragments_in(sent: [Item]) -> List<Fragment> {
   sent.filter_map(item => if item is :fragment(fragment) { some(fragment) } else { none })
+}
+
+// Has a handset receive these fragments as 1970 begins, and expects that none has expired.
+pub fn receive_live(edit handset: Handset, sent: [Fragment]) {
+  expect handset.receive_all(items(sent), Moment.epoch()).expired == 0
 }

@@ -1,6 +1,6 @@
 import codec
 import ./fragments { Fragment, Report }
-import ./samples { piece, report_of }
+import ./samples { piece, receive_live, report_of }
 
 type Offset = Int where 0 <= it <= 6
 data Arrival { is_log: Bool, offset: Offset, is_direct: Bool, is_wrong: Bool }
@@ -12,7 +12,7 @@ test "a store reads back with its routes, its conflicts and its order" (arrivals
     sent = if arrival.is_wrong { "??" } else { "pugmarks"[arrival.offset..arrival.offset + 2] }
     carriers: List<Name> = if arrival.is_direct { [] } else { ["asha"] }
     fragment = Fragment { report, piece: piece(arrival.offset, sent, carriers) }
-    expect handset.receive(fragment, Moment.epoch())
+    receive_live(edit handset, [fragment])
   }
 
   loaded = decode(encode(handset))
@@ -23,7 +23,7 @@ test "a store with a piece past its report's end is refused, even under a good C
   report = report_of("pugmarks")
   var handset = Handset("base")
   for sent in ["XX", "YY"] {
-    expect handset.receive(Fragment { report, piece: piece(6, sent) }, Moment.epoch())
+    receive_live(edit handset, [Fragment { report, piece: piece(6, sent) }])
   }
 
   // A piece's offset comes just after its bytes.
@@ -46,7 +46,7 @@ test "a store from before reports had addressees still opens" {
 
   var handset = Handset("base")
   for sent in [piece(0, "pugmarks"), piece(3, "b")] {
-    expect handset.receive(Fragment { report: report_of("pugmarks"), piece: sent }, Moment.epoch())
+    receive_live(edit handset, [Fragment { report: report_of("pugmarks"), piece: sent }])
   }
 
   expect decode(saved) == handset

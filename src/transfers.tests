@@ -1,4 +1,6 @@
-import ./samples { fragment, fragments_in, items, piece, report_of, report_to, sighting, whole }
+import ./samples {
+  fragment, fragments_in, items, piece, receive_live, report_of, report_to, sighting, whole,
+}
 
 const start = Moment.epoch()
 
@@ -27,7 +29,7 @@ test "every allowance is used to its last byte, once a header and a byte fit" {
 
 test "a fragment is divided around what the peer has confirmed" {
   var peer = Handset("asha")
-  expect peer.receive(fragment(10, 20), start)
+  receive_live(edit peer, [fragment(10, 20)])
   expect plan(camp(), peer.summary(start), 1000, start).fragments()
     == [fragment(0, 10), fragment(20, sighting.size)]
 }
@@ -50,7 +52,7 @@ test "a header that doesn't fit doesn't block a shorter one" {
 
 test "a fragment size counts from the first byte of each fragment that it divides" {
   var peer = Handset("asha")
-  expect peer.receive(fragment(10, 20), start) and peer.receive(fragment(40, 41), start)
+  receive_live(edit peer, [fragment(10, 20), fragment(40, 41)])
   expect plan(camp(), peer.summary(start), 1000, start, fragment_size: 16).fragments()
     == [fragment(0, 10), fragment(20, 36), fragment(36, 40), fragment(41, sighting.size)]
 }
@@ -58,7 +60,7 @@ test "a fragment size counts from the first byte of each fragment that it divide
 test "a fragment that's within the size stays as it is" {
   size: FragmentSize = each(sighting.size, sighting.size + 1, Int.max_value())
   var peer = Handset("asha")
-  if each(false, true) { expect peer.receive(fragment(0, 9), start) }
+  if each(false, true) { receive_live(edit peer, [fragment(0, 9)]) }
   for allowance in 0..120 {
     expect plan(camp(), peer.summary(start), allowance, start, size)
       == plan(camp(), peer.summary(start), allowance, start)
@@ -86,7 +88,7 @@ test "a part that doesn't fit doesn't block a shorter header" {
 test "a report with a conflict or a bad checksum isn't passed on" {
   var handset = each(camp(), Handset("asha"))
   wrong = piece(0, sighting.replace("two", "ten"))
-  expect handset.receive(Fragment { report: report_of(sighting), piece: wrong }, start)
+  receive_live(edit handset, [Fragment { report: report_of(sighting), piece: wrong }])
   expect plan(handset, Summary {}, 1000, start) == Transfer {}
 }
 
@@ -211,7 +213,7 @@ test "reports that have expired by either clock might as well be gone" (
   for i, carried in reports {
     report = sender.originate("log {i}", sighting, carried.expiry)
     if carried.is_partly_confirmed {
-      _ = peer.receive(Fragment { report, piece: piece(8, "T-17") }, start)
+      _ = peer.receive_all(items([Fragment { report, piece: piece(8, "T-17") }]), start)
     }
 
     // A summary gives a clock that's before 1970 as 0.
@@ -249,7 +251,7 @@ test "parts match a plain model, even where an offset or a length takes another 
   contents = sighting.repeat(6)
   stored = Fragment { report: report_of(contents), piece: piece(120, contents[120..], ["bala"]) }
   var sender = Handset("asha")
-  expect sender.receive(stored, start)
+  receive_live(edit sender, [stored])
   uncut = Fragment { ..stored, piece: stored.piece.carried_by("asha") }
   for allowance in 0..400 {
     transfer = plan(sender, Summary {}, allowance, start, size)
@@ -306,7 +308,7 @@ test "relaying keeps every rule, and ends with the original report" (contacts: L
 
     for sent in transfer.fragments() {
       expect sent.piece.bytes == sighting.bytes[sent.piece.offset..sent.piece.end()]
-      expect rangers[to].receive(sent, start)
+      receive_live(edit rangers[to], [sent])
       for at in sent.piece.offset..sent.piece.end() {
         expect wanted.swap_remove(at)
         has[to].add(at)
@@ -318,7 +320,7 @@ test "relaying keeps every rule, and ends with the original report" (contacts: L
 
   for edit ranger in rangers {
     for sent in plan(camp(), ranger.summary(start), 10_000, start).fragments() {
-      expect ranger.receive(sent, start)
+      receive_live(edit ranger, [sent])
     }
 
     expect ranger.assemblies[report].contents() == sighting.bytes
