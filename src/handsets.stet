@@ -131,15 +131,14 @@ fn Handset.merge_acknowledgment(edit self, report: AddressedReport, now: Moment)
 // The reports that a transfer brought anything of, and how many fragments came too late.
 pub data Intake { reports: List<Progress>, expired: Int }
 
+// Merges a transfer, and then acknowledges the reports to this handset that it leaves complete.
 pub fn Handset.receive_all(edit self, incoming: [Item], now: Moment) -> Intake {
+  claim @has_changed_only_by(old self, incoming, now)
+
   // Each live fragment is merged in full, or else holds its report back.
   claim every item in incoming {
     if item is :fragment(fragment) { fragment.report.is_expired(now) or @has_kept(fragment) }
   }
-
-  claim @has_lost_nothing_of(old self)
-  claim @has_gained_only(old self, incoming, now)
-  claim @name == old @name
 
   // The addressee acknowledges what the transfer leaves complete, and the others go by what's said.
   claim every report: Report {
@@ -151,11 +150,6 @@ pub fn Handset.receive_all(edit self, incoming: [Item], now: Moment) -> Intake {
 
     @knows_acknowledged(report)
       == ((old self).knows_acknowledged(report) or (is_news and not report.is_expired(now)))
-  }
-
-  // An acknowledgment can't cost a byte or lift a hold.
-  claim every report: Report {
-    has_fragment_of(incoming, report) or @has_same_pieces(old self, report)
   }
 
   (reports, expired) = @merge_all(incoming, now)
@@ -183,54 +177,19 @@ pub fn Handset.receive_all(edit self, incoming: [Item], now: Moment) -> Intake {
   Intake { reports: reports.map(report => @assemblies[report].progress()), expired }
 }
 
-// Stores each item. Returns the reports that any was taken for, and how many fragments had expired.
+// Stores each item, but starts no acknowledgment. Returns the reports that any item was taken for,
+// and how many fragments had expired.
 fn Handset.merge_all(edit self, incoming: [Item], now: Moment) -> (Set<Report>, Int) {
-  claim every item in incoming {
-    if item is :fragment(fragment) { fragment.report.is_expired(now) or @has_kept(fragment) }
-  }
-
-  claim @has_lost_nothing_of(old self)
-  claim @has_gained_only(old self, incoming, now)
-  claim @name == old @name
-  claim every report: Report {
-    has_fragment_of(incoming, report) or @has_same_pieces(old self, report)
-  }
-
-  claim every report: Report {
-    is_told = report.addressee != @name and has_acknowledgment_of(incoming, report)
-    is_live = not report.is_expired(now)
-    @knows_acknowledged(report) == ((old self).knows_acknowledged(report) or (is_live and is_told))
-      and result.0.has(report) == (is_live and (is_told or has_fragment_of(incoming, report)))
-  }
+  claim @has_changed_only_by(old self, incoming, now)
+  claim @has_noted_only(old self, incoming, result.0, now)
+  claim every item in incoming { @has_taken(item, result.0, now) }
 
   var reports = Set<Report>(), expired = 0
   order = merge_order(incoming)
   for done, index in order {
-    invariant every earlier in order[..done] {
-      match incoming[earlier] {
-        :fragment(fragment) =>
-          fragment.report.is_expired(now) or (@has_kept(fragment) and reports.has(fragment.report))
-        :acknowledgment(report) => report.is_expired(now)
-          or report.addressee == @name
-          or (@knows_acknowledged(report) and reports.has(report))
-      }
-    }
-
-    invariant @has_lost_nothing_of(old self)
-    invariant @has_gained_only(old self, incoming, now)
-    invariant @name == old @name
-    invariant every report: Report {
-      has_fragment_of(incoming, report) or @has_same_pieces(old self, report)
-    }
-
-    invariant every report: Report {
-      is_told = report.addressee != @name and has_acknowledgment_of(incoming, report)
-      is_live = not report.is_expired(now)
-      (@knows_acknowledged(report) == (old self).knows_acknowledged(report)
-          or (is_live and is_told and @knows_acknowledged(report)))
-        and (not reports.has(report)
-          or (is_live and (is_told or has_fragment_of(incoming, report))))
-    }
+    invariant @has_changed_only_by(old self, incoming, now)
+    invariant @has_noted_only(old self, incoming, reports, now)
+    invariant every earlier in order[..done] { @has_taken(incoming[earlier], reports, now) }
 
     match incoming[index] {
       :fragment(fragment) => if @merge_fragment(fragment, now) {
@@ -240,9 +199,50 @@ fn Handset.merge_all(edit self, incoming: [Item], now: Moment) -> (Set<Report>, 
       }
       :acknowledgment(report) => if @merge_acknowledgment(report, now) { reports.add(report) }
     }
+
+    // Without this, the proof takes a far longer search.
+    prove @has_taken(incoming[index], reports, now)
   }
 
   (reports, expired)
+}
+
+// Unless this handset has to ignore the item, it has stored it, and `reports` lists its report.
+spec fn Handset.has_taken(self, item: Item, reports: Set<Report>, now: Moment) -> Bool {
+  item.report().is_expired(now) or match item {
+    :fragment(fragment) => @has_kept(fragment) and reports.has(fragment.report)
+    :acknowledgment(report) =>
+      report.addressee == @name or (@knows_acknowledged(report) and reports.has(report))
+  }
+}
+
+// No acknowledgment is lost. Each new one, and each of `reports`, comes from an item that this
+// handset doesn't ignore.
+spec fn Handset.has_noted_only(
+  self,
+  earlier: Handset,
+  incoming: [Item],
+  reports: Set<Report>,
+  now: Moment,
+) -> Bool {
+  every report: Report {
+    is_live = not report.is_expired(now)
+    is_told = is_live and report.addressee != @name and has_acknowledgment_of(incoming, report)
+    is_known = @knows_acknowledged(report)
+    (is_known == earlier.knows_acknowledged(report) or (is_known and is_told))
+      and (not reports.has(report) or is_told or (is_live and has_fragment_of(incoming, report)))
+  }
+}
+
+// This is `earlier` with nothing lost, and nothing gained but from these items. An acknowledgment
+// among them can't cost a byte or lift a hold.
+spec fn Handset.has_changed_only_by(self, earlier: Handset, incoming: [Item], now: Moment) -> Bool {
+  @name == earlier.name
+    and @has_lost_nothing_of(earlier)
+    and @has_gained_only(earlier, incoming, now)
+    and every report: Report {
+      has_fragment_of(incoming, report) or @has_same_pieces(earlier, report)
+    }
 }
 
 spec fn Handset.has_kept(self, fragment: Fragment) -> Bool {
