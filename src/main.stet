@@ -3,6 +3,7 @@ import cli
 import error
 import io
 import ./assemblies { Assembly, Side }
+import ./deliveries
 import ./display
 import ./envelopes { Malformed }
 import ./fragments { Name, Report, UnixTime }
@@ -76,26 +77,31 @@ const default_lifetime = 168h
 // The command did all that it could, but someone should look at these.
 data NeedsAttention { warnings: List<Text> }
 
-// Files are written, and stored bytes are replaced or removed, only in these places.
+// Files are written only in these places.
 claim never uses files except [
   files.read,
   storage.create,
   storage.change,
   write_output,
   io.make_folders,
-  deliver_one,
+  deliveries.write_file_if_missing,
 ]
 
 claim never uses write_output except [summarize, send]
-claim never uses write_reports except [deliver]
-claim never uses deliver_one except [write_reports]
+claim never uses deliveries.write_and_record except [deliver]
+claim never uses deliveries.write_complete_reports except [deliveries.write_and_record]
+claim never uses deliveries.write_file_if_missing except [deliveries.write_complete_reports]
+
+// Stored bytes are replaced or removed only by `settle`, `discard` and `prune`.
 claim never uses Mosaic.overwrite except [Assembly.settle]
 claim never uses Assembly.settle except [settle]
-claim never uses Assembly.acknowledge except [Handset.receive_all, Handset.settle]
-claim never uses Assembly.mark_delivered except [Handset.record_delivery]
-claim never uses Handset.record_delivery except [deliver]
 claim never uses Handset.discard except [discard]
 claim never uses Handset.prune except [prune]
+
+// Only receiving and settling make a report acknowledged, and only delivering records a delivery.
+claim never uses Assembly.acknowledge except [Handset.receive_all, Handset.settle]
+claim never uses Assembly.mark_delivered except [Handset.record_delivery]
+claim never uses Handset.record_delivery except [deliveries.write_and_record]
 
 fn main() -> u8 {
   options = cli.read<Options>("patrol") catch e { return cli.report(e) }
@@ -247,83 +253,8 @@ fn receive(store: Path, transfer: Path?) {
 }
 
 fn deliver(store: Path, folder: Path) {
-  claim before Handset.record_delivery(_, report) {
-    last write_reports returned delivery and delivery.unrecorded.has(report)
-  }
-
-  var delivery = write_reports(store, folder)
-  if not delivery.unrecorded.is_empty() {
-    storage.change(store, (edit handset) => {
-      for report in delivery.unrecorded { handset.record_delivery(report) }
-    }) catch e {
-      delivery.warnings.push("couldn't record the delivery: {e}")
-    }
-  }
-
-  if not delivery.warnings.is_empty() { fail NeedsAttention { warnings: delivery.warnings } }
-}
-
-// `unrecorded` has the reports to this handset whose files are there, though its store doesn't say
-// so.
-data Delivery { unrecorded: List<Report>, warnings: List<Text> }
-
-fn write_reports(store: Path, folder: Path) -> Delivery {
-  claim if succeeds {
-    every delivered in result.unrecorded { deliver_one(report: delivered) returned _ }
-  }
-
-  claim before deliver_one(_, report, written) {
-    last Assembly.contents(assembly) returned some(whole)
-      and assembly.report == report
-      and written == whole
-  }
-
-  claim before deliver_one(_, _, _) {
-    last storage.load returned loaded
-      and last Assembly.contents(assembly) returned _
-      and (assembly.report.addressee is none or assembly.report.addressee == loaded.name)
-  }
-
-  handset = storage.load(store)
-  io.make_folders(folder)
-  var unrecorded = List<Report>(), warnings = List<Text>()
-  for report, assembly in handset.assemblies {
-    if report.addressee is some(addressee) and addressee != handset.name { continue }
-    contents = assembly.contents() else {
-      if assembly.state().is_held { warnings.push(display.held(report)) }
-      continue
-    }
-
-    deliver_one(folder, report, contents) catch e {
-      warnings.push("couldn't deliver {e}")
-      continue
-    }
-
-    if report.is_addressed_to(handset.name) and not assembly.is_delivered {
-      unrecorded.push(report)
-    }
-  }
-
-  Delivery { unrecorded, warnings }
-}
-
-// Writes a report's file and prints its name, unless it's already there. A file with other contents
-// is never replaced.
-fn deliver_one(folder: Path, report: Report, contents: [u8]) {
-  claim if succeeds {
-    io.save_new(data: contents) returned _ or (last io.read returned found and found == contents)
-  }
-
-  name = "{wire.id_of(report)}-{report.origin}-{report.name}"
-  path: Path = "{folder}/{name}"
-  if io.exists(path) and io.read(path) == contents {
-    // The run that wrote it may have been killed before its name reached the disk.
-    io.sync_parent(path)
-    return
-  }
-
-  io.save_new(path, contents)
-  Console.print(name)
+  warnings = deliveries.write_and_record(store, folder)
+  if not warnings.is_empty() { fail NeedsAttention { warnings } }
 }
 
 fn review(store: Path, id: ReportId) {
