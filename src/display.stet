@@ -1,10 +1,11 @@
 // Text for the person who holds the handset.
 import codec
+import io
 import time
 import unicode
-import ./assemblies { Assembly, Progress }
+import ./assemblies { Assembly, Progress, SettleError }
 import ./fragments { Piece, Report }
-import ./handsets { Handset }
+import ./handsets { Handset, Pruning }
 import ./transfers { Transfer }
 import ./wire
 
@@ -39,6 +40,16 @@ pub fn expired_for_peer(count: Int) -> Text {
   "{count.with_noun("report has", "reports have")} expired by the peer's clock"
 }
 
+pub fn cut_short(failure: io.Error) -> Text { "the contact was cut short: {failure}" }
+
+pub fn damaged(position: Size) -> Text {
+  "the transfer is damaged or cut short, so only its first {position} bytes were used"
+}
+
+pub fn ignored(expired: Int) -> Text {
+  "ignored {expired.with_noun("expired fragment", "expired fragments")}"
+}
+
 pub fn arrival(progress: Progress) -> Text {
   "{label(progress.report)}: {progress.received}/{progress.report.size} bytes, {state_label(progress)}"
 }
@@ -50,6 +61,22 @@ fn state_label(progress: Progress) -> Text {
 }
 
 pub fn held(report: Report) -> Text { "{label(report)} is held for review" }
+
+pub fn pruned(pruning: Pruning) -> Text {
+  removed = "removed {pruning.removed.with_noun("expired report", "expired reports")}"
+  if pruning.undelivered == 0 { return removed }
+  "{removed}\nkept {pruning.undelivered.with_noun("undelivered report", "undelivered reports")}"
+}
+
+// Says why the conflict with this number can't be settled as the reviewer asked.
+pub fn refusal(reason: SettleError, conflict: Size) -> LogLine {
+  match reason {
+    :no_such_conflict => "the report has no conflict {conflict}"
+    :other_side_is_right => "that fails the report's checksum, so keep the other side or discard it"
+    :fails_checksum =>
+      "the report would fail its checksum, though its wrong bytes may be outside this conflict"
+  }
+}
 
 // Lists a report's pieces with their routes, and both sides of each conflict.
 pub fn review(assembly: Assembly) -> Text {

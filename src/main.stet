@@ -226,15 +226,11 @@ fn receive(store: Path, transfer: Path?) {
 
   var warnings = List<Text>()
   intake = links.read_and_keep(transfer, (take reception) => {
-    if reception.failure is some(failure) { warnings.push("the contact was cut short: {failure}") }
+    if reception.failure is some(failure) { warnings.push(display.cut_short(failure)) }
 
     decoded = wire.decode(reception.bytes)
     _ = take reception  // This frees its bytes before the store is loaded.
-    if decoded.damaged_at is some(position) {
-      warnings.push(
-        "the transfer is damaged or cut short, so only its first {position} bytes were used"
-      )
-    }
+    if decoded.damaged_at is some(position) { warnings.push(display.damaged(position)) }
 
     now = Clock.now()
     storage.change(store, (edit handset) => handset.receive_all(decoded.items, now))
@@ -245,10 +241,7 @@ fn receive(store: Path, transfer: Path?) {
     if progress.state.is_held { warnings.push(display.held(progress.report)) }
   }
 
-  if intake.expired > 0 {
-    Console.print("ignored {intake.expired.with_noun("expired fragment", "expired fragments")}")
-  }
-
+  if intake.expired > 0 { Console.print(display.ignored(intake.expired)) }
   if not warnings.is_empty() { fail NeedsAttention { warnings } }
 }
 
@@ -266,13 +259,7 @@ fn settle(store: Path, id: ReportId, conflict: ConflictNumber, keep: Side) {
   remaining = storage.change(store, (edit handset) => {
     report = find_report(handset, id)
     handset.settle(report, conflict - 1, keep) catch e {
-      fail error.other(match e {
-        :no_such_conflict => "the report has no conflict {conflict}"
-        :other_side_is_right =>
-          "that fails the report's checksum, so keep the other side or discard it"
-        :fails_checksum =>
-          "the report would fail its checksum, though its wrong bytes may be outside this conflict"
-      })
+      fail error.other(display.refusal(e, conflict))
     }
 
     display.review(handset.assemblies[report])
@@ -288,12 +275,7 @@ fn discard(store: Path, id: ReportId) {
 fn prune(store: Path) {
   now = Clock.now()
   pruning = storage.change(store, (edit handset) => handset.prune(now))
-  Console.print("removed {pruning.removed.with_noun("expired report", "expired reports")}")
-  if pruning.undelivered > 0 {
-    Console.print(
-      "kept {pruning.undelivered.with_noun("undelivered report", "undelivered reports")}"
-    )
-  }
+  Console.print(display.pruned(pruning))
 }
 
 fn find_report(handset: Handset, id: ReportId) -> Report {
