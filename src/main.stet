@@ -195,7 +195,7 @@ fn send(store: Path, summary: Path?, options: SendOptions) {
 
   // The rules hold of the items as the peer will read them.
   claim before write_output(_, _, written) {
-    if wire.decode(written) returns arriving {
+    if wire.decode_transfer(written) returns arriving {
       last transfers.plan(handset, peer, _, now, _) returned _
         and arriving.damaged_at is none
         and transfers.are_within(arriving.items, options.fragment_size)
@@ -219,7 +219,7 @@ fn send(store: Path, summary: Path?, options: SendOptions) {
 
 fn receive(store: Path, transfer: Path?) {
   claim before Handset.receive_all(_, incoming, _) {
-    last wire.decode returned arrived and incoming == arrived.items
+    last wire.decode_transfer returned arrived and incoming == arrived.items
   }
 
   claim if succeeds { Handset.receive_all returned _ }
@@ -228,7 +228,7 @@ fn receive(store: Path, transfer: Path?) {
   intake = links.read_and_keep(transfer, (take reception) => {
     if reception.failure is some(failure) { warnings.push(display.cut_short(failure)) }
 
-    decoded = wire.decode(reception.bytes)
+    decoded = wire.decode_transfer(reception.bytes)
     _ = take reception  // This frees its bytes before the store is loaded.
     if decoded.damaged_at is some(position) { warnings.push(display.damaged(position)) }
 

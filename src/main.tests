@@ -92,7 +92,7 @@ test "however its input ends, receive keeps each whole envelope" (
   }
 
   var expected = Handset("asha")
-  intake = expected.receive_all(wire.decode(transfer.intact()).items, Clock.now())
+  intake = expected.receive_all(wire.decode_transfer(transfer.intact()).items, Clock.now())
   expect storage.load("asha") == expected
   expect Stdout.out.utf8_lossy().trim() == intake.reports.map(display.arrival).join("\n")
 }

@@ -206,7 +206,7 @@ pub proof fn break_loses_at_most_the_size(
       earlier = transfer.items[..i]
       if transfer.bytes.starts_with(arrived)
           and wire.transfer_layout(earlier).size <= arrived.size {
-        earlier.is_prefix_of(wire.decode(arrived).items) and item.payload_size() <= size
+        earlier.is_prefix_of(wire.decode_transfer(arrived).items) and item.payload_size() <= size
       }
     }
   }
@@ -361,7 +361,7 @@ fn Transfer.add_in_parts(edit self, fragment: Fragment, size: FragmentSize, allo
     end = start + min(size, piece.end() - start)
     part = Fragment { report: fragment.report, piece: piece.cut(Span { start, end }) }
     if not @add(part, allowance) {
-      // No later part would fit either, since a higher offset never has a shorter header.
+      // No later part would fit either, since a higher offset never has a shorter preamble.
       prove every at in end..piece.end() {
         @cannot_fit(fragment.report, at, piece.carriers, allowance)
       } by {
@@ -392,7 +392,7 @@ fn Transfer.add(edit self, fragment: Fragment, allowance: Size) -> Bool {
   @unsent += fragment.piece.bytes.size
   part = wire.fit(fragment, allowance - @bytes.size) else return false
   @unsent -= part.piece.bytes.size
-  @bytes += wire.encode(part)
+  @bytes += wire.encode_fragment(part)
   @items.push(:fragment(part))
   part.piece.bytes.size == fragment.piece.bytes.size
 }

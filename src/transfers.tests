@@ -22,7 +22,7 @@ test "every allowance is used to its last byte, once a header and a byte fit" {
     expect transfer.unsent == sighting.size - count
     expect transfer.bytes.size == if count == 0 { 0 } else { overhead + count }
     if count > 0 {
-      expect wire.decode(transfer.bytes).items == [:fragment(fragment(0, count))]
+      expect wire.decode_transfer(transfer.bytes).items == [:fragment(fragment(0, count))]
     }
   }
 }
@@ -80,7 +80,7 @@ test "a part that doesn't fit doesn't block a shorter header" {
   var handset = camp()
   long = handset.originate("x".repeat(100), "pugmarks", 60)
   first = Fragment { report: long, piece: piece(0, "pug") }
-  allowance = wire.encode(first).size + overhead + 2
+  allowance = wire.encode_fragment(first).size + overhead + 2
   expect plan(handset, Summary {}, allowance, start, fragment_size: 3).fragments()
     == [first, fragment(0, 2)]
 }
@@ -239,7 +239,7 @@ fn divided(uncut: Fragment, size: Int, allowance: Int) -> List<Fragment> {
       longer[i / size].piece.bytes.push(byte)
     }
 
-    if longer.flat_map(wire.encode).size > allowance { break }
+    if longer.flat_map(wire.encode_fragment).size > allowance { break }
     parts = longer
   }
 
@@ -256,7 +256,7 @@ test "parts match a plain model, even where an offset or a length takes another 
   for allowance in 0..400 {
     transfer = plan(sender, Summary {}, allowance, start, size)
     expected = divided(uncut, size, allowance)
-    expect transfer.bytes == expected.flat_map(wire.encode)
+    expect transfer.bytes == expected.flat_map(wire.encode_fragment)
     expect transfer.unsent == uncut.piece.bytes.size - expected.sum(part => part.piece.bytes.size)
   }
 }
@@ -270,14 +270,14 @@ test "wherever a transfer breaks off, at most a fragment size of what arrived is
   // These are the positions of the report's bytes. A fragment's come just before its CRC.
   var positions = List<Int>(), end = wire.encode_acknowledgment(report_to("base")).size
   for sent in transfer.fragments() {
-    end += wire.encode(sent).size
+    end += wire.encode_fragment(sent).size
     for at in end - 4 - sent.piece.bytes.size..end - 4 { positions.push(at) }
   }
 
   expect positions.map(at => transfer.bytes[at]) == sighting.bytes
   for cut in 0..=transfer.bytes.size {
     var peer = Handset("bala")
-    _ = peer.receive_all(wire.decode(transfer.bytes[..cut]).items, start)
+    _ = peer.receive_all(wire.decode_transfer(transfer.bytes[..cut]).items, start)
     kept = (peer.assemblies.get(report) else Assembly(report)).progress().received
     expect 0 <= positions.count(at => at < cut) - kept <= size
   }
@@ -304,7 +304,8 @@ test "relaying keeps every rule, and ends with the original report" (contacts: L
     var wanted = has[contact.sender].difference(confirmed)
     transfer = plan(rangers[contact.sender], summary, overhead + contact.spare, start, contact.size)
     expect transfer.bytes.size <= overhead + contact.spare
-    expect wire.decode(transfer.bytes) == wire.Decoded { items: transfer.items, damaged_at: none }
+    expect wire.decode_transfer(transfer.bytes)
+      == wire.Decoded { items: transfer.items, damaged_at: none }
 
     for sent in transfer.fragments() {
       expect sent.piece.bytes == sighting.bytes[sent.piece.offset..sent.piece.end()]
@@ -405,7 +406,7 @@ test "a reserve follows the order of sending, and hears only of real arrivals" (
         sent = entries(transfer.items)
         expect sent == wished.filter(entry => sent.has(entry))
         expect transfer.unsent == wished.count(entry => entry.1 is not none and not sent.has(entry))
-        _ = rangers[receiver].receive_all(wire.decode(transfer.bytes).items, start)
+        _ = rangers[receiver].receive_all(wire.decode_transfer(transfer.bytes).items, start)
       }
       :corrupt(at, nth) => if rangers[at].assemblies.keys().get(nth) is some(report) {
         _ = rangers[at].receive_all(items([Fragment { report, piece: piece(3, "b") }]), start)

@@ -27,9 +27,9 @@ pub ReportId is Shown, FromText {
 
 pub fn id_of(report: Report) -> ReportId {
   // If a field were left out, reports that differ only in it would share a receipt.
-  claim result.hash == big_endian(sha256.sha256_of(report_layout(report))[..8])
+  claim result.hash == big_endian(sha256.sha256_of(header_layout(report))[..8])
 
-  ReportId { hash: fragments.checksum(report_bytes(report)) }
+  ReportId { hash: fragments.checksum(header(report)) }
 }
 
 pub spec fn transfer_layout(sent: [Item]) -> List<u8> { sent.flat_map(item_layout) }
@@ -46,7 +46,7 @@ pub spec fn acknowledgment_layout(report: Report) -> List<u8> {
 
   claim result.size > 0
 
-  envelopes.envelope(:acknowledgment, report_layout(report))
+  envelopes.envelope(:acknowledgment, header_layout(report))
 }
 
 pub spec fn fragment_layout(fragment: Fragment) -> List<u8> {
@@ -59,14 +59,15 @@ pub spec fn fragment_layout(fragment: Fragment) -> List<u8> {
 
 spec fn body_layout(fragment: Fragment) -> List<u8> {
   piece = fragment.piece
-  header_layout(fragment.report, piece.offset, piece.carriers) + piece.bytes
+  preamble_layout(fragment.report, piece.offset, piece.carriers) + piece.bytes
 }
 
-spec fn header_layout(report: Report, offset: Size, carriers: [Name]) -> List<u8> {
-  report_layout(report) + leb128.encoding(offset) + route_layout(carriers)
+// All of a fragment's body that comes before the report's bytes.
+spec fn preamble_layout(report: Report, offset: Size, carriers: [Name]) -> List<u8> {
+  header_layout(report) + leb128.encoding(offset) + route_layout(carriers)
 }
 
-spec fn report_layout(report: Report) -> List<u8> {
+spec fn header_layout(report: Report) -> List<u8> {
   address_layout(report.addressee)
     + name_layout(report.origin)
     + name_layout(report.name)
@@ -89,24 +90,24 @@ spec fn route_layout(carriers: [Name]) -> List<u8> {
 
 pub spec fn name_layout(name: Name) -> List<u8> { leb128.encoding(name.size) + name.bytes }
 
-pub fn encode(fragment: Fragment) -> List<u8> {
+pub fn encode_fragment(fragment: Fragment) -> List<u8> {
   claim result == fragment_layout(fragment)
 
   piece = fragment.piece
-  envelopes.seal(:fragment, header(fragment.report, piece.offset, piece.carriers) + piece.bytes)
+  envelopes.seal(:fragment, preamble(fragment.report, piece.offset, piece.carriers) + piece.bytes)
 }
 
 pub fn encode_acknowledgment(report: AddressedReport) -> List<u8> {
   claim result == acknowledgment_layout(report)
 
-  envelopes.seal(:acknowledgment, report_bytes(report))
+  envelopes.seal(:acknowledgment, header(report))
 }
 
 // What it takes to send the byte at `at` alone.
 pub spec fn least_size(report: Report, at: Size, carriers: [Name]) -> Int {
   opaque
 
-  envelopes.sealed_size(header_layout(report, at, carriers).size + 1)
+  envelopes.sealed_size(preamble_layout(report, at, carriers).size + 1)
 }
 
 pub proof fn least_size_grows(report: Report, earlier: Size, later: Size, carriers: [Name]) {
@@ -115,15 +116,15 @@ pub proof fn least_size_grows(report: Report, earlier: Size, later: Size, carrie
 
   envelopes.varint_size_grows(earlier, later)
   envelopes.varint_size_grows(
-    header_layout(report, earlier, carriers).size + 1,
-    header_layout(report, later, carriers).size + 1,
+    preamble_layout(report, earlier, carriers).size + 1,
+    preamble_layout(report, later, carriers).size + 1,
   )
 }
 
 // Returns as much of the start of a fragment as can be written in `room` bytes, or none if there's
-// no room for its header and one byte.
+// no room for its preamble and one byte.
 pub fn fit(fragment: Fragment, room: Size) -> Fragment? {
-  claim if result is some(part) { encode(part).size <= room }
+  claim if result is some(part) { encode_fragment(part).size <= room }
   claim if result is some(part) {
     part.report == fragment.report and part.piece.is_part_of(fragment.piece)
   }
@@ -147,20 +148,23 @@ pub fn fit(fragment: Fragment, room: Size) -> Fragment? {
   }
 
   capacity = try envelopes.capacity(room)
-  header_size = header(fragment.report, piece.offset, piece.carriers).size
-  proof if capacity <= header_size { envelopes.varint_size_grows(capacity + 1, header_size + 1) }
+  preamble_size = preamble(fragment.report, piece.offset, piece.carriers).size
+  proof if capacity <= preamble_size {
+    envelopes.varint_size_grows(capacity + 1, preamble_size + 1)
+  }
+
   proof envelopes.varint_size_grows_by_one(capacity)
-  count = min(capacity - header_size, piece.bytes.size)
+  count = min(capacity - preamble_size, piece.bytes.size)
   if count <= 0 { return none }
 
-  proof envelopes.varint_size_grows(header_size + count, capacity)
+  proof envelopes.varint_size_grows(preamble_size + count, capacity)
   Fragment { ..fragment, piece: piece.cut(Span { start: piece.offset, end: piece.offset + count }) }
 }
 
 // The items of a transfer, as far as the position of the first one that's damaged.
 pub data Decoded { items: List<Item>, damaged_at: Size? }
 
-pub fn decode(transfer: [u8]) -> Decoded {
+pub fn decode_transfer(transfer: [u8]) -> Decoded {
   claim every sent: List<Item> {
     if transfer == transfer_layout(sent) { result.items == sent and result.damaged_at is none }
   }
@@ -202,10 +206,10 @@ pub fn decode(transfer: [u8]) -> Decoded {
   Decoded { items: intact, damaged_at: none }
 }
 
-fn header(report: Report, offset: Size, carriers: [Name]) -> List<u8> {
-  claim result == header_layout(report, offset, carriers)
+fn preamble(report: Report, offset: Size, carriers: [Name]) -> List<u8> {
+  claim result == preamble_layout(report, offset, carriers)
 
-  var out = report_bytes(report)
+  var out = header(report)
   leb128.put(edit out, u64(offset))
   put_route(edit out, carriers)
   out
@@ -222,8 +226,8 @@ fn put_route(edit out: List<u8>, carriers: [Name]) {
   }
 }
 
-fn report_bytes(report: Report) -> List<u8> {
-  claim result == report_layout(report)
+fn header(report: Report) -> List<u8> {
+  claim result == header_layout(report)
 
   var out = List<u8>()
   if report.addressee is some(addressee) {
@@ -255,11 +259,11 @@ fn read_item(edit input: cursor.Cursor) -> Item {
 
 fn read_acknowledgment(body: [u8]) -> AddressedReport {
   claim every sent: AddressedReport {
-    if body == report_layout(sent) { succeeds and result == sent }
+    if body == header_layout(sent) { succeeds and result == sent }
   }
 
   var input = cursor.new(body)
-  report = read_report(edit input)
+  report = read_header(edit input)
   if report.addressee is none or not input.is_at_end() { fail Malformed {} }
   report
 }
@@ -270,17 +274,17 @@ fn read_body(body: [u8]) -> Fragment {
   }
 
   var input = cursor.new(body)
-  report = read_report(edit input)
+  report = read_header(edit input)
   offset = input.varint_size()
   carriers = read_route(edit input)
   if not (0 < input.remaining() <= report.size - offset) { fail Malformed {} }
   Fragment { report, piece: Piece { offset, bytes: input.rest, carriers } }
 }
 
-fn read_report(edit input: cursor.Cursor) -> Report {
+fn read_header(edit input: cursor.Cursor) -> Report {
   claim every sent: Report {
-    if (old input.rest).starts_with(report_layout(sent)) {
-      succeeds and result == sent and old input.rest == report_layout(sent) + input.rest
+    if (old input.rest).starts_with(header_layout(sent)) {
+      succeeds and result == sent and old input.rest == header_layout(sent) + input.rest
     }
   }
 

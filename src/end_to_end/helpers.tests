@@ -28,7 +28,7 @@ pub fn delivered_name() -> Text { "{log_id()}-camp-log" }
 pub fn log_piece(start: Size, end: Size = sighting.size) -> Piece { fragment(start, end).piece }
 
 pub fn transfer_of(report: Report, pieces: [Piece]) -> List<u8> {
-  pieces.flat_map(sent => wire.encode(Fragment { report, piece: sent }))
+  pieces.flat_map(sent => wire.encode_fragment(Fragment { report, piece: sent }))
 }
 
 // Runs a command that has to succeed, and returns what it printed.
