@@ -128,7 +128,7 @@ fn acknowledgments(handset: Handset, peer: Summary, allowance: Size, now: Moment
         or transfer.acknowledges_or_cannot_fit(done, allowance)
     }
 
-    if may_acknowledge(handset.assemblies[report], peer, now) {
+    if may_pass_on_acknowledgment(handset.assemblies[report], peer, now) {
       transfer.add_acknowledgment(report, allowance)
     }
   }
@@ -254,13 +254,12 @@ spec fn Transfer.extends(self, earlier: Transfer) -> Bool {
   @bytes.size >= earlier.bytes.size and every sent in earlier.items { @items.has(sent) }
 }
 
-fn may_acknowledge(assembly: Assembly, peer: Summary, now: Moment) -> Bool {
+fn may_pass_on_acknowledgment(assembly: Assembly, peer: Summary, now: Moment) -> Bool {
   claim result == is_news(assembly, peer, now)
 
   report = assembly.report
   assembly.is_acknowledged
-    and not report.is_expired(now)
-    and not peer.has_outlived(report)
+    and not is_expired_by_either_clock(report, peer, now)
     and peer.can_read(report)
     and not peer.is_from_addressee_of(report)
     and not peer.lists_acknowledged(wire.id_of(report))
@@ -269,10 +268,13 @@ fn may_acknowledge(assembly: Assembly, peer: Summary, now: Moment) -> Bool {
 fn may_send(assembly: Assembly, peer: Summary, now: Moment) -> Bool {
   claim result == is_on_offer(assembly, peer, now)
 
-  not assembly.report.is_expired(now)
-    and not peer.has_outlived(assembly.report)
+  not is_expired_by_either_clock(assembly.report, peer, now)
     and has_use_for(peer, assembly)
     and not assembly.state().is_held
+}
+
+fn is_expired_by_either_clock(report: Report, peer: Summary, now: Moment) -> Bool {
+  report.is_expired(now) or peer.has_outlived(report)
 }
 
 fn has_use_for(peer: Summary, assembly: Assembly) -> Bool {
