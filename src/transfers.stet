@@ -53,10 +53,14 @@ pub spec fn is_sendable(item: Item, handset: Handset, peer: Summary, now: Moment
     }
 }
 
-// No item carries more bytes of its report than the fragment size, if there is one.
-pub spec fn are_within(items: [Item], fragment_size: FragmentSize?) -> Bool {
+// The item carries no more bytes of its report than the fragment size, if there is one.
+spec fn is_within(item: Item, fragment_size: FragmentSize?) -> Bool {
   size = fragment_size else return true
-  every item in items { item.payload_size() <= size }
+  item.payload_size() <= size
+}
+
+pub spec fn are_within(items: [Item], fragment_size: FragmentSize?) -> Bool {
+  every item in items { is_within(item, fragment_size) }
 }
 
 // Fills the allowance with what the peer lacks: acknowledgments, then the reports that are
@@ -79,61 +83,87 @@ pub fn plan(
     if is_on_offer(assembly, peer, now) { result.serves(assembly, peer, allowance) }
   }
 
-  var transfer = acknowledgments(handset, peer, allowance, now)
+  var transfer = Transfer {}
+  transfer.add_acknowledgments(handset, peer, allowance, now)
+  transfer.add_reports(handset, peer, allowance, now, fragment_size)
+  transfer
+}
+
+// Adds the acknowledgments that are news to the peer.
+fn Transfer.add_acknowledgments(
+  edit self,
+  handset: Handset,
+  peer: Summary,
+  allowance: Size,
+  now: Moment,
+) {
+  require @bytes.size <= allowance
+  claim @bytes.size <= allowance
+  claim every item in @items {
+    (old @items).has(item) or (item is :acknowledgment(_) and is_sendable(item, handset, peer, now))
+  }
+
+  claim every report, assembly in handset.assemblies {
+    if is_news(assembly, peer, now) { @acknowledges_or_cannot_fit(report, allowance) }
+  }
+
+  reports = handset.assemblies.keys().sorted_by(report => report.expiry)
+  for i, report in reports {
+    invariant every done in reports[..i] {
+      not is_news(handset.assemblies[done], peer, now)
+        or @acknowledges_or_cannot_fit(done, allowance)
+    }
+
+    if may_pass_on_acknowledgment(handset.assemblies[report], peer, now) {
+      @add_acknowledgment(report, allowance)
+    }
+  }
+}
+
+// Adds what the peer lacks of the reports that are on offer to it.
+fn Transfer.add_reports(
+  edit self,
+  handset: Handset,
+  peer: Summary,
+  allowance: Size,
+  now: Moment,
+  fragment_size: FragmentSize?,
+) {
+  require @bytes.size <= allowance
+  claim @bytes.size <= allowance
+  claim every item in @items {
+    (old @items).has(item)
+      or (is_sendable(item, handset, peer, now) and is_within(item, fragment_size))
+  }
+
+  claim @extends(old self)
+  claim every _, assembly in handset.assemblies {
+    if is_on_offer(assembly, peer, now) { @serves(assembly, peer, allowance) }
+  }
+
   reports = handset.assemblies.keys()
     .sorted_by(report => (not peer.is_from_addressee_of(report), report.expiry))
   for i, report in reports {
     invariant every done in reports[..i] {
       not is_on_offer(handset.assemblies[done], peer, now)
-        or transfer.serves(handset.assemblies[done], peer, allowance)
+        or @serves(handset.assemblies[done], peer, allowance)
     }
 
     assembly = handset.assemblies[report]
     if not may_send(assembly, peer, now) { continue }
-    spec before = transfer
+    spec before = self
     wanted = unconfirmed_fragments(assembly, peer)
     for j, fragment in wanted {
-      invariant transfer.extends(before)
+      invariant @extends(before)
       invariant every done in wanted[..j] {
         every at in done.piece.offset..done.piece.end() {
-          transfer.has_or_cannot_fit(report, at, done.piece.carriers, allowance)
+          @has_or_cannot_fit(report, at, done.piece.carriers, allowance)
         }
       }
 
-      if fragment_size is some(size) {
-        transfer.add_in_parts(fragment, size, allowance)
-      } else {
-        _ = transfer.add(fragment, allowance)
-      }
+      @add_fragment(fragment, fragment_size, allowance)
     }
   }
-
-  transfer
-}
-
-// Starts a transfer with the acknowledgments that are news to the peer.
-fn acknowledgments(handset: Handset, peer: Summary, allowance: Size, now: Moment) -> Transfer {
-  claim result.bytes.size <= allowance
-  claim every item in result.items { item is :acknowledgment(_) }
-  claim every item in result.items { is_sendable(item, handset, peer, now) }
-  claim every report, assembly in handset.assemblies {
-    if is_news(assembly, peer, now) { result.acknowledges_or_cannot_fit(report, allowance) }
-  }
-
-  var transfer = Transfer {}
-  reports = handset.assemblies.keys().sorted_by(report => report.expiry)
-  for i, report in reports {
-    invariant every done in reports[..i] {
-      not is_news(handset.assemblies[done], peer, now)
-        or transfer.acknowledges_or_cannot_fit(done, allowance)
-    }
-
-    if may_pass_on_acknowledgment(handset.assemblies[report], peer, now) {
-      transfer.add_acknowledgment(report, allowance)
-    }
-  }
-
-  transfer
 }
 
 // However the clocks differ, nothing is sent that the peer would already ignore as it wrote its
@@ -340,12 +370,13 @@ fn Transfer.add_acknowledgment(edit self, report: AddressedReport, allowance: Si
   @items.push(:acknowledgment(report))
 }
 
-// Adds the fragment as consecutive ones of `size` bytes, for as long as the allowance has room.
-fn Transfer.add_in_parts(edit self, fragment: Fragment, size: FragmentSize, allowance: Size) {
+// Adds the fragment as consecutive parts of `size` bytes, or as one part if there's no size, for as
+// long as the allowance has room.
+fn Transfer.add_fragment(edit self, fragment: Fragment, size: FragmentSize?, allowance: Size) {
   require @bytes.size <= allowance
   claim @bytes.size <= allowance
   claim every item in @items {
-    (old @items).has(item) or (is_part_of(item, fragment) and item.payload_size() <= size)
+    (old @items).has(item) or (is_part_of(item, fragment) and is_within(item, size))
   }
 
   claim @extends(old self)
@@ -360,9 +391,8 @@ fn Transfer.add_in_parts(edit self, fragment: Fragment, size: FragmentSize, allo
       @has_or_cannot_fit(fragment.report, at, piece.carriers, allowance)
     }
 
-    end = start + min(size, piece.end() - start)
-    part = Fragment { report: fragment.report, piece: piece.cut(Span { start, end }) }
-    if not @add(part, allowance) {
+    end = start + min(size else piece.bytes.size, piece.end() - start)
+    if not @add_part(fragment, Span { start, end }, allowance) {
       // No later part would fit either, since a higher offset never has a shorter preamble.
       prove every at in end..piece.end() {
         @cannot_fit(fragment.report, at, piece.carriers, allowance)
@@ -378,23 +408,28 @@ fn Transfer.add_in_parts(edit self, fragment: Fragment, size: FragmentSize, allo
   }
 }
 
-// Adds as much of the fragment as the allowance has room for, and returns true if that's all of it.
-fn Transfer.add(edit self, fragment: Fragment, allowance: Size) -> Bool {
+// Adds as much of a span of the fragment as the allowance has room for, and returns true if that's
+// all of the span.
+fn Transfer.add_part(edit self, fragment: Fragment, span: Span, allowance: Size) -> Bool {
+  require fragment.piece.offset <= span.start and span.end <= fragment.piece.end()
   require @bytes.size <= allowance
   claim @bytes.size <= allowance
-  claim every item in @items { (old @items).has(item) or is_part_of(item, fragment) }
+  claim every item in @items {
+    (old @items).has(item)
+      or (is_part_of(item, fragment) and item.payload_size() <= span.end - span.start)
+  }
+
   claim @extends(old self)
-  claim every at in fragment.piece.offset..fragment.piece.end() {
+  claim every at in span.start..span.end {
     @has_or_cannot_fit(fragment.report, at, fragment.piece.carriers, allowance)
   }
 
-  claim result
-    or @cannot_fit(fragment.report, fragment.piece.end() - 1, fragment.piece.carriers, allowance)
+  claim result or @cannot_fit(fragment.report, span.end - 1, fragment.piece.carriers, allowance)
 
-  @unsent += fragment.piece.bytes.size
-  part = wire.fit(fragment, allowance - @bytes.size) else return false
+  @unsent += span.end - span.start
+  part = wire.fit(fragment, span, allowance - @bytes.size) else return false
   @unsent -= part.piece.bytes.size
   @bytes += wire.encode_fragment(part)
   @items.push(:fragment(part))
-  part.piece.bytes.size == fragment.piece.bytes.size
+  part.piece.end() == span.end
 }

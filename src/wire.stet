@@ -121,16 +121,20 @@ pub proof fn least_size_grows(report: Report, earlier: Size, later: Size, carrie
   )
 }
 
-// Returns as much of the start of a fragment as can be written in `room` bytes, or none if there's
-// no room for its preamble and one byte.
-pub fn fit(fragment: Fragment, room: Size) -> Fragment? {
+// Returns as much of a span of a fragment as can be written in `room` bytes, from the span's start,
+// or none if there's no room for its preamble and one byte.
+pub fn fit(fragment: Fragment, span: Span, room: Size) -> Fragment? {
+  require fragment.piece.offset <= span.start and span.end <= fragment.piece.end()
   claim if result is some(part) { encode_fragment(part).size <= room }
   claim if result is some(part) {
-    part.report == fragment.report and part.piece.is_part_of(fragment.piece)
+    part.report == fragment.report
+      and part.piece.is_part_of(fragment.piece)
+      and part.piece.offset == span.start
+      and part.piece.end() <= span.end
   }
 
   // No byte that's left out would fit in the room that remains.
-  claim every at in fragment.piece.offset..fragment.piece.end() {
+  claim every at in span.start..span.end {
     needed = least_size(fragment.report, at, fragment.piece.carriers)
     match result {
       some(part) => part.piece.has(at) or fragment_layout(part).size + needed > room
@@ -139,26 +143,26 @@ pub fn fit(fragment: Fragment, room: Size) -> Fragment? {
   }
 
   piece = fragment.piece
-  prove every at in piece.offset..piece.end() {
+  prove every at in span.start..span.end {
     2
-      <= least_size(fragment.report, piece.offset, piece.carriers)
+      <= least_size(fragment.report, span.start, piece.carriers)
       <= least_size(fragment.report, at, piece.carriers)
   } by {
-    least_size_grows(fragment.report, piece.offset, at, piece.carriers)
+    least_size_grows(fragment.report, span.start, at, piece.carriers)
   }
 
   capacity = try envelopes.capacity(room)
-  preamble_size = preamble(fragment.report, piece.offset, piece.carriers).size
+  preamble_size = preamble(fragment.report, span.start, piece.carriers).size
   proof if capacity <= preamble_size {
     envelopes.varint_size_grows(capacity + 1, preamble_size + 1)
   }
 
   proof envelopes.varint_size_grows_by_one(capacity)
-  count = min(capacity - preamble_size, piece.bytes.size)
+  count = min(capacity - preamble_size, span.end - span.start)
   if count <= 0 { return none }
 
   proof envelopes.varint_size_grows(preamble_size + count, capacity)
-  Fragment { ..fragment, piece: piece.cut(Span { start: piece.offset, end: piece.offset + count }) }
+  Fragment { ..fragment, piece: piece.cut(Span { start: span.start, end: span.start + count }) }
 }
 
 // The items of a transfer, as far as the position of the first one that's damaged.
