@@ -34,6 +34,10 @@ def report_header(name, contents, to=None):
     return address + sized(b"camp") + sized(name) + varint(len(contents)) + varint(EXPIRY) + checksum
 
 
+def id_of(header):
+    return hashlib.sha256(header).digest()[:8]
+
+
 def envelope(tag, body):
     return tag + sized(body) + zlib.crc32(body).to_bytes(4, "big")
 
@@ -122,17 +126,17 @@ def large_overlapping_fragments_in_descending_order():
     patrol("chain", "receive", "-", given=transfer)
     assert processor_seconds() - start < 20
 
-    review = patrol("chain", "review", hashlib.sha256(header).hexdigest()[:16])
+    review = patrol("chain", "review", id_of(header).hex())
     assert review.splitlines()[1:] == [
         b"  bytes 0-49999999 by camp > r > asha",
         b"the stored bytes match the report's checksum",
     ]
 
 
-def a_large_right_copy_among_many_conflicts():
+def a_whole_right_copy_among_many_wrong_conflicts():
     contents = b"a" * 50_000_000
     header = report_header(b"video", contents)
-    report_id = hashlib.sha256(header).hexdigest()[:16]
+    report_id = id_of(header).hex()
     fragments = [fragment(header, 0, b"r", b"b" + contents[2:]), fragment(header, 0, b"r", contents)]
     fragments += [fragment(header, at, b"r", b"c") for at in range(10_000)]
     patrol("disputed", "init", "asha")
@@ -143,10 +147,10 @@ def a_large_right_copy_among_many_conflicts():
     assert settled.endswith(b"the stored bytes match the report's checksum\n")
 
 
-def a_large_right_copy_in_many_conflicts():
+def a_right_copy_divided_into_many_conflicts():
     contents = b"a" * 50_000_000
     header = report_header(b"video", contents)
-    report_id = hashlib.sha256(header).hexdigest()[:16]
+    report_id = id_of(header).hex()
     fragments = [fragment(header, 0, b"r", (b"b" + contents[:4999]) * 10_000)]
     offsets = reversed(range(0, len(contents), 5000))
     fragments += [fragment(header, at, b"s", contents[at : at + 5000]) for at in offsets]
@@ -188,7 +192,7 @@ def a_large_addressed_report():
 def many_acknowledgments():
     headers = [report_header(b"log", b"%d" % number, b"b" * 100) for number in range(100_000)]
     words = [envelope(b"R", header) for header in headers]
-    ids = [hashlib.sha256(header).digest()[:8] for header in headers]
+    ids = [id_of(header) for header in headers]
     patrol("told", "init", "asha")
     start = processor_seconds()
     assert patrol("told", "receive", "-", given=b"".join(words)).count(b"\n") == len(words)
@@ -240,8 +244,8 @@ for routes in (2, 1):
     for overlap in (0, 1, 1500):
         fragments_in_each_order(count=20_000, step=1000, overlap=overlap, routes=routes)
 large_overlapping_fragments_in_descending_order()
-a_large_right_copy_among_many_conflicts()
-a_large_right_copy_in_many_conflicts()
+a_whole_right_copy_among_many_wrong_conflicts()
+a_right_copy_divided_into_many_conflicts()
 many_reports()
 a_large_addressed_report()
 many_acknowledgments()
