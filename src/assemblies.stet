@@ -259,10 +259,10 @@ pub fn Assembly.checksum_vouches_for(self, side: Side, conflicts: [Piece]) -> Li
 
   if side == :stored { return List.filled(conflicts.size, @matches_checksum()) }
 
-  // A whole piece can be judged alone, which costs less than putting a divided copy together.
+  // A lone whole piece can be judged by itself, which costs less than putting a copy together.
   proof whole_side_of_divided_copy_is_right(self)
-  is_divided =
-    conflicts.any(piece => piece.bytes.size != @report.size) and @finds_divided_right_copy()
+  may_be_divided = conflicts.size > 1 or conflicts.any(piece => piece.bytes.size != @report.size)
+  is_divided = may_be_divided and @finds_divided_right_copy()
   are_right = conflicts.map(piece => {
     is_divided or (piece.bytes.size == @report.size and checksum(piece.bytes) == @report.checksum)
   })
