@@ -119,20 +119,26 @@ reading ends. The store is then as it was, and the next summary asks for those b
 Put the line in raw mode first, at both ends. Otherwise it changes bytes, and adds some beyond the
 allowance. With `min 0 time 10`, its input ends after ten tenths of a second of silence.
 
+**The receiver's `time` must be longer than the sender's.** The sender answers only after its own
+silence has ended the summary. A receiver that has given up by then gets nothing, and exits with 0.
+
 ```sh
+# At the camp
 line=/dev/ttyUSB0
 stty raw -echo min 0 time 10 < $line
-
-# At the camp
 patrol camp.store send $line -a 900 --fragment-size 100 -o $line
+```
 
-# On Asha's handset
+```sh
+# On Asha's handset, within a second after the camp's send starts
+line=/dev/ttyUSB0
+stty raw -echo min 0 time 30 < $line
 patrol asha.store summary -o $line
 patrol asha.store receive $line  # or: receive - < $line
 ```
 
-Silence before the first byte ends the input too, so choose a `time` that's long enough for the peer
-to begin. It can be up to 255. With `min 1`, the input lasts until the line hangs up.
+Silence before the first byte ends the input too, so raise both times if the peer needs longer to
+begin. Each can be up to 255. With `min 1`, the input lasts until the line hangs up.
 
 ## Commands
 

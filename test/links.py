@@ -173,6 +173,24 @@ def a_pause_that_the_line_allows_is_waited_out(kind):
             check_kept(run, store, 292, 3 if line is untimed else 0)
 
 
+def a_whole_contact_with_the_times_that_readme_gives():
+    store = new_store()
+    sender, receiver = SerialLineByPath("min 0 time 10"), SerialLineByPath("min 0 time 30")
+    across = {sender.far_end: receiver.far_end, receiver.far_end: sender.far_end}
+    options = ["-a", "900", "--fragment-size", "100", "-o", sender.operand]
+    patrol(store, "summary", "-o", receiver.operand)
+    with sender.read_by("camp", "send", *options) as sending:
+        with receiver.read_by(store, "receive") as receiving:
+            deadline = time.monotonic() + PATIENCE_SECONDS
+            while receiving.poll() is None:
+                assert time.monotonic() < deadline, "the contact doesn't end"
+                for end in select.select(list(across), [], [], 0.01)[0]:
+                    os.write(across[end], os.read(end, 1000))
+            assert outcome(sending)[0] == 0
+            check_kept(receiving, store, 292, 0)
+
+
+a_whole_contact_with_the_times_that_readme_gives()
 a_serial_line_by_its_path_ends_after_its_silence()
 for kind in (SerialLine, SerialLineByPath, SerialLineByLink):
     a_pause_that_the_line_allows_is_waited_out(kind)
