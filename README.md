@@ -1,10 +1,20 @@
 # patrol
 
-Carries field reports between camps on rangers' handsets, which meet only briefly. It divides
-reports to fit each contact's byte allowance, and puts them back together however the carriers
-have split them.
+`patrol` carries field reports between the camps of a tiger reserve, on rangers' handsets that meet
+only briefly by radio. It divides reports into fragments that fit each contact's *allowance* of
+bytes, and puts them back together however the carriers have split them.
 
-Build it with `stet build -o tmp/patrol`, and put that on your PATH.
+Build it with `stet build -o tmp/patrol`, and put it on your PATH with `PATH=$PWD/tmp:$PATH`. Then
+try the first three examples in order, in one shell and an empty folder.
+
+- To get started, read [A report's journey](#a-reports-journey) and
+  [Word of its arrival](#word-of-its-arrival).
+- For the radio, read [Contacts that break off](#contacts-that-break-off) and
+  [A serial line](#a-serial-line).
+- If a report is stuck, read [Held reports](#held-reports),
+  [Settling a conflict](#settling-a-conflict) and [Expiry and clocks](#expiry-and-clocks).
+- For reference, there are [Commands](#commands), [Exit codes](#exit-codes), [Limits](#limits),
+  [What's proved](#whats-proved), [What's only tested](#whats-only-tested) and [Formats](#formats).
 
 ## A report's journey
 
@@ -56,29 +66,17 @@ meet bala camp 900  # ID alert from camp to base: 16/16 bytes, acknowledged
 patrol camp.store status
 ```
 
-Bala never had a byte of the alert, but brought the news. `send` fills the allowance in this order,
-each group by earliest expiry:
-1. Acknowledgments that the peer doesn't list, even of held reports, but none of a report that's
-   addressed to the peer. One that doesn't fit whole is skipped.
-2. Reports that are addressed to the peer, so an addressee that has discarded one gets it again.
-3. Other reports, except those that either handset knows to be acknowledged.
+Bala never had a byte of the alert, but brought the news. `acknowledged` means that the report has
+been complete in the addressee's store, and not that anyone has run `deliver` or read it. A later
+conflict doesn't undo it, and shows as `held (conflict), acknowledged`.
+
+`send` fills the allowance in this order, and each group goes by earliest expiry:
+1. Acknowledgments that the peer doesn't list go first, even of held reports, but none of a report
+   that's addressed to the peer. One that doesn't fit whole is skipped.
+2. Reports that are addressed to the peer go next, so an addressee that discards one gets it again.
+3. Other reports go last, except those that either handset knows to be acknowledged.
 
 Its counts of fragments and of bytes left cover groups 2 and 3.
-
-- **Handsets need distinct names.** Any handset with the addressee's name acknowledges the report,
-  and then it stops spreading.
-- **Acknowledgments aren't signed.** Anyone who has seen a report's header could make one up.
-- **They stop at the report's expiry,** by either clock. So a camp may never hear of a report that
-  arrived late. Choose an expiry that leaves time for the way back.
-- `acknowledged` means that the report has been complete in the addressee's store, and not that
-  anyone has run `deliver` or read it. A later conflict doesn't undo it, and shows as
-  `held (conflict), acknowledged`.
-- **The addressee keeps a complete report until it's delivered,** even past its expiry, and `prune`
-  adds a line such as `kept 1 undelivered report`. Once `deliver` has written its file, or found the
-  right one there, it's pruned like any other, even if the file has been moved. A report in an older
-  store, or one that's discarded and received again, starts as undelivered.
-- Older handsets are sent only unaddressed reports, and can't read an updated handset's summary. An
-  older store still opens, but once this version has changed it, an older version may refuse it.
 
 ## Contacts that break off
 
@@ -103,7 +101,7 @@ carries. For a contact that will last, leave it out.
 
 The size is for that contact alone. The fragments are ordinary ones, which older handsets are sent
 too, and the receiver joins them again. But in a conflict, a right copy that's divided is
-recognized only within the limit that's given below.
+recognized only within the limit that's given under [Settling a conflict](#settling-a-conflict).
 
 If reading fails, as when a serial line hangs up or a connection is reset, `receive` keeps each whole
 fragment and acknowledgment before the break, prints its usual lines, warns, and exits with 3. If no
@@ -140,6 +138,46 @@ patrol asha.store receive $line  # or: receive - < $line
 Silence before the first byte ends the input too, so raise both times if the peer needs longer to
 begin. Each can be up to 255. With `min 1`, the input lasts until the line hangs up.
 
+## Held reports
+
+A report is *held* if two of its fragments disagree where they overlap, which is a *conflict*, or if
+all its bytes have arrived and fail its checksum. It's then neither delivered nor passed on. Settle
+its conflicts, or `discard` it so that peers send it again.
+
+## Settling a conflict
+
+`review ID` shows the *stored* and the *incoming* side of each conflict. Choose one with
+`settle ID N --keep stored` or `--keep incoming`.
+
+A *right copy* has all of the report and matches its checksum. `review` points one out, and `settle`
+refuses the other side, though the report stays held until someone settles it. They look for one in
+these places, and the first that has it counts:
+1. The stored bytes may be a right copy.
+2. That conflict's incoming side may be a whole one.
+3. It may have come divided. That's when the incoming sides all agree with each other, and make a
+   right copy when they're all laid over the stored bytes.
+
+**No other combination is tried.** So while a byte is missing, or if any incoming side is wrong,
+`review` gives no hint about a divided copy, and `settle --keep stored` can drop its right bytes,
+whether the stored side is partial or whole.
+
+If `settle` refuses the side that you know is right, the report has wrong bytes elsewhere too. Settle
+its other conflicts first, or discard it.
+
+## Expiry and clocks
+
+Handsets' clocks needn't agree. A summary carries its writer's time, and `send` leaves out any report
+that has expired by that time or by its own clock. It says on standard error how many have expired
+only "by the peer's clock", and still exits with 0. The peer's time is never stored.
+
+**Acknowledgments stop at the report's expiry too,** so a camp may never hear of a report that
+arrived late. Choose an expiry that leaves time for the way back.
+
+**The addressee keeps a complete report until it's delivered,** even past its expiry, and `prune`
+adds a line such as `kept 1 undelivered report`. Once `deliver` has written its file, or found the
+right one there, it's pruned like any other, even if the file has been moved. A report in an older
+store, or one that's discarded and received again, starts as undelivered.
+
 ## Commands
 
 Each begins with `patrol STORE`.
@@ -158,136 +196,89 @@ Each begins with `patrol STORE`.
 | `discard ID` | Forgets a report and its acknowledgment, so that peers send it again. |
 | `prune` | Forgets expired reports that aren't held, and their acknowledgments. It keeps a complete one that's addressed to this handset until it's delivered. Run `deliver` first if you want those with no addressee. |
 
-A report is *held* if two of its fragments disagree where they overlap, or if all its bytes have
-arrived and fail its checksum. It's then neither delivered nor passed on. Settle its conflicts, or
-discard it. If `settle` refuses the side that you know is right, the report has wrong bytes
-elsewhere too, so settle its other conflicts first, or discard it.
+## Exit codes
 
-If a conflict's incoming side is the whole report and matches the checksum, and the stored bytes
-don't, `review` says so, and `settle` refuses to keep the stored side. The report is still held
-until someone settles it.
+| Code | What it means |
+|-|-|
+| 0 | The command succeeded. |
+| 1 | The command failed. |
+| 2 | The command line is wrong. |
+| 3 | `add`, `receive` or `deliver` did what it could, but met a held report, a damaged transfer, a link that dropped, a file that it couldn't write or a delivery that it couldn't record. |
 
-The same goes for each conflict of a right copy that came divided. That's when the incoming sides all
-agree with each other, and laying them all over the stored bytes gives the whole report, matching its
-checksum, while the stored bytes alone don't. **No other combination is tried.** So while a byte is
-missing, or if any incoming side is wrong, `review` gives no hint about a divided copy, and
-`settle --keep stored` can drop its right bytes, whether the stored side is partial or whole.
+## Limits
 
-Handsets' clocks needn't agree. A summary carries its writer's time, and `send` leaves out any report
-that has expired by that time or by its own clock. It says on standard error how many have expired
-only "by the peer's clock", and still exits with 0. The peer's time is never stored.
+- **Handsets need distinct names.** Any handset with the addressee's name acknowledges the report,
+  and then it stops spreading.
+- **Nothing is encrypted or signed.** The checksums only catch accidents, and anyone who has seen a
+  report's header could make up an acknowledgment of it.
+- **Camps are trusted not to forge ids,** which have 64 bits. Two reports with one id take under a
+  minute to make on purpose. A summary then lists the bytes or the acknowledgment of one for both,
+  so a handset that has one is never sent the other. Matching someone else's report is far harder.
+- **Older handsets** are sent only unaddressed reports, and can't read an updated handset's summary.
+  An older store still opens, but once this version has changed it, an older version may refuse it.
+- **Each command holds the whole store in memory.** `send` and `receive` also take about 250 bytes
+  for each fragment of a transfer, so 50 MB with `--fragment-size 16` takes under 1 GB, and about 2 s.
+- **Several hundred thousand pieces may be slow.** `receive` usually takes about 0.1 s for 100,000
+  fragments. But the time grows with the square of their number for fragments that fill gaps between
+  stored ones, for a descending chain of overlaps that came by different routes, and for conflicts.
+  Those take 1 to 4 s at that size, and from 13 s to over 40 s at 400,000.
 
-The exit code is 0 for success, 1 for a failure and 2 for a wrong command line. It's 3 if `add`,
-`receive` or `deliver` did what it could, but met a held report, a damaged transfer, a link that
-dropped, a file that it couldn't write or a delivery that it couldn't record.
+## What's proved
 
-The checksums catch accidents. Nothing is encrypted or signed, and camps are trusted not to forge
-ids. Two reports with one id take under a minute to make on purpose, and a handset that has one is
-then never sent the other. Matching someone else's report is far harder.
+`stet prove` proves these rules for every input.
 
-## What's proved and what's tested
+- **A transfer fits, and repeats nothing.** It never exceeds its allowance, headers included, and has
+  no byte or acknowledgment that the peer's summary confirms. A summary never confirms a byte that
+  its handset lacks. Both read back as they were written, if they arrive undamaged.
+- **It has just what may be sent.** Its fragments are parts of stored ones, with their original
+  offsets and routes. It has no byte of a held report, nothing that has expired by either clock, and
+  nothing that the three groups or an older handset rule out. Anything else that the peer lacks is
+  left out only if it wouldn't fit.
+- **A cut spoils at most one fragment,** since each whole one before it can still be read. None
+  carries more of its report than `--fragment-size`.
+- **Receiving never loses or changes a stored byte, or lifts a conflict.** Each fragment that hasn't
+  expired is merged in full, or else kept as a conflict. An acknowledgment changes no byte or hold.
+- **A report is held** just when it has a conflict, or is whole and fails its checksum.
+- **Settling replaces no byte outside the side that's kept,** and each other conflict stays unless it
+  no longer disagrees. It never costs a handset its last right copy, in the three places above. It
+  advises the other side just when that's a right copy, and such an incoming side can always be kept.
+- **An acknowledgment starts only at the addressee,** just when receiving or settling leaves the
+  report complete there. Adding, receiving and settling never undo one.
+- **A report is delivered only if** it's whole, isn't held, and isn't addressed to another handset.
+  A delivery is recorded only after the report's bytes have been written to a file, or found there.
+- **Pruning removes just the expired reports** that aren't held or awaiting delivery here. Receiving,
+  settling, discarding and pruning leave the other reports as they were.
 
-Here a report is *live* if it hasn't expired, and its *merged* bytes are those that a handset has
-stored, apart from the incoming sides of conflicts.
+The proofs cover one handset or one contact, from what was read to what's handed over to be written
+or saved. They take an arriving acknowledgment on trust, and rely on 64-bit hashes to tell reports
+apart in a summary and to show that a report is what the camp wrote. They assume the claims of Stet's
+libraries, and don't rule out a panic or running out of memory.
 
-Proved, of sending, with any fragment size or none:
-- What `send` writes is never larger than the allowance, headers and acknowledgments included.
-- Read as `receive` reads it, it has no byte that the peer's summary confirms, no byte of a
-  report that's held, and nothing of one that has expired by the sender's clock or the summary's
-  time. Each of its fragments is a part of a stored one, with the same bytes at the same offsets,
-  and the same route.
-- None of its fragments carries more bytes of its report than `--fragment-size`. Wherever the
-  transfer is cut, each whole fragment before the cut can still be read, so the cut spoils at most
-  that many of the report bytes that had arrived. That `receive` keeps the others isn't proved (see
-  "Where the proofs stop").
-- It has nothing of an addressed report if the peer is an older handset. It has no byte of one that
-  either handset knows to be acknowledged, unless the peer is its addressee.
-- Any other byte that the sender has merged is left out only if it and a header wouldn't fit in what
-  remains of the allowance. So an acknowledged report that's live and isn't held is still offered
-  to an addressee that lacks it.
-- Each acknowledgment in it is one that the sender has, that the peer doesn't list, and whose report
-  isn't addressed to the peer. Such an acknowledgment is left out only if it has expired, it
-  wouldn't fit in what remains, or the peer is an older handset.
-- A summary confirms just the merged bytes of each live report, and never a byte that the handset
-  lacks. It has the handset's name, and just the acknowledgments that the handset has of live
-  reports.
-- A summary has its writer's time, so the answer to it has no report that had expired by then.
-- Transfers and summaries that arrive undamaged read back as they were written.
+As it runs, the program checks each envelope's CRC, that no fragment or stored piece runs past its
+report's end, and that an acknowledgment's report has an addressee.
 
-Of receiving and delivering:
-- Each live fragment of a transfer goes to its own report. It's merged in full if it agrees with the
-  stored bytes, and otherwise kept as a conflict, which no later fragment can remove.
-- Receiving never loses, moves or changes a stored byte. It merges only bytes from the transfer,
-  each of them once, and leaves the other reports as they were.
-- A report is held just when it has a conflict, or is whole and fails its checksum. It's delivered
-  only if it's whole, isn't held, and isn't addressed to another handset.
+## What's only tested
 
-Of acknowledging:
-- A report becomes acknowledged at its addressee just when a transfer with a live fragment of it, or
-  a settling of it, ends with it whole, matching its checksum and not held.
-- At any other handset, it becomes acknowledged just when a live acknowledgment of it is received.
-  Adding, receiving and settling never undo an acknowledgment.
-- Storing an acknowledgment leaves the report's bytes, routes and conflicts as they were, so it
-  lifts no hold.
+`stet test --scripts` runs each module's tests, the commands' tests in src/end_to_end/, and the
+scripts in test/, which try the built program.
 
-Of removing:
-- Settling keeps every stored byte, except that keeping the incoming side puts that piece's bytes in
-  their place. Each other conflict stays if it still disagrees, and is merged if it doesn't.
-- If a handset has a whole copy that matches the checksum, as its stored bytes or as one conflict's
-  incoming side, it still has one after any settling.
-- If it has a divided right copy, as described above, keeping the stored side of any conflict is
-  refused, keeping the incoming side succeeds, and all of that copy is still there afterward.
-- Settling advises the other side only if that side is whole and matches the checksum, or is part of
-  such a divided copy. If it advises the incoming side, keeping that side succeeds.
-- Settling and discarding leave the other reports as they were.
-- Pruning removes just the reports that have expired and aren't held, except for complete ones that
-  are addressed to this handset and aren't recorded as delivered. It leaves the rest as they were.
-- `deliver` records a delivery only after it has written the report's bytes to a file, or found them
-  there.
-
-Where the proofs stop:
-- A summary names a report by its 64-bit id. If two reports share an id, which can be arranged on
-  purpose, the bytes or the acknowledgment of one are listed for both. Likewise, only a 64-bit
-  checksum says that a delivered report is what the camp wrote.
-- That `receive` merges and saves the good part of a cut or damaged transfer is only tested. So is
-  what it keeps when its link drops or a signal stops it.
-- They're about one handset or one contact. An acknowledgment that arrives is taken on trust.
-- They begin with what was read, and end with what's handed over to be written or saved. They assume
-  the claims of Stet's libraries, and don't rule out a panic or running out of memory.
-
-Checked at run time: each envelope's CRC, that no fragment or stored piece runs past its report's
-end, and that an acknowledgment's report has an addressee.
-
-Only tested:
-- The commands' own work: reading the command line, finding a report by its id, passing the right
-  store and time to the proved code, files and pipes, and all that's printed, including `review`.
-- A store reads back as it was written, and one from an older version still opens. Damage to a
-  store, a transfer or a summary is noticed, unless a transfer is cut exactly between envelopes.
-- `-o` never replaces a store. It's proved to check first, but recognizing one is only tested.
-- Merging and settling keep each byte's route, and where a transfer's fragments overlap, the first
-  one counts.
-- A transfer goes by its three groups and by earliest expiry, and has no byte or acknowledgment
-  twice. A report that's relayed at random does arrive and is delivered.
-- Just where `--fragment-size` divides a fragment, and that without it a transfer is what it was.
-- Among handsets that meet at random, none hears of an arrival that didn't happen.
-- The order of a summary's ids, and that it has no receipt for a report with no byte.
-- A transfer, and the count of bytes left, are just what they'd be with the expired reports gone.
-- `settle` refuses a choice only if it would lose a copy that matches the checksum, or leave a whole
-  report that doesn't.
-- No other command makes a report count as delivered, and a delivered one is then pruned.
-- A serial line answers alike by its path and as `-`. A pseudo-terminal plays the line.
-- The store survives a kill, a power loss, a failing disk and two commands at once.
-- A 50 MB report, 1,000 reports, 100,000 acknowledgments, a report in 50,000 shuffled fragments that
-  overlap, and one in 100,000 that don't, or 20,000 that do, in ascending, descending and shuffled
-  order. A 50 MB report that `--fragment-size` divides into 100,000, and one whose right copy is in
-  10,000 conflicts.
-
-Each command holds the whole store in memory. With 100,000 fragments, `receive` usually takes about
-0.1 s. Three shapes take time that grows with the square of their number, which is 1 to 4 s at that
-size: fragments that fill gaps between stored ones, a descending chain of overlaps that came by
-different routes, and conflicts. So several hundred thousand pieces may be slow: at 400,000, those
-shapes take from 13 s to over 40 s. `send` and `receive` also take about 250 bytes of memory for each
-fragment of a transfer, so 50 MB with `--fragment-size 16` takes under 1 GB, and about 2 s.
+- The commands' own work is only tested. That's the command line, finding a report by its id, passing
+  the right store and time to the proved code, files and pipes, and all that's printed, even by
+  `review`.
+- A store reads back as it was written, and an older one still opens. It survives a kill, a power
+  loss, a failing disk and two commands at once, and `-o` recognizes it and doesn't replace it.
+- Damage to a store, a transfer or a summary is noticed, unless a transfer is cut exactly between
+  envelopes. `receive` saves what came before damage, a dropped link or a signal.
+- A serial line answers alike by its path and as `-`. Pseudo-terminals stand in for real hardware.
+- A transfer goes in the order above, has nothing twice, is divided in the right places, and counts
+  the bytes left. Expired reports make no difference to it. A summary's ids are in order, and it has
+  no empty receipt.
+- Merging and settling keep each byte's route, and where fragments overlap, the first one counts.
+- `settle` refuses a choice only if it would lose a right copy, or leave a whole report that fails
+  its checksum. Only `deliver` makes a report count as delivered, and it's then pruned.
+- Among handsets that meet at random, a report does arrive, and none hears of a false arrival.
+- The largest inputs are a 50 MB report, 1,000 reports, 100,000 acknowledgments, 10,000 conflicts,
+  and a report in 100,000 fragments, or 50,000 that overlap.
 
 ## Formats
 
