@@ -387,6 +387,7 @@ fn Transfer.add_fragment(edit self, fragment: Fragment, size: FragmentSize?, all
   piece = fragment.piece
   var start = piece.offset
   while start < piece.end() {
+    // No byte before `start` was left out while there was room for it.
     invariant every at in piece.offset..start {
       @has_or_cannot_fit(fragment.report, at, piece.carriers, allowance)
     }

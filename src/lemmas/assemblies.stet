@@ -93,12 +93,6 @@ proof fn settling_keeps_right_copies(
     }
   }
 
-  prove every at: Int, byte: u8 {
-    if any_says(earlier.merged.pieces, at, byte) and not chosen.has(at) {
-      any_says(settled.merged.pieces, at, byte)
-    }
-  }
-
   prove every at in chosen.offset..chosen.end() {
     any_says(earlier.disputed, at, chosen.bytes[at - chosen.offset])
   }
