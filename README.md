@@ -94,10 +94,10 @@ head -c 350 transfer | patrol gate.store receive -  # ID census.txt from camp: 2
 ```
 
 It's worth using when contacts often break off, and reports are much larger than a header. Each
-fragment repeats the header and the envelope, which take about 40 bytes with short names and more
-with a long route, and those come out of the allowance. So a size of 1,000 adds about 4%, and a size
-of 100 about 40%. Choose one that's many times a header, and well below what a contact usually
-carries. For a contact that will last, leave it out.
+fragment has its own header, offset, route and envelope, which take about 40 bytes with short names
+and more with a long route, and those come out of the allowance. So a size of 1,000 adds about 4%,
+and a size of 100 about 40%. Choose one that's many times a header, and well below what a contact
+usually carries. For a contact that will last, leave it out.
 
 The size is for that contact alone. The fragments are ordinary ones, which older handsets are sent
 too, and the receiver joins them again. But in a conflict, a right copy that's divided is
@@ -234,16 +234,18 @@ Each begins with `patrol STORE`.
   offsets and routes. It has no byte of a held report, nothing that has expired by either clock, and
   nothing that the three groups or an older handset rule out. Anything else that the peer lacks is
   left out only if it wouldn't fit.
-- **A cut spoils at most one fragment,** since each whole one before it can still be read. None
-  carries more of its report than `--fragment-size`.
+- **Each whole fragment before a cut can still be read.** None carries more of its report than
+  `--fragment-size`, so a cut spoils at most that many of the report bytes that had arrived.
 - **Receiving never loses or changes a stored byte, or lifts a conflict.** Each fragment that hasn't
   expired is merged in full, or else kept as a conflict. An acknowledgment changes no byte or hold.
 - **A report is held** just when it has a conflict, or is whole and fails its checksum.
 - **Settling replaces no byte outside the side that's kept,** and each other conflict stays unless it
   no longer disagrees. It never costs a handset its last right copy, in the three places above. It
-  advises the other side just when that's a right copy, and such an incoming side can always be kept.
-- **An acknowledgment starts only at the addressee,** just when receiving or settling leaves the
-  report complete there. Adding, receiving and settling never undo one.
+  advises the other side only if that's a right copy or part of one. If it advises the incoming side,
+  keeping that side succeeds.
+- **An acknowledgment starts only at the addressee,** just when a settling, or a transfer with an
+  unexpired fragment of the report, leaves it complete there. Other handsets only learn of it by
+  receiving it. Adding, receiving and settling never undo one.
 - **A report is delivered only if** it's whole, isn't held, and isn't addressed to another handset.
   A delivery is recorded only after the report's bytes have been written to a file, or found there.
 - **Pruning removes just the expired reports** that aren't held or awaiting delivery here. Receiving,
